@@ -1,0 +1,83 @@
+// The facts that the planner enters: the two fixed days, the driver's limits and the hotels.
+import ./clock { ClockTime, Hours, Minutes }
+
+pub type Name = Text where not it.is_blank(), "Enter a name."
+pub type Passengers = Int where 1 <= it <= 999, "Enter from 1 to 999 passengers."
+pub type Metres = Int where 0 <= it <= 99_999, "Enter from 0 to 99,999 metres."
+pub type Money = Decimal(2)
+pub type Price = Money where 0 <= it.units <= 9_999_900, "Enter a price from 0 to 99,999."
+
+pub table Currency | symbol: Str | label: Str {
+  pounds           | "£"         | "Pounds"
+  euros            | "€"         | "Euros"
+  dollars          | "$"         | "Dollars"
+}
+
+// Day 1, up to the moment when the coach leaves for the hotel.
+pub data FirstDay { place: Name, duty_starts: ClockTime, leaves: ClockTime, driving: Hours }
+  where duty_starts.minutes + driving.minutes <= leaves.minutes,
+    "Day 1's driving has to fit between the start of duty and leaving for the hotel."
+
+// Day 2, from the booking that the coach has to reach in the morning.
+pub data SecondDay {
+  place: Name,
+  booking: Name,
+  booked_for: ClockTime,
+  duty_ends: ClockTime,
+  driving: Hours,
+}
+  where booked_for.minutes + driving.minutes <= duty_ends.minutes,
+    "Day 2's driving has to fit between the booking and the end of duty."
+
+pub data Tour {
+  title: Name,
+  passengers: Passengers,
+  currency: Currency,
+  first_day: FirstDay,
+  // The passengers won't leave any hotel before this, however early the driver is ready.
+  earliest_departure: ClockTime,
+  second_day: SecondDay,
+}
+
+pub type Stint = Hours where it.minutes >= 15, "Allow at least 0:15 of driving between breaks."
+
+pub data Limits {
+  daily_driving: Hours,
+  daily_duty: Hours,
+  // The longest that the driver may drive without a break.
+  stint: Stint,
+  break_length: Minutes,
+  night_rest: Hours,
+}
+
+pub table Parking | label: Str {
+  reserved_bay    | "Reserved bay"
+  on_site         | "On site, if free"
+  coach_park      | "Town coach park"
+  street          | "On the street"
+}
+
+pub table Luggage | label: Str {
+  to_rooms        | "Porters to rooms"
+  to_lobby        | "Porters to lobby"
+  lift            | "Carry own, lift"
+  stairs          | "Carry own, stairs"
+}
+
+pub data Hotel {
+  name: Name,
+  place: Text = "",
+  // From day 1's sight to the hotel, on clear roads.
+  evening_drive: Minutes,
+  // From the hotel to day 2's booking, on clear roads.
+  morning_drive: Minutes,
+  // The driver's work to unload and park. Fetching and loading the coach takes as long again.
+  handling: Minutes = 20,
+  dinner: ClockTime? = none,
+  // For one passenger.
+  price: Price,
+  parking: Parking = :on_site,
+  luggage: Luggage = :lift,
+  // From where the coach stops to the hotel's door.
+  walk: Metres,
+}
