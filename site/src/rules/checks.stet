@@ -1,0 +1,100 @@
+// Holds a schedule to the driver's limits and the fixed bookings.
+import ./clock { minutes_a_day }
+import ./schedule { Schedule, on_second_day, plan_days }
+import ./tour { Hotel, Limits, Tour }
+import ./traffic { Delay, Period, Traffic, max_delay }
+
+// The rest isn't among these, since a schedule always gives it in full. A late rest shows up as a
+// missed booking.
+pub type Check = dinner | first_driving | first_duty | booking | second_driving | second_duty
+
+// For a booking, both numbers are moments. For a limit, they're lengths of time.
+pub data Reading { key check: Check, actual: Int, allowed: Int }
+
+pub fn Reading.minutes_over(self) -> Int { @actual - @allowed }
+
+pub fn Reading.is_breach(self) -> Bool { @actual > @allowed }
+
+// How the two days go if the group sleeps at one hotel.
+pub data Trial { days: Schedule, readings: List<Reading> }
+
+pub fn Trial.works(self) -> Bool { @readings.all(reading => not reading.is_breach()) }
+
+pub fn Trial.breaches(self) -> List<Reading> {
+  // A hotel is never ruled out without a reason of at least a minute.
+  claim result.is_empty() == @works()
+  claim every breach in result { breach.actual - breach.allowed >= 1 }
+
+  @readings.filter(reading => reading.is_breach())
+}
+
+// What the planner means by a hotel that works. This is kept apart from the code that it checks.
+pub spec fn is_workable(tour: Tour, limits: Limits, hotel: Hotel, traffic: Traffic) -> Bool {
+  days = plan_days(tour, limits, hotel, traffic)
+  first_driving = tour.first_day.driving.minutes + hotel.evening_drive + traffic.evening_delay()
+  second_driving = tour.second_day.driving.minutes + hotel.morning_drive + traffic.morning_delay()
+  first_duty = days.rest_starts - tour.first_day.duty_starts.minutes
+  second_duty = days.duty_ends - days.back_on_duty
+  misses_dinner = hotel.dinner is some(dinner) and days.reaches_hotel > dinner.minutes
+
+  max(first_driving, second_driving) <= limits.daily_driving.minutes
+    and max(first_duty, second_duty) <= limits.daily_duty.minutes
+    and days.reaches_booking <= minutes_a_day + tour.second_day.booked_for.minutes
+    and not misses_dinner
+}
+
+pub fn try_hotel(tour: Tour, limits: Limits, hotel: Hotel, traffic: Traffic) -> Trial {
+  claim result.works() == is_workable(tour, limits, hotel, traffic)
+
+  days = plan_days(tour, limits, hotel, traffic)
+  first_driving = tour.first_day.driving.minutes + days.evening.driving()
+  second_driving = days.morning.driving() + tour.second_day.driving.minutes
+  var readings: List<Reading> = [
+    Reading(:first_driving, first_driving, limits.daily_driving.minutes),
+    Reading(:first_duty, days.rest_starts - days.duty_starts, limits.daily_duty.minutes),
+    Reading(:booking, days.reaches_booking, on_second_day(tour.second_day.booked_for)),
+    Reading(:second_driving, second_driving, limits.daily_driving.minutes),
+    Reading(:second_duty, days.duty_ends - days.back_on_duty, limits.daily_duty.minutes),
+  ]
+
+  if hotel.dinner is some(dinner) {
+    readings.push(Reading(:dinner, days.reaches_hotel, dinner.minutes))
+  }
+
+  Trial { days, readings }
+}
+
+fn Reading.new(check: Check, actual: Int, allowed: Int) -> Reading {
+  Reading { check, actual, allowed }
+}
+
+// The least delay at which a hotel stops working, or none if it outlasts them all.
+pub fn breaking_point(tour: Tour, limits: Limits, hotel: Hotel, period: Period) -> Delay? {
+  claim if result is some(delay) {
+    not is_workable(tour, limits, hotel, Traffic { delay, period })
+  }
+
+  claim every delay: Delay {
+    if delay < (result else max_delay + 1) {
+      is_workable(tour, limits, hotel, Traffic { delay, period })
+    }
+  }
+
+  for delay in 0..=max_delay {
+    if not try_hotel(tour, limits, hotel, Traffic { delay, period }).works() { return delay }
+  }
+
+  none
+}
+
+// So a hotel stays out at every delay past its breaking point.
+pub proof fn more_delay_never_helps(
+  tour: Tour,
+  limits: Limits,
+  hotel: Hotel,
+  light: Traffic,
+  heavy: Traffic,
+) {
+  require light.period == heavy.period and light.delay <= heavy.delay
+  claim if is_workable(tour, limits, hotel, heavy) { is_workable(tour, limits, hotel, light) }
+}

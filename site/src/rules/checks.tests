@@ -1,0 +1,66 @@
+import ./sample { hours, mull_tour, usual_limits }
+
+fn overruns(hotel: Hotel, delay: Delay, limits: Limits = usual_limits) -> List<(Check, Int)> {
+  trial = try_hotel(mull_tour, limits, hotel, Traffic { delay, period: :evening })
+  trial.breaches().map(breach => (breach.check, breach.minutes_over()))
+}
+
+test "arriving on the minute makes a booking, and a minute later misses it" {
+  expect overruns(sample.heron_lodge, 50).is_empty()
+  expect overruns(sample.heron_lodge, 51) == [(:dinner, 1)]
+}
+
+test "a delay that forces a break costs the break too" {
+  expect overruns(sample.canal_house, 20) == [(:booking, 30)]
+  expect overruns(sample.canal_house, 21) == [(:first_duty, 1), (:booking, 76)]
+}
+
+test "each limit is held on each day" {
+  limits = Limits { ..usual_limits, daily_driving: hours(3), daily_duty: hours(9) }
+  expect overruns(sample.heron_lodge, 0, limits: limits)
+    == [(:first_driving, 190), (:first_duty, 85), (:second_driving, 35), (:second_duty, 30)]
+}
+
+test "the breaking point depends on when the traffic comes" {
+  expect breaking_point(mull_tour, usual_limits, sample.trossachs_gate, :evening) == 111
+  expect breaking_point(mull_tour, usual_limits, sample.trossachs_gate, :morning) == 21
+  expect breaking_point(mull_tour, usual_limits, sample.canal_house, :evening) == 0
+}
+
+test "a hotel that outlasts every delay has no breaking point" {
+  limits = Limits { ..usual_limits, daily_duty: hours(15), night_rest: hours(9) }
+  expect breaking_point(mull_tour, limits, sample.drovers_halt, :evening) is none
+}
+
+// A slow model of a drive, which goes a minute at a time and returns when it arrives.
+fn drive(start: Int, minutes: Int, limits: Limits) -> Int {
+  var now = start, at_the_wheel = 0
+  for _ in 0..minutes {
+    if at_the_wheel == limits.stint.minutes {
+      now += limits.break_length
+      at_the_wheel = 0
+    }
+
+    now += 1
+    at_the_wheel += 1
+  }
+
+  now
+}
+
+test "a booking is missed by just as much as the promptest driver would miss it" (
+  limits: Limits,
+  hotel: Hotel,
+  traffic: Traffic,
+) {
+  evening_delay = if traffic.period is :evening | :both { traffic.delay } else { 0 }
+  morning_delay = if traffic.period is :morning | :both { traffic.delay } else { 0 }
+  at_hotel = drive(16 * 60 + 30, hotel.evening_drive + evening_delay, limits)
+  loaded = at_hotel + hotel.handling + limits.night_rest.minutes + hotel.handling
+  at_pier = drive(max(loaded, 31 * 60), hotel.morning_drive + morning_delay, limits)
+
+  trial = try_hotel(mull_tour, limits, hotel, traffic)
+  booking = trial.readings.first_where(reading => reading.check == :booking)
+  expect trial.days.reaches_hotel == at_hotel
+  expect booking?.minutes_over() == max(0, at_pier - (33 * 60 + 20))
+}
