@@ -1,0 +1,140 @@
+// Turns unlike measures into marks out of 10, and weighs them. No time or delay reaches this file.
+//
+// A mark comes from a fixed scale and not from the other candidates, so adding or ruling out one
+// hotel can't reorder the rest. Marks and points are counted in whole tenths, so nothing is rounded
+// after a mark is given, and the figures on the page add up exactly.
+import ./tour { Hotel, Luggage, Metres, Parking, Price }
+
+pub const full_marks = 100
+pub const max_weight = 10
+
+pub type Mark = Int where 0 <= it <= full_marks
+pub type Weight = Int where 0 <= it <= max_weight
+
+pub table Measure | label: Str {
+  cost            | "Room cost"
+  parking         | "Coach parking"
+  luggage         | "Luggage handling"
+  walk            | "Walking distance"
+}
+
+pub data Weights { cost: Weight, parking: Weight, luggage: Weight, walk: Weight }
+
+pub fn Weights.get(self, measure: Measure) -> Weight {
+  match measure {
+    :cost => @cost
+    :parking => @parking
+    :luggage => @luggage
+    :walk => @walk
+  }
+}
+
+pub fn Weights.set(edit self, measure: Measure, weight: Weight) {
+  claim every other: Measure {
+    @get(other) == if other == measure { weight } else { (old self).get(other) }
+  }
+
+  match measure {
+    :cost => @cost = weight
+    :parking => @parking = weight
+    :luggage => @luggage = weight
+    :walk => @walk = weight
+  }
+}
+
+// What a hotel with full marks for everything would get.
+pub fn Weights.best_total(self) -> Int { (@cost + @parking + @luggage + @walk) * full_marks }
+
+// What this group counts as cheap, dear and too far.
+pub data Scales { good_price: Price, worst_price: Price, worst_walk: Metres }
+  where good_price.units < worst_price.units,
+    "The price that gets 0 has to be higher than the price that gets 10."
+
+pub table parking_mark(parking: Parking) -> Mark {
+  :reserved_bay => 100
+  :on_site      => 70
+  :coach_park   => 40
+  :street       => 0
+}
+
+pub table luggage_mark(luggage: Luggage) -> Mark {
+  :to_rooms => 100
+  :to_lobby => 70
+  :lift     => 40
+  :stairs   => 0
+}
+
+type Amount = Int where 0 <= it <= 9_999_900
+
+// Falls in a straight line from `good` to `worst`, to the nearest tenth of a mark.
+fn sliding_mark(amount: Amount, good: Amount, worst: Amount) -> Mark {
+  if amount <= good { return full_marks }
+  if amount >= worst { return 0 }
+  span = worst - good
+  ((worst - amount) * full_marks + span / 2) / span
+}
+
+fn mark(hotel: Hotel, measure: Measure, scales: Scales) -> Mark {
+  match measure {
+    :cost => sliding_mark(hotel.price.units, scales.good_price.units, scales.worst_price.units)
+    :parking => parking_mark(hotel.parking)
+    :luggage => luggage_mark(hotel.luggage)
+    :walk => sliding_mark(hotel.walk, 0, scales.worst_walk)
+  }
+}
+
+pub data Contribution { key measure: Measure, mark: Mark, weight: Weight }
+
+pub fn Contribution.points(self) -> Int { @mark * @weight }
+
+pub type Score { pub readonly contributions: List<Contribution>, pub readonly total: Int }
+  claim @total == @contributions.sum(part => part.points())
+
+pub fn score(hotel: Hotel, scales: Scales, weights: Weights) -> Score {
+  claim result.contributions.map(part => part.measure) == Measure.all
+  claim every part in result.contributions { part.weight == weights.get(part.measure) }
+  claim 0 <= result.total <= weights.best_total()
+
+  contributions = Measure.all.map(measure => Contribution {
+    measure,
+    mark: mark(hotel, measure, scales),
+    weight: weights.get(measure),
+  })
+
+  Score { contributions, total: contributions.sum(part => part.points()) }
+}
+
+// No choice of weights can favour a hotel that's no better in any way.
+pub proof fn worse_never_scores_more(
+  better: Hotel,
+  worse: Hotel,
+  scales: Scales,
+  weights: Weights,
+) {
+  require better.price.units <= worse.price.units and better.walk <= worse.walk
+
+  // Both variants list their best case first.
+  require Int(better.parking) <= Int(worse.parking) and Int(better.luggage) <= Int(worse.luggage)
+  claim score(better, scales, weights).total >= score(worse, scales, weights).total
+
+  (good_price, worst_price) = (scales.good_price.units, scales.worst_price.units)
+  marks_slide_down(better.price.units, worse.price.units, good_price, worst_price)
+  marks_slide_down(better.walk, worse.walk, 0, scales.worst_walk)
+  prove every measure: Measure {
+    weight = weights.get(measure)
+    mark(better, measure, scales) * weight >= mark(worse, measure, scales) * weight
+  }
+}
+
+proof fn marks_slide_down(less: Amount, more: Amount, good: Amount, worst: Amount) {
+  require less <= more
+  claim sliding_mark(less, good, worst) >= sliding_mark(more, good, worst)
+}
+
+// Weights to start from, for a few kinds of group.
+pub table Group | label: Str | weights: Weights {
+  mixed         | "Mixed"    | Weights { cost: 5, parking: 5, luggage: 5, walk: 5 }
+  seniors       | "Seniors"  | Weights { cost: 2, parking: 2, luggage: 8, walk: 8 }
+  families      | "Families" | Weights { cost: 9, parking: 3, luggage: 3, walk: 5 }
+  students      | "Students" | Weights { cost: 10, parking: 3, luggage: 0, walk: 2 }
+}
