@@ -1,6 +1,9 @@
 // The tour that a first visit shows. The places are real, but the hotels and times are invented.
 import ./clock { ClockTime, Hours }
+import ./plan { Plan }
+import ./scoring { Group, Scales }
 import ./tour { FirstDay, Hotel, Limits, SecondDay, Tour }
+import ./traffic { Traffic }
 
 pub fn at(hour: Int, minute: Int) -> ClockTime { ClockTime { minutes: hour * 60 + minute } }
 
@@ -106,4 +109,16 @@ pub const canal_house = Hotel {
   parking: :reserved_bay,
   luggage: :to_rooms,
   walk: 20,
+}
+
+pub fn plan() -> Plan {
+  hotels = [trossachs_gate, drovers_halt, heron_lodge, harbour_lights, seal_point, canal_house]
+  Plan {
+    tour: mull_tour,
+    limits: usual_limits,
+    hotels: Map.of(hotels, hotel => (hotel.place.lower_ascii(), hotel)),
+    scales: Scales { good_price: 50.00, worst_price: 100.00, worst_walk: 400 },
+    weights: Group.mixed.weights,
+    traffic: Traffic { delay: 15, period: :evening },
+  }
 }
