@@ -1,0 +1,11 @@
+// The plan that's open. Other files can change it only by calling the functions here.
+import ./rules/comparison { compare }
+import ./rules/sample
+import ./rules/scoring { Measure, Weight, Weights }
+
+pub var plan = sample.plan()
+pub live columns = compare(@plan)
+
+pub fn set_weight(measure: Measure, weight: Weight) { @plan.weights.set(measure, weight) }
+
+pub fn set_weights(weights: Weights) { @plan.weights = weights }

@@ -1,0 +1,71 @@
+/* Each row is a grid, so that on a phone its controls can go above its cells. */
+.board {
+  --controls-width: 19rem;
+  --hotel-width: 9.5rem;
+  display: block;
+  width: calc(100cqw - 2 * var(--gutter));
+  min-width: calc(var(--controls-width) + var(--hotels) * var(--hotel-width));
+  margin: 0 var(--gutter);
+  border: 1px solid var(--border);
+  border-bottom: 0;
+  background: var(--sheet);
+}
+
+thead, tbody { display: block; }
+thead { position: sticky; top: 0; z-index: 4; }
+
+.board :global(tr) {
+  display: grid;
+  grid-template-columns: var(--controls-width) repeat(var(--hotels), minmax(0, 1fr));
+  border-bottom: 1px solid var(--border);
+}
+
+.board :global(:is(th, td)) {
+  height: auto;
+  padding: 0.45rem 0.65rem;
+  border: 0;
+  border-left: 1px solid var(--border);
+  background: var(--sheet);
+  color: inherit;
+  font: inherit;
+  text-align: left;
+  white-space: normal;
+  overflow-wrap: anywhere;
+  transition: background-color 150ms;
+}
+
+.board :global(tr > :first-child) {
+  position: sticky;
+  left: 0;
+  z-index: 3;
+  padding: 0;
+  border-left: 0;
+  background: var(--margin);
+  box-shadow: 1px 0 var(--border);
+}
+
+.board :global(.wins) { background: var(--winner); }
+.board :global(.out) { background: var(--ruled-out); }
+.board :global(.controls) { padding: 0.45rem 0.85rem; }
+.board :global(h2) { margin: 0; font: 700 0.875rem/1.4 var(--font-sans); }
+.board :global(small) { display: block; color: var(--muted-foreground); font-size: 0.75rem; line-height: 1.35; }
+
+.hotel { display: grid; grid-template-columns: auto 1fr; gap: 0.2rem 0.4rem; align-content: space-between; align-items: center; }
+.hotel.wins { box-shadow: inset 0 3px var(--gold); }
+.hotel h3 { grid-column: 1 / -1; margin: 0; font: 700 1.1rem/1.3 var(--font-heading); }
+
+.rank { padding: 0 0.4rem; border-radius: 3px; background: var(--accent); font-size: 0.72rem; font-weight: 700; white-space: nowrap; }
+.wins .rank { background: var(--gold); color: var(--navy); }
+.out .rank { background: var(--alarm); color: white; }
+
+.outcome { display: grid; gap: 0.35rem; font-size: 0.8rem; line-height: 1.3; }
+.works { display: flex; gap: 0.25rem; align-items: center; color: var(--success); }
+.breach { margin: 0; color: var(--destructive); }
+
+@media screen and (max-width: 720px) {
+  .board { --controls-width: 0rem; --gutter: 0rem; border-inline: 0; }
+  .board :global(tr) { grid-template-columns: repeat(var(--hotels), minmax(0, 1fr)); }
+  .board :global(tr > :first-child) { position: static; grid-column: 1 / -1; box-shadow: none; }
+  .board :global(.controls) { position: sticky; left: 0; width: 100cqw; }
+  .board .corner { display: none; }
+}

@@ -1,0 +1,67 @@
+// The hotels in their columns. Each control sits beside the row that it changes.
+import icons { Icon }
+import ../rules/clock { length_text }
+import ../rules/comparison { Column }
+import ../state
+import ../wording { breach_text, cause_text }
+import ./row { Row }
+import ./scores { ScoreRows }
+
+pub view Board() {
+  <table class="board" aria-label="Hotels compared" style.--hotels="{state.columns.size}">
+    <thead>
+      <tr>
+        <th scope="col" class="corner">
+          <div class="controls">
+            <h2>"Hotels along the road"</h2>
+            <small>"Nearest to {state.plan.tour.first_day.place} first"</small>
+          </div>
+        </th>
+        for column in state.columns { <Heading column={column}/> }
+      </tr>
+    </thead>
+    <tbody>
+      <Row>
+        <h2>"Does it work?"</h2>
+        <small>"A hotel that doesn’t can never win, whatever its total."</small>
+        view cell(column) { <Outcome column={column}/> }
+      </Row>
+      <ScoreRows/>
+    </tbody>
+  </table>
+}
+
+view Heading(column: Column) {
+  hotel = column.hotel
+  drive = length_text(hotel.evening_drive)
+
+  <th scope="col" class="hotel" class.wins={column.wins()} class.out={not column.trial.works()}>
+    <h3>{hotel.name}</h3>
+    <span class="rank">
+      match column.rank {
+        none => "Out"
+        some(1) => "Best"
+        some(rank) => "No. {rank}"
+      }
+    </span>
+    <small>
+      if hotel.place.is_blank() { {drive} } else { "{hotel.place} · {drive}" }
+    </small>
+  </th>
+}
+
+view Outcome(column: Column) {
+  tour = state.plan.tour
+
+  <div class="outcome">
+    if column.trial.works() {
+      <strong class="works"><Icon name={icons.check}/>"Works"</strong>
+    }
+    for breach in column.trial.breaches() {
+      <p class="breach">
+        <strong>{breach_text(breach, tour)}</strong>
+        <small>{cause_text(breach, column.trial.days, tour)}</small>
+      </p>
+    }
+  </div>
+}

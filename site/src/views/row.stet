@@ -1,0 +1,12 @@
+import ../rules/comparison { Column }
+import ../state
+
+// One band of the board: its controls, and then a cell for each hotel.
+pub view Row(children: view(), cell: view(Column), ...tr) {
+  <tr ...>
+    <th scope="row"><div class="controls">children()</div></th>
+    for column in state.columns {
+      <td class.wins={column.wins()} class.out={not column.trial.works()}>cell(column)</td>
+    }
+  </tr>
+}

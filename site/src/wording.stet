@@ -1,0 +1,46 @@
+// Puts the rules' figures into words.
+import ./rules/checks { Reading }
+import ./rules/clock { length_text, minutes_a_day, time_text }
+import ./rules/schedule { Schedule, on_second_day }
+import ./rules/tour { Currency, Money, Tour }
+
+pub fn money_text(amount: Money, currency: Currency) -> Text {
+  whole = "{currency.symbol}{(amount.units / 100).with_commas()}"
+  if amount.units % 100 == 0 { whole } else { "{whole}.{(amount.units % 100).zero_pad(2)}" }
+}
+
+pub fn points_text(tenths: Int) -> Text { "{tenths / 10}.{tenths % 10}" }
+
+// A time of day, which names its day if that isn't the one that the reader expects.
+pub fn moment_text(moment: Int, expected_day: Int) -> Text {
+  day = moment.floor_div(minutes_a_day) + 1
+  if day == expected_day { time_text(moment) } else { "{time_text(moment)} (day {day})" }
+}
+
+pub fn breach_text(breach: Reading, tour: Tour) -> Text {
+  by = "by {breach.minutes_over()} min"
+  match breach.check {
+    :dinner => "Misses dinner {by}"
+    :booking => "Misses {tour.second_day.booking} {by}"
+    :first_driving => "Day 1 driving over {by}"
+    :first_duty => "Day 1 duty over {by}"
+    :second_driving => "Day 2 driving over {by}"
+    :second_duty => "Day 2 duty over {by}"
+  }
+}
+
+pub fn cause_text(breach: Reading, days: Schedule, tour: Tour) -> Text {
+  match breach.check {
+    :dinner => "Arrives {moment_text(breach.actual, 1)} for {time_text(breach.allowed)}."
+    :booking => {
+      hold_up = if days.leaves_hotel > on_second_day(tour.earliest_departure) {
+        "Rest ends {moment_text(days.rest_ends, 2)}"
+      } else {
+        "Can’t leave before {tour.earliest_departure}"
+      }
+
+      "{hold_up}, so arrives {moment_text(breach.actual, 2)} for {time_text(breach.allowed)}."
+    }
+    else => "{length_text(breach.actual)} against a limit of {length_text(breach.allowed)}."
+  }
+}
