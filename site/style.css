@@ -15,6 +15,9 @@
   --winner: light-dark(#fff5d6, #322d1b);
   --ruled-out: light-dark(#f8ece8, #2b1f1f);
   --alarm: #c8372d;
+  --traffic: #f08a24;
+  --night: light-dark(#1d3557, #243a63);
+  --dawn: light-dark(#b4c3dc, #41557c);
 }
 
 [data-measure="cost"] { --measure: light-dark(#2b8a6e, #4cb999); }

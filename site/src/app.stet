@@ -1,4 +1,5 @@
 // Compares hotels for a coach tour's overnight stop.
+import widgets/tooltips
 import ./views/board { Board }
 
 view Page() {
@@ -6,5 +7,6 @@ view Page() {
     <main>
       <Board/>
     </main>
+    <tooltips.Tooltips/>
   </div>
 }

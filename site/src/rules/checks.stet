@@ -20,6 +20,11 @@ pub data Trial { days: Schedule, readings: List<Reading> }
 
 pub fn Trial.works(self) -> Bool { @readings.all(reading => not reading.is_breach()) }
 
+// This is none for dinner at a hotel where none is booked.
+pub fn Trial.reading(self, check: Check) -> Reading? {
+  @readings.first_where(reading => reading.check == check)
+}
+
 pub fn Trial.breaches(self) -> List<Reading> {
   // A hotel is never ruled out without a reason of at least a minute.
   claim result.is_empty() == @works()

@@ -58,6 +58,8 @@ thead { position: sticky; top: 0; z-index: 4; }
 .wins .rank { background: var(--gold); color: var(--navy); }
 .out .rank { background: var(--alarm); color: white; }
 
+.beside-axis { margin-right: 2.5rem; }
+
 .outcome { display: grid; gap: 0.35rem; font-size: 0.8rem; line-height: 1.3; }
 .works { display: flex; gap: 0.25rem; align-items: center; color: var(--success); }
 .breach { margin: 0; color: var(--destructive); }
@@ -67,5 +69,6 @@ thead { position: sticky; top: 0; z-index: 4; }
   .board :global(tr) { grid-template-columns: repeat(var(--hotels), minmax(0, 1fr)); }
   .board :global(tr > :first-child) { position: static; grid-column: 1 / -1; box-shadow: none; }
   .board :global(.controls) { position: sticky; left: 0; width: 100cqw; }
+  .beside-axis { margin: 0; }
   .board .corner { display: none; }
 }

@@ -6,6 +6,7 @@ import ../state
 import ../wording { breach_text, cause_text }
 import ./row { Row }
 import ./scores { ScoreRows }
+import ./strip { Axis, Legend, Strip }
 
 pub view Board() {
   <table class="board" aria-label="Hotels compared" style.--hotels="{state.columns.size}">
@@ -21,6 +22,14 @@ pub view Board() {
       </tr>
     </thead>
     <tbody>
+      <Row>
+        <div class="beside-axis">
+          <h2>"The driver’s two days"</h2>
+          <Legend/>
+        </div>
+        <Axis/>
+        view cell(column) { <Strip trial={column.trial}/> }
+      </Row>
       <Row>
         <h2>"Does it work?"</h2>
         <small>"A hotel that doesn’t can never win, whatever its total."</small>

@@ -1,0 +1,30 @@
+import ./sample
+import ./schedule { plan_days }
+import ./tour { Hotel, Tour }
+import ./traffic { Traffic }
+
+test "a break falls where the stint runs out, even in traffic" {
+  jam = Traffic { delay: 30, period: :evening }
+  days = plan_days(sample.mull_tour, sample.usual_limits, sample.canal_house, jam)
+  evening = stretches(days, sample.usual_limits)[1..5].map(it => (it.activity, it.to - it.from))
+  expect evening == [(:driving, 250), (:traffic, 20), (:pause, 45), (:traffic, 10)]
+}
+
+test "the stretches agree with the schedule that's checked" (
+  tour: Tour,
+  limits: Limits,
+  hotel: Hotel,
+  traffic: Traffic,
+) {
+  days = plan_days(tour, limits, hotel, traffic)
+  all = stretches(days, limits)
+  expect all.sum(it => it.to - it.from) == days.duty_ends - days.duty_starts
+  expect time_spent(all, :driving) == hotel.evening_drive + hotel.morning_drive
+  expect time_spent(all, :traffic) == traffic.evening_delay() + traffic.morning_delay()
+  expect time_spent(all, :handling) == 2 * hotel.handling
+  expect time_spent(all, :rest) == limits.night_rest.minutes
+}
+
+fn time_spent(all: [Stretch], activity: Activity) -> Int {
+  all.filter(it => it.activity == activity).sum(it => it.to - it.from)
+}

@@ -1,0 +1,99 @@
+// The strip of both days, which runs down each column. All of them share one scale.
+import ../rules/checks { Check, Trial }
+import ../rules/clock { length_text, time_text }
+import ../rules/schedule { on_second_day }
+import ../rules/timeline { Activity, stretches }
+import ../state
+import ../wording { moment_text }
+
+// Each end of a strip keeps this many minutes free for that day's figures, even on a short day.
+const room_for_figures = 7 * 60
+const minutes_between_ticks = 3 * 60
+
+live tour = state.plan.tour
+live booking = on_second_day(@tour.second_day.booked_for)
+
+live start =
+  min(@tour.first_day.duty_starts.minutes, @tour.first_day.leaves.minutes - room_for_figures)
+
+live end = max(on_second_day(@tour.second_day.duty_ends), @booking + room_for_figures)
+
+fn percent_high(minutes: Int) -> F64 {
+  (10_000.0 * F64(minutes) / F64(@end - @start)).round() / 100.0
+}
+
+fn percent_down(moment: Int) -> F64 { percent_high(moment - @start) }
+
+pub view Strip(trial: Trial) {
+  days = trial.days
+
+  <div class="strip">
+    for i, stretch in stretches(days, state.plan.limits) key i {
+      <div
+        class="stretch"
+        data-activity={stretch.activity}
+        data-tip="{stretch.activity.label}, {time_text(stretch.from)} to {time_text(stretch.to)}"
+        style.top="{percent_down(stretch.from)}%"
+        style.height="{percent_high(stretch.to - stretch.from)}%"
+      ></div>
+    }
+    <Deadline trial={trial} check={:dinner} label="Dinner"/>
+    <dl class="figures first-day" aria-label="Day 1">
+      <Usage trial={trial} check={:first_driving} label="Driving"/>
+      <Usage trial={trial} check={:first_duty} label="Duty"/>
+    </dl>
+    <dl class="figures night" style.top="{percent_down(days.rest_ends)}%">
+      <div><dt>"Arrives"</dt><dd>{moment_text(days.reaches_hotel, 1)}</dd></div>
+      <div><dt>"Rest from"</dt><dd>{moment_text(days.rest_starts, 1)}</dd></div>
+      <div><dt>"Rest ends"</dt><dd>{moment_text(days.rest_ends, 2)}</dd></div>
+      <div><dt>"Leaves"</dt><dd>{moment_text(days.leaves_hotel, 2)}</dd></div>
+    </dl>
+    <Deadline trial={trial} check={:booking} label={@tour.second_day.booking}/>
+    <dl class="figures second-day" aria-label="Day 2">
+      <Usage trial={trial} check={:second_driving} label="Driving"/>
+      <Usage trial={trial} check={:second_duty} label="Duty"/>
+    </dl>
+  </div>
+}
+
+view Usage(trial: Trial, check: Check, label: Str) {
+  reading = trial.reading(check) else return
+
+  <div class.over={reading.is_breach()}>
+    <dt>{label}</dt>
+    <dd>{length_text(reading.actual)} <span>" / {length_text(reading.allowed)}"</span></dd>
+  </div>
+}
+
+view Deadline(trial: Trial, check: Check, label: Str) {
+  reading = trial.reading(check) else return
+
+  <div
+    class="deadline"
+    class.missed={reading.is_breach()}
+    data-check={check}
+    style.top="{percent_down(reading.allowed)}%"
+  >
+    <span>"{time_text(reading.allowed)} {label}"</span>
+  </div>
+}
+
+pub view Axis() {
+  <div class="axis" aria-hidden="true">
+    for tick in @start.ceil_div(minutes_between_ticks)..=@end / minutes_between_ticks {
+      moment = tick * minutes_between_ticks
+      is_midnight = moment % clock.minutes_a_day == 0
+      <span class.midnight={is_midnight} style.top="{percent_down(moment)}%">
+        if is_midnight { "Day {moment / clock.minutes_a_day + 1}" } else { {time_text(moment)} }
+      </span>
+    }
+  </div>
+}
+
+pub view Legend() {
+  <ul class="legend" aria-label="Key to the strips">
+    for activity in Activity.all {
+      <li><i data-activity={activity}></i>{activity.label}</li>
+    }
+  </ul>
+}
