@@ -2,6 +2,7 @@
 import ./rules/comparison { compare }
 import ./rules/sample
 import ./rules/scoring { Measure, Weight, Weights }
+import ./rules/traffic { Delay, Period }
 
 pub var plan = sample.plan()
 pub live columns = compare(@plan)
@@ -9,3 +10,7 @@ pub live columns = compare(@plan)
 pub fn set_weight(measure: Measure, weight: Weight) { @plan.weights.set(measure, weight) }
 
 pub fn set_weights(weights: Weights) { @plan.weights = weights }
+
+pub fn set_delay(delay: Delay) { @plan.traffic.delay = delay }
+
+pub fn set_period(period: Period) { @plan.traffic.period = period }

@@ -1,8 +1,11 @@
 // Puts the rules' figures into words.
-import ./rules/checks { Reading }
+import ./rules/checks { Check, Reading, try_hotel }
 import ./rules/clock { length_text, minutes_a_day, time_text }
+import ./rules/comparison { Column }
+import ./rules/plan { Plan }
 import ./rules/schedule { Schedule, on_second_day }
 import ./rules/tour { Currency, Money, Tour }
+import ./rules/traffic { Traffic, max_delay }
 
 pub fn money_text(amount: Money, currency: Currency) -> Text {
   whole = "{currency.symbol}{(amount.units / 100).with_commas()}"
@@ -42,5 +45,27 @@ pub fn cause_text(breach: Reading, days: Schedule, tour: Tour) -> Text {
       "{hold_up}, so arrives {moment_text(breach.actual, 2)} for {time_text(breach.allowed)}."
     }
     else => "{length_text(breach.actual)} against a limit of {length_text(breach.allowed)}."
+  }
+}
+
+// Says how much more delay a working hotel can take, and what goes wrong after that.
+pub fn margin_text(column: Column, plan: Plan) -> Text {
+  breaks_at = column.breaking_point else return "Can take any delay up to {max_delay} min."
+  trial =
+    try_hotel(plan.tour, plan.limits, column.hotel, Traffic { ..plan.traffic, delay: breaks_at })
+  trouble = trouble_text(trial.breaches()[0].check, plan.tour)
+  spare = breaks_at - 1 - plan.traffic.delay
+  if spare == 0 { return "One more minute, and it {trouble}." }
+  "Can take {spare} min more, and then {trouble}."
+}
+
+fn trouble_text(check: Check, tour: Tour) -> Text {
+  match check {
+    :dinner => "misses dinner"
+    :booking => "misses {tour.second_day.booking}"
+    :first_driving => "breaks day 1’s driving limit"
+    :first_duty => "breaks day 1’s duty limit"
+    :second_driving => "breaks day 2’s driving limit"
+    :second_duty => "breaks day 2’s duty limit"
   }
 }

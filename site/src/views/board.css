@@ -60,8 +60,9 @@ thead { position: sticky; top: 0; z-index: 4; }
 
 .beside-axis { margin-right: 2.5rem; }
 
-.outcome { display: grid; gap: 0.35rem; font-size: 0.8rem; line-height: 1.3; }
+.outcome { font-size: 0.8rem; line-height: 1.3; }
 .works { display: flex; gap: 0.25rem; align-items: center; color: var(--success); }
+.breach + .breach { margin-top: 0.35rem; }
 .breach { margin: 0; color: var(--destructive); }
 
 @media screen and (max-width: 720px) {

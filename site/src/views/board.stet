@@ -3,10 +3,11 @@ import icons { Icon }
 import ../rules/clock { length_text }
 import ../rules/comparison { Column }
 import ../state
-import ../wording { breach_text, cause_text }
+import ../wording { breach_text, cause_text, margin_text }
 import ./row { Row }
 import ./scores { ScoreRows }
 import ./strip { Axis, Legend, Strip }
+import ./tide { Tide, TideControls }
 
 pub view Board() {
   <table class="board" aria-label="Hotels compared" style.--hotels="{state.columns.size}">
@@ -31,9 +32,11 @@ pub view Board() {
         view cell(column) { <Strip trial={column.trial}/> }
       </Row>
       <Row>
-        <h2>"Does it work?"</h2>
-        <small>"A hotel that doesn’t can never win, whatever its total."</small>
-        view cell(column) { <Outcome column={column}/> }
+        <TideControls/>
+        view cell(column) {
+          <Tide column={column}/>
+          <Outcome column={column}/>
+        }
       </Row>
       <ScoreRows/>
     </tbody>
@@ -65,6 +68,7 @@ view Outcome(column: Column) {
   <div class="outcome">
     if column.trial.works() {
       <strong class="works"><Icon name={icons.check}/>"Works"</strong>
+      <small class="margin">{margin_text(column, state.plan)}</small>
     }
     for breach in column.trial.breaches() {
       <p class="breach">

@@ -2,7 +2,7 @@
 .segmented button { flex: 1; padding-inline: 0.25rem; }
 
 .weight { display: grid; grid-template-columns: 8.6rem 1fr 2rem; gap: 0.4rem; align-items: center; min-height: 2.1rem; }
-.weight input { width: 100%; min-width: 0; accent-color: var(--measure); }
+.weight input { width: 100%; min-width: 0; --primary: var(--measure); --ring: var(--measure); }
 .weight b { text-align: right; white-space: nowrap; }
 
 .measure::before {

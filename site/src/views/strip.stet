@@ -42,7 +42,7 @@ pub view Strip(trial: Trial) {
       <Usage trial={trial} check={:first_driving} label="Driving"/>
       <Usage trial={trial} check={:first_duty} label="Duty"/>
     </dl>
-    <dl class="figures night" style.top="{percent_down(days.rest_ends)}%">
+    <dl class="figures night" style.top="{percent_down(min(days.rest_ends, @booking))}%">
       <div><dt>"Arrives"</dt><dd>{moment_text(days.reaches_hotel, 1)}</dd></div>
       <div><dt>"Rest from"</dt><dd>{moment_text(days.rest_starts, 1)}</dd></div>
       <div><dt>"Rest ends"</dt><dd>{moment_text(days.rest_ends, 2)}</dd></div>

@@ -1,0 +1,96 @@
+// The traffic delay, drawn as a tide that rises across the columns. Each hotel is a pillar as tall
+// as the delay that it can take, so the shortest goes under first.
+import ../rules/comparison { Column }
+import ../rules/traffic { Period, max_delay }
+import ../state
+
+live delay = state.plan.traffic.delay
+
+fn percent_up(minutes: Int) -> F64 { (10_000.0 * F64(minutes) / F64(max_delay)).round() / 100.0 }
+
+pub view TideControls() {
+  <div class="tide-controls">
+    <div>
+      <h2>"Traffic delay"</h2>
+      <label class="delay">
+        <input
+          aria-label="Minutes of delay"
+          inputmode="numeric"
+          value={@delay}
+          on.change={state.set_delay(value)}
+        />
+        <span>
+          if state.plan.traffic.period == :both { "min on each drive" } else { "min" }
+        </span>
+      </label>
+      <div class="segmented" role="group" aria-label="Which drive is delayed">
+        for period in Period.all {
+          <button
+            class="small"
+            aria-pressed={state.plan.traffic.period == period}
+            on.click={state.set_period(period)}
+          >
+            {period.label}
+          </button>
+        }
+      </div>
+    </div>
+    <input
+      type="range"
+      aria-label="Traffic delay"
+      aria-orientation="vertical"
+      aria-valuetext="{@delay} minutes"
+      min="0"
+      max={max_delay}
+      value={@delay}
+      on.input={state.set_delay(value)}
+    />
+    <small>
+      <b>"Drag the orange line upward. "</b>
+      "Each pillar is as tall as the delay that its hotel can take. One that’s under can’t win."
+    </small>
+  </div>
+}
+
+pub view Tide(column: Column) {
+  var is_dragging = false
+
+  <div
+    class="tide"
+    on.pointerdown={
+      // A finger has to use the grip, since anywhere else it may be scrolling the page.
+      if event.button != 0 or event.touch { return }
+      @is_dragging = true
+      drag_to(event.y / event.height)
+    }
+    on.pointermove={if @is_dragging { drag_to(event.y / event.height) }}
+    on.pointerup={@is_dragging = false}
+    on.pointercancel={@is_dragging = false}
+  >
+    <Pillar column={column}/>
+    <div class="water" style.height="{percent_up(@delay)}%">
+      <i class="grip" on.pointerdown={@is_dragging = event.button == 0}></i>
+    </div>
+  </div>
+}
+
+fn drag_to(fraction_down: F64) {
+  state.set_delay(((1.0 - fraction_down) * F64(max_delay)).round().to_int_clamped(0, max_delay))
+}
+
+view Pillar(column: Column) {
+  (minutes, label) = match column.breaking_point {
+    none => (max_delay, "{max_delay}+ min")
+    some(0) => (0, "Fails with no delay")
+    some(breaks_at) => (breaks_at - 1, "{breaks_at - 1} min")
+  }
+
+  <div
+    class="pillar"
+    class.under={not column.trial.works()}
+    class.tall={minutes > max_delay * 3 / 4}
+    style.height="{percent_up(minutes)}%"
+  >
+    <span>{label}</span>
+  </div>
+}

@@ -1,0 +1,92 @@
+import test_tabs { BrowserTab, css, open_blank_tab, open_tab }
+
+with test_tabs
+
+fn ruled_out(tab: BrowserTab) -> Text { tab.texts(css(".out h3")).join(", ") }
+
+test "each pillar is as tall as the delay that its hotel can take" {
+  tab = open_tab("/")
+  expect tab.texts(css(".pillar"))
+    == ["110 min", "135 min", "50 min", "75 min", "65 min", "Fails with no delay"]
+  expect tab.attribute(css("td:nth-of-type(2) .pillar"), "style") == "height: 75%;"
+  expect tab.attribute(css("td:nth-of-type(2) .water"), "style") == "height: 8.33%;"
+  expect tab.texts(css(".margin"))[2] == "Can take 35 min more, and then misses dinner."
+
+  tab.click("Morning")
+  expect tab.texts(css(".pillar"))[0] == "20 min"
+  tab.click("Both")
+  expect tab.texts(css(".pillar"))[1] == "67 min"
+}
+
+test "as the delay rises, the hotels drop out in the order of their pillars" {
+  tab = open_tab("/")
+  tab.type("Traffic delay", "50")
+  expect ruled_out(tab) == "Canal House"
+  expect tab.texts(css(".margin"))[2] == "One more minute, and it misses dinner."
+
+  tab.type("Traffic delay", "51")
+  expect ruled_out(tab) == "Heron Lodge, Canal House"
+  expect tab.texts(css(".breach"))[0] == "Misses dinner by 1 min Arrives 20:01 for 20:00."
+  expect tab.texts(css(".wins h3")) == ["Seal Point"]
+
+  tab.type("Traffic delay", "76")
+  expect ruled_out(tab) == "Heron Lodge, Harbour Lights, Seal Point, Canal House"
+}
+
+test "a column gives every reason, with its minutes" {
+  tab = open_tab("/")
+  tab.type("Traffic delay", "90")
+  expect tab.texts(css("td:last-child .breach")) == [
+    "Day 1 driving over by 10 min 9h10 against a limit of 9h.",
+    "Day 1 duty over by 70 min 14h10 against a limit of 13h.",
+    "Misses Oban ferry by 145 min Rest ends 10:10, so arrives 11:45 for 09:20.",
+  ]
+}
+
+test "the rest isn't blamed when it's the passengers who can't leave sooner" {
+  tab = open_tab("/")
+  tab.click("Morning")
+  tab.type("Traffic delay", "30")
+  expect tab.texts(css(".breach"))[0]
+    == "Misses Oban ferry by 10 min Can’t leave before 07:00, so arrives 09:30 for 09:20."
+}
+
+test "a delay can be typed, unless it's out of range" {
+  tab = open_tab("/")
+  for text in ["40", "181", "-1", "soon"] {
+    tab.type("Minutes of delay", text)
+    tab.press("enter")
+    expect tab.value("Traffic delay") == "40"
+  }
+}
+
+test "the line follows a drag past the top, and stays where it's let go" {
+  tab = open_tab("/")
+  tab.resize(1440, 1000)
+  tide = css("td:nth-of-type(1) .tide")
+  tab.point_at(tide, 20, 100)
+  tab.pointer_down()
+  tab.point_at(tide, 20, -40)
+  expect tab.value("Traffic delay") == "180"
+  tab.point_at(tide, 20, 60)
+  tab.pointer_up()
+  tab.point_at(tide, 20, 10)
+  expect tab.value("Traffic delay") == "90"
+}
+
+test "a finger moves the line by its grip, and elsewhere leaves it alone" {
+  tab = open_blank_tab()
+  tab.add_touch_screen()
+  tab.resize(1440, 1400)
+  tab.visit("/")
+  tide = css("td:nth-of-type(1) .tide")
+  tab.finger_down(tide, 20, 20)
+  tab.finger_move(tide, 20, 24)
+  tab.finger_up()
+  expect tab.value("Traffic delay") == "15"
+
+  tab.finger_down(css("td:nth-of-type(1) .grip"), 20, 16)
+  tab.finger_move(tide, 150, 60)
+  tab.finger_up()
+  expect tab.value("Traffic delay") == "90"
+}
