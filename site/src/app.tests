@@ -12,3 +12,14 @@ test "the hotels stand in road order, and the one that's out says why" {
   expect tab.texts(css("td:last-child .breach"))
     == ["Misses Oban ferry by 25 min Rest ends 08:10, so arrives 09:45 for 09:20."]
 }
+
+test "the verdict names the winner, and the hotel that really does take over" {
+  tab = open_tab("/")
+  expect tab.texts(css(".verdict > *")) == [
+    "Stay at Heron Lodge",
+    "The rooms come to £3,120. It works with up to 50 min of delay, and after that Seal Point takes over.",
+  ]
+
+  tab.type("Traffic delay", "51")
+  expect tab.is_visible("Stay at Seal Point")
+}

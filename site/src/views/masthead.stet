@@ -1,0 +1,23 @@
+// The top of the page, with the tour and the answer.
+import icons { Icon }
+import ../state
+import ../verdict { verdict }
+
+pub view Masthead() {
+  live summary = verdict(state.plan, state.columns)
+  tour = state.plan.tour
+
+  <header class="masthead pinned">
+    <div class="tour">
+      <p class="product"><Icon name={icons.bus}/>"Overnight Stop Comparison"</p>
+      <h1>{tour.title}</h1>
+      <p class="route">
+        "{tour.passengers.with_noun("passenger", "passengers")} · {tour.first_day.place} → {tour.second_day.place}"
+      </p>
+    </div>
+    <div class="verdict" class.stuck={not state.columns.any(column => column.wins())} role="status">
+      <h2>{@summary.headline}</h2>
+      <p>{@summary.detail}</p>
+    </div>
+  </header>
+}
