@@ -1,4 +1,5 @@
 // Compares hotels for a coach tour's overnight stop.
+import widgets/toasts
 import widgets/tooltips
 import ./views/board { Board }
 import ./views/masthead { Masthead }
@@ -9,6 +10,7 @@ view Page() {
     <main>
       <Board/>
     </main>
+    <toasts.ToastList/>
     <tooltips.Tooltips/>
   </div>
 }

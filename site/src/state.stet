@@ -2,6 +2,7 @@
 import ./rules/comparison { compare }
 import ./rules/sample
 import ./rules/scoring { Measure, Weight, Weights }
+import ./rules/tour { Limits }
 import ./rules/traffic { Delay, Period }
 
 pub var plan = sample.plan()
@@ -14,3 +15,5 @@ pub fn set_weights(weights: Weights) { @plan.weights = weights }
 pub fn set_delay(delay: Delay) { @plan.traffic.delay = delay }
 
 pub fn set_period(period: Period) { @plan.traffic.period = period }
+
+pub fn set_limits(limits: Limits) { @plan.limits = limits }

@@ -4,6 +4,7 @@ import ../rules/clock { length_text }
 import ../rules/comparison { Column }
 import ../state
 import ../wording { breach_text, cause_text, margin_text }
+import ./limits { LimitFields }
 import ./row { Row }
 import ./scores { ScoreRows }
 import ./strip { Axis, Legend, Strip }
@@ -26,6 +27,7 @@ pub view Board() {
       <Row>
         <div class="beside-axis">
           <h2>"The driver’s two days"</h2>
+          <LimitFields/>
           <Legend/>
         </div>
         <Axis/>

@@ -9,6 +9,7 @@ input[type="range"] {
   width: 1.5rem;
   height: calc(var(--depth) + var(--thumb));
   margin: 0 -0.5rem 0 0;
+  overflow: visible;
   writing-mode: vertical-lr;
   direction: rtl;
   background: linear-gradient(var(--input) 0 0) center / 3px var(--depth) no-repeat;

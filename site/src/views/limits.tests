@@ -1,0 +1,54 @@
+import test_tabs { BrowserTab, css, open_tab }
+
+with test_tabs
+
+fn enter(tab: BrowserTab, field: Str, text: Str) {
+  tab.type(field, text)
+  tab.press("enter")
+}
+
+test "a shorter rest lets the far hotel catch the ferry and win" {
+  tab = open_tab("/")
+  enter(tab, "Least rest at night h", "10:36")
+  expect tab.texts(css(".breach strong")) == ["Misses Oban ferry by 1 min"]
+  enter(tab, "Least rest at night h", "10h35")
+  expect tab.value("Least rest at night h") == "10:35"
+  expect tab.is_visible("Stay at Canal House")
+}
+
+test "tighter limits on driving and duty apply to both days" {
+  tab = open_tab("/")
+  enter(tab, "Most driving a day h", "4:45")
+  enter(tab, "Most duty a day h", "9")
+  expect tab.texts(css("td:nth-of-type(1) .breach strong")) == [
+    "Day 1 driving over by 20 min",
+    "Day 1 duty over by 25 min",
+    "Day 2 driving over by 15 min",
+    "Day 2 duty over by 120 min",
+  ]
+
+  expect tab.count(css("td:nth-of-type(1) .over")) == 4
+  expect tab.is_visible("No hotel works")
+}
+
+test "the planner's own breaks are added to the drive" {
+  tab = open_tab("/")
+  enter(tab, "Break after driving h", "2")
+  enter(tab, "Length of a break min", "40")
+  expect tab.texts(css(".breach"))[0] == "Misses dinner by 5 min Arrives 20:05 for 20:00."
+}
+
+test "a limit that can't be read is turned down, and the old one stands" {
+  tab = open_tab("/")
+  before = tab.texts(css(".strip"))
+  for text in ["", "0", "25", "4.30"] {
+    tab.type("Break after driving h", text)
+    tab.focus("Most duty a day h")
+    expect tab.value("Break after driving h") == "4:30"
+    expect tab.texts(css(".strip")) == before
+  }
+
+  expect tab.is_visible(
+    "“Break after driving” wasn’t changed. Enter from 0:15 to 24 hours, such as 4:30."
+  )
+}
