@@ -1,11 +1,33 @@
 // Compares hotels for a coach tour's overnight stop.
+import widgets/shortcuts { Command }
 import widgets/toasts
 import widgets/tooltips
+import ./state
 import ./views/board { Board }
 import ./views/masthead { Masthead }
 
+type Shortcut = undo | redo
+
+const commands = [
+  Command { id: Shortcut.undo, label: "Undo", keys: "mod+z" },
+  Command { id: Shortcut.redo, label: "Redo", keys: "mod+shift+z" },
+]
+
 view Page() {
-  <div class="app">
+  var listener = shortcuts.Listener()
+
+  <div
+    class="app"
+    on.keydown={match @listener.press(event, commands) else return {
+      :undo => state.undo()
+      :redo => state.redo()
+    }}
+  >
+    if state.is_unreadable {
+      <p class="alert warning pinned" role="alert">
+        "Your saved tour couldn’t be read, so this is the sample."
+      </p>
+    }
     <Masthead/>
     <main>
       <Board/>

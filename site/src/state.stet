@@ -1,19 +1,62 @@
-// The plan that's open. Other files can change it only by calling the functions here.
+// The plan that's open, which is saved in the browser. Other files can change it only by calling
+// the functions here.
+import storage
+import extra/undo { History }
 import ./rules/comparison { compare }
+import ./rules/plan { Plan }
 import ./rules/sample
 import ./rules/scoring { Measure, Weight, Weights }
 import ./rules/tour { Limits }
 import ./rules/traffic { Delay, Period }
 
-pub var plan = sample.plan()
+type Slider = delay | weight(Measure)
+
+// Undo would erase another tab's work, so a change from there ends the history.
+live store = storage.slot("plan", sample.plan(), on.outside_change: forget_history())
+var history = History<Plan>.new(max_steps: 200)
+var last_slider: Slider? = none
+
+pub live plan = @store.value
 pub live columns = compare(@plan)
+pub live is_unreadable = @store.is_unreadable
+pub live can_undo = @history.can_undo()
+pub live can_redo = @history.can_redo()
 
-pub fn set_weight(measure: Measure, weight: Weight) { @plan.weights.set(measure, weight) }
+// A run of moves of one slider is a single step for Undo.
+fn change(make_change: fn(edit Plan), slider: Slider? = none) {
+  var changed = copy @plan
+  make_change(edit changed)
+  if changed == @plan { return }
+  if slider is none or slider != @last_slider { @history.record(@plan) }
+  @last_slider = slider
+  @store.set(changed)
+}
 
-pub fn set_weights(weights: Weights) { @plan.weights = weights }
+fn forget_history() {
+  @history.clear()
+  @last_slider = none
+}
 
-pub fn set_delay(delay: Delay) { @plan.traffic.delay = delay }
+pub fn undo() {
+  var earlier = copy @plan
+  if @history.undo(edit earlier) { @store.set(earlier) }
+  @last_slider = none
+}
 
-pub fn set_period(period: Period) { @plan.traffic.period = period }
+pub fn redo() {
+  var later = copy @plan
+  if @history.redo(edit later) { @store.set(later) }
+  @last_slider = none
+}
 
-pub fn set_limits(limits: Limits) { @plan.limits = limits }
+pub fn set_weight(measure: Measure, weight: Weight) {
+  change(it => it.weights.set(measure, weight), slider: :weight(measure))
+}
+
+pub fn set_weights(weights: Weights) { change(it => it.weights = weights) }
+
+pub fn set_delay(delay: Delay) { change(it => it.traffic.delay = delay, slider: :delay) }
+
+pub fn set_period(period: Period) { change(it => it.traffic.period = period) }
+
+pub fn set_limits(limits: Limits) { change(it => it.limits = limits) }

@@ -2,6 +2,7 @@
 import icons { Icon }
 import ../state
 import ../verdict { verdict }
+import ./toolbar { Toolbar }
 
 pub view Masthead() {
   live summary = verdict(state.plan, state.columns)
@@ -19,5 +20,6 @@ pub view Masthead() {
       <h2>{@summary.headline}</h2>
       <p>{@summary.detail}</p>
     </div>
+    <Toolbar/>
   </header>
 }
