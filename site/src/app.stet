@@ -4,6 +4,7 @@ import widgets/toasts
 import widgets/tooltips
 import ./state
 import ./views/board { Board }
+import ./views/dialogs { OpenDialog }
 import ./views/masthead { Masthead }
 
 type Shortcut = undo | redo
@@ -32,6 +33,7 @@ view Page() {
     <main>
       <Board/>
     </main>
+    <OpenDialog/>
     <toasts.ToastList/>
     <tooltips.Tooltips/>
   </div>

@@ -6,7 +6,7 @@ import ./rules/comparison { compare }
 import ./rules/plan { Plan }
 import ./rules/sample
 import ./rules/scoring { Measure, Weight, Weights }
-import ./rules/tour { Limits }
+import ./rules/tour { Hotel, Limits }
 import ./rules/traffic { Delay, Period }
 
 type Slider = delay | weight(Measure)
@@ -60,3 +60,7 @@ pub fn set_delay(delay: Delay) { change(it => it.traffic.delay = delay, slider: 
 pub fn set_period(period: Period) { change(it => it.traffic.period = period) }
 
 pub fn set_limits(limits: Limits) { change(it => it.limits = limits) }
+
+pub fn set_hotel(id: Str, hotel: Hotel) { change(it => it.hotels[id] = hotel) }
+
+pub fn remove_hotel(id: Str) { change(it => it.hotels.retain((other, _) => other != id)) }

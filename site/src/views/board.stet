@@ -4,6 +4,7 @@ import ../rules/clock { length_text }
 import ../rules/comparison { Column }
 import ../state
 import ../wording { breach_text, cause_text, margin_text }
+import ./dialogs
 import ./limits { LimitFields }
 import ./row { Row }
 import ./scores { ScoreRows }
@@ -50,7 +51,17 @@ view Heading(column: Column) {
   drive = length_text(hotel.evening_drive)
 
   <th scope="col" class="hotel" class.wins={column.wins()} class.out={not column.trial.works()}>
-    <h3>{hotel.name}</h3>
+    <div class="name">
+      <h3>{hotel.name}</h3>
+      <button
+        class="ghost icon small screen-only"
+        aria-label="Edit {hotel.name}"
+        data-tip="Edit or remove"
+        on.click={dialogs.open(:hotel(column.id))}
+      >
+        <Icon name={icons.pencil}/>
+      </button>
+    </div>
     <span class="rank">
       match column.rank {
         none => "Out"

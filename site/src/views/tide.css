@@ -17,7 +17,7 @@ input[type="range"] {
 }
 
 input::-webkit-slider-runnable-track { width: var(--thumb); height: 100%; background: none; }
-input::-webkit-slider-thumb { margin: 0; background: var(--traffic); box-shadow: none; }
+input::-webkit-slider-thumb { margin: 0; border-image: none; background: var(--traffic); box-shadow: none; }
 input::-moz-range-track, input::-moz-range-progress { background: none; }
 input::-moz-range-thumb { background: var(--traffic); }
 

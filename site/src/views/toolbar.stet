@@ -1,5 +1,6 @@
 import icons { Icon }
 import ../state
+import ./dialogs
 
 pub view Toolbar() {
   <div class="toolbar screen-only">
@@ -21,5 +22,6 @@ pub view Toolbar() {
     >
       <Icon name={icons.redo_2}/>
     </button>
+    <button on.click={dialogs.add_hotel()}><Icon name={icons.plus}/>"Add hotel"</button>
   </div>
 }

@@ -1,0 +1,19 @@
+// Which dialog is open. It's drawn apart from the board, so it outlasts the column that opened it.
+import page
+import ./hotel_form { HotelForm }
+
+pub type Subject = hotel(id: Text)
+
+var subject: Subject? = none
+
+pub fn open(wanted: Subject) { @subject = wanted }
+
+pub fn add_hotel() { open(:hotel(page.uuid())) }
+
+pub view OpenDialog() {
+  shown = @subject else return
+
+  match shown {
+    :hotel(id) => <HotelForm id={id} on.close={@subject = none}/>
+  }
+}

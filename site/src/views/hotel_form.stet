@@ -1,0 +1,98 @@
+import calls
+import editing { Draft }
+import form_state
+import widgets/dialog
+import widgets/toasts
+import ../rules/tour { Hotel, Luggage, Parking }
+import ../state
+import ./field { Field }
+
+// Edits the hotel that has this id, or adds one if there's none.
+pub view HotelForm(id: Str, on.close) {
+  live saved: Hotel? = state.plan.hotels.get(id)
+
+  // If another tab removes the hotel, the form keeps what it had, and saving brings it back.
+  var as_opened: Hotel? = @saved
+  live edited = if @saved is none { @as_opened } else { @saved }
+
+  // A new hotel's draft is switched on, so that saving it untouched shows what's missing.
+  var draft = Draft.of(@edited).preset((edit new) => new.switch(true))
+
+  fn save(hotel: calls.Edit<Hotel?>) {
+    state.set_hotel(id, form_state.typed(hotel) else return)
+    on.close()
+  }
+
+  title = if @saved is some(hotel) { "Edit {hotel.name}" } else { "Add a hotel" }
+
+  // Unlike a plain Dialog, this one doesn't lose a half-filled form to a click outside it.
+  <dialog.AlertDialog class="roomy" aria-label={title} on.close={on.close()}>
+    <form edits={edit @draft} key={id} on.submit={save(form)}>
+      <h2>{title}</h2>
+      <div class="fields">
+        <Field label="Name"><input value={edit @draft.name} maxlength="60"/></Field>
+        <Field label="Town or village"><input value={edit @draft.place} maxlength="60"/></Field>
+      </div>
+      <h3>"Times, in minutes on clear roads"</h3>
+      <div class="fields">
+        <Field label="Drive from {state.plan.tour.first_day.place}">
+          <input inputmode="numeric" value={edit @draft.evening_drive}/>
+        </Field>
+        <Field label="Drive to {state.plan.tour.second_day.booking}">
+          <input inputmode="numeric" value={edit @draft.morning_drive}/>
+        </Field>
+        <Field label="Bags and parking, each way">
+          <input inputmode="numeric" value={edit @draft.handling}/>
+        </Field>
+        <Field label="Dinner time, if it’s booked">
+          <input type="time" value={edit @draft.dinner}/>
+        </Field>
+      </div>
+      <h3>"What it’s scored on"</h3>
+      <div class="fields">
+        <Field label="Room cost per passenger ({state.plan.tour.currency.symbol})">
+          <input inputmode="decimal" value={edit @draft.price}/>
+        </Field>
+        <Field label="Walk from coach to door (m)">
+          <input inputmode="numeric" value={edit @draft.walk}/>
+        </Field>
+        <Field label="Coach parking">
+          <select value={edit @draft.parking}>
+            for choice in Parking.all { <option value={choice.name}>{choice.label}</option> }
+          </select>
+        </Field>
+        <Field label="Luggage handling">
+          <select value={edit @draft.luggage}>
+            for choice in Luggage.all { <option value={choice.name}>{choice.label}</option> }
+          </select>
+        </Field>
+      </div>
+      <footer>
+        if @saved is some(hotel) {
+          <button
+            type="button"
+            class="ghost danger"
+            on.click={
+              remove(id, hotel)
+              on.close()
+            }
+          >
+            "Remove"
+          </button>
+        }
+        <button type="button" class="end" on.click={on.close()}>"Cancel"</button>
+        <button class="primary">"Save"</button>
+      </footer>
+    </form>
+  </dialog.AlertDialog>
+}
+
+action remove(id: Text, hotel: Hotel) {
+  overlap if running
+
+  state.remove_hotel(id)
+  is_wanted = await toasts.show_with_button("Removed {hotel.name}.", "Put it back")
+
+  // Undo may have brought it back already, and it may have been edited since.
+  if is_wanted and not state.plan.hotels.has(id) { state.set_hotel(id, hotel) }
+}
