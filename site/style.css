@@ -45,4 +45,5 @@ dialog.roomy h2 { font-size: 1.4rem; }
 dialog.roomy h3 { margin: 0.25rem 0 -0.4rem; color: var(--primary-text); font: 700 0.75rem var(--font-sans); letter-spacing: 0.06em; text-transform: uppercase; }
 
 .fields { display: grid; grid-template-columns: repeat(auto-fit, minmax(min(var(--field-width, 14rem), 100%), 1fr)); gap: 0.65rem 1rem; align-items: start; }
+.fields.thirds { --field-width: 10.5rem; }
 .fields :is(input, select) { width: 100%; }

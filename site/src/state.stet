@@ -6,7 +6,7 @@ import ./rules/comparison { compare }
 import ./rules/plan { Plan }
 import ./rules/sample
 import ./rules/scoring { Measure, Weight, Weights }
-import ./rules/tour { Hotel, Limits }
+import ./rules/tour { Hotel, Limits, Tour }
 import ./rules/traffic { Delay, Period }
 
 type Slider = delay | weight(Measure)
@@ -64,3 +64,5 @@ pub fn set_limits(limits: Limits) { change(it => it.limits = limits) }
 pub fn set_hotel(id: Str, hotel: Hotel) { change(it => it.hotels[id] = hotel) }
 
 pub fn remove_hotel(id: Str) { change(it => it.hotels.retain((other, _) => other != id)) }
+
+pub fn set_tour(tour: Tour) { change(it => it.tour = tour) }

@@ -14,7 +14,7 @@ pub ClockTime is Shown {
 }
 
 pub ClockTime is FromText {
-  misfit = "Enter a time such as 16:30."
+  misfit = "must be a time such as 16:30"
 
   fn read(text: Str) -> ClockTime? {
     (hours, some(rest)) = text.cut(':') else return none
@@ -31,7 +31,7 @@ pub Hours is Shown {
 }
 
 pub Hours is FromText {
-  misfit = "Enter up to 24 hours, such as 9 or 4:30."
+  misfit = "must be up to 24 hours, such as 3 or 4:30"
 
   // A decimal point is refused, since 4.30 could mean either 4:30 or 4:18.
   fn read(text: Str) -> Hours? {

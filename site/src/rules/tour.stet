@@ -16,7 +16,7 @@ pub table Currency | symbol: Str | label: Str {
 // Day 1, up to the moment when the coach leaves for the hotel.
 pub data FirstDay { place: Name, duty_starts: ClockTime, leaves: ClockTime, driving: Hours }
   where duty_starts.minutes + driving.minutes <= leaves.minutes,
-    "Day 1's driving has to fit between the start of duty and leaving for the hotel."
+    "Day 1’s driving has to fit between the start of duty and leaving for the hotel."
 
 // Day 2, from the booking that the coach has to reach in the morning.
 pub data SecondDay {
@@ -27,7 +27,7 @@ pub data SecondDay {
   driving: Hours,
 }
   where booked_for.minutes + driving.minutes <= duty_ends.minutes,
-    "Day 2's driving has to fit between the booking and the end of duty."
+    "Day 2’s driving has to fit between the booking and the end of duty."
 
 pub data Tour {
   title: Name,

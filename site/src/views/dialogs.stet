@@ -1,8 +1,9 @@
 // Which dialog is open. It's drawn apart from the board, so it outlasts the column that opened it.
 import page
 import ./hotel_form { HotelForm }
+import ./tour_form { TourForm }
 
-pub type Subject = hotel(id: Text)
+pub type Subject = tour | hotel(id: Text)
 
 var subject: Subject? = none
 
@@ -14,6 +15,7 @@ pub view OpenDialog() {
   shown = @subject else return
 
   match shown {
+    :tour => <TourForm on.close={@subject = none}/>
     :hotel(id) => <HotelForm id={id} on.close={@subject = none}/>
   }
 }

@@ -22,6 +22,7 @@ pub view Toolbar() {
     >
       <Icon name={icons.redo_2}/>
     </button>
+    <button on.click={dialogs.open(:tour)}><Icon name={icons.calendar_clock}/>"Edit tour"</button>
     <button on.click={dialogs.add_hotel()}><Icon name={icons.plus}/>"Add hotel"</button>
   </div>
 }

@@ -1,0 +1,73 @@
+import calls
+import editing { Draft }
+import form_state
+import widgets/dialog
+import ../rules/tour { Currency, Tour }
+import ../state
+import ./field { Field }
+
+pub view TourForm(on.close) {
+  var draft = Draft.of(state.plan.tour)
+
+  fn save(change: calls.Edit<Tour>) {
+    state.set_tour(form_state.typed(change))
+    on.close()
+  }
+
+  <dialog.AlertDialog class="roomy" aria-label="The two fixed days" on.close={on.close()}>
+    <form edits={edit @draft} key="tour" on.submit={save(form)}>
+      <h2>"The two fixed days"</h2>
+      <div class="fields thirds">
+        <Field label="Tour"><input value={edit @draft.title} maxlength="60"/></Field>
+        <Field label="Passengers">
+          <input inputmode="numeric" value={edit @draft.passengers}/>
+        </Field>
+        <Field label="Prices are in">
+          <select value={edit @draft.currency}>
+            for choice in Currency.all { <option value={choice.name}>{choice.label}</option> }
+          </select>
+        </Field>
+      </div>
+      <h3>"Day 1"</h3>
+      <div class="fields">
+        <Field label="Last sight of the day">
+          <input value={edit @draft.first_day.place} maxlength="60"/>
+        </Field>
+        <Field label="Driver’s duty starts">
+          <input type="time" value={edit @draft.first_day.duty_starts}/>
+        </Field>
+        <Field label="Coach leaves for the hotel">
+          <input type="time" value={edit @draft.first_day.leaves}/>
+        </Field>
+        <Field label="Driving done by then (h:mm)">
+          <input value={edit @draft.first_day.driving}/>
+        </Field>
+      </div>
+      <h3>"Day 2"</h3>
+      <div class="fields thirds">
+        <Field label="Group can leave from">
+          <input type="time" value={edit @draft.earliest_departure}/>
+        </Field>
+        <Field label="Morning booking">
+          <input value={edit @draft.second_day.booking} maxlength="60"/>
+        </Field>
+        <Field label="Must be there by">
+          <input type="time" value={edit @draft.second_day.booked_for}/>
+        </Field>
+        <Field label="Sights after it">
+          <input value={edit @draft.second_day.place} maxlength="60"/>
+        </Field>
+        <Field label="Driving after it (h:mm)">
+          <input value={edit @draft.second_day.driving}/>
+        </Field>
+        <Field label="Driver’s duty ends">
+          <input type="time" value={edit @draft.second_day.duty_ends}/>
+        </Field>
+      </div>
+      <footer>
+        <button type="button" class="end" on.click={on.close()}>"Cancel"</button>
+        <button class="primary">"Save"</button>
+      </footer>
+    </form>
+  </dialog.AlertDialog>
+}

@@ -1,0 +1,53 @@
+import test_tabs { css, open_tab }
+
+with test_tabs
+
+test "every field of the tour reaches the board" {
+  tab = open_tab("/")
+  tab.click("Edit tour")
+  entries = [
+    ("Tour", "West coast"),
+    ("Passengers", "31"),
+    ("Prices are in", "Euros"),
+    ("Last sight of the day", "Cashel"),
+    ("Driver’s duty starts", "08:00"),
+    ("Coach leaves for the hotel", "15:00"),
+    ("Driving done by then (h:mm)", "2"),
+    ("Group can leave from", "08:10"),
+    ("Morning booking", "the boat"),
+    ("Must be there by", "10:00"),
+    ("Sights after it", "Aran"),
+    ("Driving after it (h:mm)", "1:15"),
+    ("Driver’s duty ends", "17:00"),
+  ]
+
+  for (field, text) in entries { tab.type(field, text) }
+  tab.click("Save")
+  expect tab.texts(css("h1, .route")) == ["West coast", "31 passengers · Cashel → Aran"]
+  expect tab.is_visible("€62 each · €1,922")
+  expect tab.texts(css("td:nth-of-type(1) :is(.figures, .breach)")) == [
+    "Driving 3h35 / 9h Duty 8h55 / 13h",
+    "Arrives 16:35 Rest from 16:55 Rest ends 03:55 Leaves 08:10",
+    "Driving 3h15 / 9h Duty 9h10 / 13h",
+    "Misses the boat by 10 min Can’t leave before 08:10, so arrives 10:10 for 10:00.",
+  ]
+}
+
+test "a day that can't happen is refused, with the reason" {
+  tab = open_tab("/")
+  tab.click("Edit tour")
+  tab.type("Coach leaves for the hotel", "04:30")
+  tab.click("Save")
+  expect tab.has_text(css("dialog"), "Day 1’s driving has to fit")
+
+  tab.type("Coach leaves for the hotel", "16:30")
+  tab.type("Driving after it (h:mm)", "1.5")
+  tab.click("Save")
+  expect tab.texts(css(".field-error")) == ["This must be up to 24 hours, such as 3 or 4:30."]
+
+  tab.type("Driving after it (h:mm)", "9")
+  tab.click("Save")
+  expect tab.has_text(css("dialog"), "Day 2’s driving has to fit")
+  tab.click("Cancel")
+  expect tab.is_disabled("Undo")
+}
