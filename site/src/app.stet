@@ -6,6 +6,7 @@ import ./state
 import ./views/board { Board }
 import ./views/dialogs { OpenDialog }
 import ./views/masthead { Masthead }
+import ./views/method { Method }
 
 type Shortcut = undo | redo
 
@@ -32,6 +33,7 @@ view Page() {
     <Masthead/>
     <main>
       <Board/>
+      <Method/>
     </main>
     <OpenDialog/>
     <toasts.ToastList/>

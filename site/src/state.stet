@@ -5,7 +5,7 @@ import extra/undo { History }
 import ./rules/comparison { compare }
 import ./rules/plan { Plan }
 import ./rules/sample
-import ./rules/scoring { Measure, Weight, Weights }
+import ./rules/scoring { Measure, Scales, Weight, Weights }
 import ./rules/tour { Hotel, Limits, Tour }
 import ./rules/traffic { Delay, Period }
 
@@ -66,3 +66,5 @@ pub fn set_hotel(id: Str, hotel: Hotel) { change(it => it.hotels[id] = hotel) }
 pub fn remove_hotel(id: Str) { change(it => it.hotels.retain((other, _) => other != id)) }
 
 pub fn set_tour(tour: Tour) { change(it => it.tour = tour) }
+
+pub fn set_scales(scales: Scales) { change(it => it.scales = scales) }

@@ -52,7 +52,7 @@ pub data Limits {
 
 pub table Parking | label: Str {
   reserved_bay    | "Reserved bay"
-  on_site         | "On site, if free"
+  on_site         | "On site, no bay held"
   coach_park      | "Town coach park"
   street          | "On the street"
 }

@@ -1,9 +1,10 @@
 // Which dialog is open. It's drawn apart from the board, so it outlasts the column that opened it.
 import page
 import ./hotel_form { HotelForm }
+import ./scales_form { ScalesForm }
 import ./tour_form { TourForm }
 
-pub type Subject = tour | hotel(id: Text)
+pub type Subject = tour | scales | hotel(id: Text)
 
 var subject: Subject? = none
 
@@ -16,6 +17,7 @@ pub view OpenDialog() {
 
   match shown {
     :tour => <TourForm on.close={@subject = none}/>
+    :scales => <ScalesForm on.close={@subject = none}/>
     :hotel(id) => <HotelForm id={id} on.close={@subject = none}/>
   }
 }

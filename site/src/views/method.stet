@@ -1,0 +1,56 @@
+// Explains where the marks and the times come from.
+import ../rules/scoring { Measure, luggage_mark, parking_mark }
+import ../rules/tour { Luggage, Parking }
+import ../state
+import ../wording { money_text }
+import ./dialogs
+
+pub view Method() {
+  <div class="method pinned">
+    <section>
+      <h2>"How the marks are given"</h2>
+      <p>
+        "Each measure gets a mark out of 10. Mark × weight gives its points, and the points add up "
+        "to the total. The scales don’t depend on which other hotels you list."
+      </p>
+      <ul class="scales">
+        for measure in Measure.all {
+          <li data-measure={measure}><b>"{measure.label}. "</b>{scale_text(measure)}</li>
+        }
+      </ul>
+      <button class="small screen-only" on.click={dialogs.open(:scales)}>
+        "Change the price and walk scales"
+      </button>
+    </section>
+    <section>
+      <h2>"How the times are worked out"</h2>
+      <ul>
+        <li>"Rest starts once the bags are off and the coach is parked. It’s never cut short."</li>
+        <li>
+          "The coach leaves just in time for the booking, allowing for any morning delay, but not "
+          "before the driver and the group are ready."
+        </li>
+        <li>
+          "Time in traffic counts as driving. Breaks are added to the drives to and from the hotel, "
+          "and the driver is taken to start each of those fresh."
+        </li>
+        <li>
+          "Only the limits that you enter are checked. Weekly hours, and breaks during the "
+          "sightseeing, are yours to check."
+        </li>
+      </ul>
+    </section>
+  </div>
+}
+
+fn scale_text(measure: Measure) -> Text {
+  scales = state.plan.scales
+  good_price = money_text(scales.good_price, state.plan.tour.currency)
+  worst_price = money_text(scales.worst_price, state.plan.tour.currency)
+  match measure {
+    :cost => "10 at {good_price} a passenger, falling evenly to 0 at {worst_price}."
+    :parking => Parking.all.map(it => "{it.label}: {parking_mark(it) / 10}.").join(" ")
+    :luggage => Luggage.all.map(it => "{it.label}: {luggage_mark(it) / 10}.").join(" ")
+    :walk => "10 at the door, falling evenly to 0 at {scales.worst_walk.with_commas()} m."
+  }
+}

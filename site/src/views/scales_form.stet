@@ -1,0 +1,37 @@
+import calls
+import editing { Draft }
+import form_state
+import widgets/dialog
+import ../rules/scoring { Scales }
+import ../state
+import ./field { Field }
+
+pub view ScalesForm(on.close) {
+  var draft = Draft.of(state.plan.scales)
+
+  fn save(change: calls.Edit<Scales>) {
+    state.set_scales(form_state.typed(change))
+    on.close()
+  }
+
+  <dialog.AlertDialog class="roomy" aria-label="Scales" on.close={on.close()}>
+    <form edits={edit @draft} key="scales" on.submit={save(form)}>
+      <h2>"What’s cheap, dear and too far?"</h2>
+      <div class="fields thirds">
+        <Field label="Price that gets 10">
+          <input inputmode="decimal" value={edit @draft.good_price}/>
+        </Field>
+        <Field label="Price that gets 0">
+          <input inputmode="decimal" value={edit @draft.worst_price}/>
+        </Field>
+        <Field label="Walk that gets 0 (m)">
+          <input inputmode="numeric" value={edit @draft.worst_walk}/>
+        </Field>
+      </div>
+      <footer>
+        <button type="button" class="end" on.click={on.close()}>"Cancel"</button>
+        <button class="primary">"Save"</button>
+      </footer>
+    </form>
+  </dialog.AlertDialog>
+}
