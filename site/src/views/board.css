@@ -53,8 +53,9 @@ thead { position: sticky; top: 0; z-index: 4; }
 .hotel { display: grid; grid-template-columns: auto 1fr; gap: 0.2rem 0.4rem; align-content: space-between; align-items: center; }
 .hotel.wins { box-shadow: inset 0 3px var(--gold); }
 .name { display: flex; grid-column: 1 / -1; justify-content: space-between; }
-.name button { flex: none; margin: -0.2rem -0.45rem -0.2rem 0; color: var(--muted-foreground); }
+.name > button { flex: none; margin: -0.2rem -0.45rem -0.2rem 0; color: var(--muted-foreground); }
 .name h3 { margin: 0; font: 700 1.1rem/1.3 var(--font-heading); }
+h3 button { color: inherit; font: inherit; text-align: left; text-decoration: underline dotted var(--input) 1px; white-space: normal; }
 
 .rank { padding: 0 0.4rem; border-radius: 3px; background: var(--accent); font-size: 0.72rem; font-weight: 700; white-space: nowrap; }
 .wins .rank { background: var(--gold); color: var(--navy); }

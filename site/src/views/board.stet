@@ -52,7 +52,16 @@ view Heading(column: Column) {
 
   <th scope="col" class="hotel" class.wins={column.wins()} class.out={not column.trial.works()}>
     <div class="name">
-      <h3>{hotel.name}</h3>
+      <h3>
+        <button
+          class="link"
+          aria-label="Timetable for {hotel.name}"
+          data-tip="See the full timetable"
+          on.click={dialogs.open(:timetable(column.id))}
+        >
+          {hotel.name}
+        </button>
+      </h3>
       <button
         class="ghost icon small screen-only"
         aria-label="Edit {hotel.name}"

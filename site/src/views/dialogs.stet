@@ -1,10 +1,13 @@
 // Which dialog is open. It's drawn apart from the board, so it outlasts the column that opened it.
 import page
+import widgets/dialog
+import ../state
 import ./hotel_form { HotelForm }
 import ./scales_form { ScalesForm }
+import ./timetable { Timetable }
 import ./tour_form { TourForm }
 
-pub type Subject = tour | scales | hotel(id: Text)
+pub type Subject = tour | scales | hotel(id: Text) | timetable(id: Text)
 
 var subject: Subject? = none
 
@@ -19,5 +22,13 @@ pub view OpenDialog() {
     :tour => <TourForm on.close={@subject = none}/>
     :scales => <ScalesForm on.close={@subject = none}/>
     :hotel(id) => <HotelForm id={id} on.close={@subject = none}/>
+    :timetable(id) => if state.columns.first_where(it => it.id == id) is some(column) {
+      <Timetable column={column} on.close={@subject = none}/>
+    } else {
+      <dialog.Dialog aria-label="Timetable" on.close={@subject = none}>
+        <p>"This hotel has been removed in another tab."</p>
+        <button on.click={@subject = none}>"Close"</button>
+      </dialog.Dialog>
+    }
   }
 }
