@@ -47,3 +47,10 @@ dialog.roomy h3 { margin: 0.25rem 0 -0.4rem; color: var(--primary-text); font: 7
 .fields { display: grid; grid-template-columns: repeat(auto-fit, minmax(min(var(--field-width, 14rem), 100%), 1fr)); gap: 0.65rem 1rem; align-items: start; }
 .fields.thirds { --field-width: 10.5rem; }
 .fields :is(input, select) { width: 100%; }
+
+.file-menu { --popover-width: 14rem; padding: 0.35rem; }
+
+@media print {
+  .screen-only, .file-menu { display: none !important; }
+  body { background: none; print-color-adjust: exact; }
+}

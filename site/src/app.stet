@@ -3,7 +3,7 @@ import widgets/shortcuts { Command }
 import widgets/toasts
 import widgets/tooltips
 import ./state
-import ./views/board { Board }
+import ./views/board { Board, EmptyBoard }
 import ./views/dialogs { OpenDialog }
 import ./views/masthead { Masthead }
 import ./views/method { Method }
@@ -32,7 +32,7 @@ view Page() {
     }
     <Masthead/>
     <main>
-      <Board/>
+      if state.columns.is_empty() { <EmptyBoard/> } else { <Board/> }
       <Method/>
     </main>
     <OpenDialog/>

@@ -68,3 +68,7 @@ pub fn remove_hotel(id: Str) { change(it => it.hotels.retain((other, _) => other
 pub fn set_tour(tour: Tour) { change(it => it.tour = tour) }
 
 pub fn set_scales(scales: Scales) { change(it => it.scales = scales) }
+
+pub fn remove_all_hotels() { change(it => it.hotels.clear()) }
+
+pub fn replace_plan(other: Plan) { change(it => it = other) }

@@ -76,3 +76,10 @@ h3 button { color: inherit; font: inherit; text-align: left; text-decoration: un
   .beside-axis { margin: 0; }
   .board .corner { display: none; }
 }
+
+.empty { margin: 1.5rem var(--gutter) 0; background: var(--sheet); }
+
+/* Paper can't scroll, so the columns share its width. */
+@media print {
+  .board { width: 100%; min-width: 0; margin: 0; zoom: 0.6; }
+}

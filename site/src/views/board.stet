@@ -46,6 +46,16 @@ pub view Board() {
   </table>
 }
 
+pub view EmptyBoard() {
+  <div class="empty">
+    <Icon name={icons.bed_double}/>
+    <p>
+      "Set the two fixed days under Edit tour, and then add each hotel that you’re considering."
+    </p>
+    <button class="primary" on.click={dialogs.add_hotel()}>"Add the first hotel"</button>
+  </div>
+}
+
 view Heading(column: Column) {
   hotel = column.hotel
   drive = length_text(hotel.evening_drive)

@@ -1,6 +1,7 @@
 import icons { Icon }
 import ../state
 import ./dialogs
+import ./file_menu { FileMenu }
 
 pub view Toolbar() {
   <div class="toolbar screen-only">
@@ -22,6 +23,7 @@ pub view Toolbar() {
     >
       <Icon name={icons.redo_2}/>
     </button>
+    <FileMenu/>
     <button on.click={dialogs.open(:tour)}><Icon name={icons.calendar_clock}/>"Edit tour"</button>
     <button on.click={dialogs.add_hotel()}><Icon name={icons.plus}/>"Add hotel"</button>
   </div>

@@ -1,0 +1,2 @@
+.choices { display: grid; }
+.choices :global(button) { justify-content: start; }
