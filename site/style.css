@@ -29,7 +29,14 @@ body { background: var(--paper); font-variant-numeric: tabular-nums; }
 
 /* One box scrolls both ways, so that the hotels' names and the controls can both stay in view. */
 @media screen {
-  .app { position: relative; height: 100dvh; overflow: auto; scroll-padding-top: 5rem; }
+  .app {
+    position: relative;
+    height: 100dvh;
+    overflow: auto;
+    outline: none;
+    scroll-padding-top: 6rem;
+  }
+
   .pinned { position: sticky; left: 0; width: 100cqw; }
   .app > main { width: fit-content; min-width: 100%; }
 }
@@ -42,9 +49,22 @@ body { background: var(--paper); font-variant-numeric: tabular-nums; }
 
 dialog.roomy { width: min(42rem, 100vw - 1.5rem); max-width: none; overflow-wrap: anywhere; }
 dialog.roomy h2 { font-size: 1.4rem; }
-dialog.roomy h3 { margin: 0.25rem 0 -0.4rem; color: var(--primary-text); font: 700 0.75rem var(--font-sans); letter-spacing: 0.06em; text-transform: uppercase; }
 
-.fields { display: grid; grid-template-columns: repeat(auto-fit, minmax(min(var(--field-width, 14rem), 100%), 1fr)); gap: 0.65rem 1rem; align-items: start; }
+dialog.roomy h3 {
+  margin: 0.25rem 0 -0.4rem;
+  color: var(--primary-text);
+  font: 700 0.75rem var(--font-sans);
+  letter-spacing: 0.06em;
+  text-transform: uppercase;
+}
+
+.fields {
+  display: grid;
+  grid-template-columns: repeat(auto-fit, minmax(min(var(--field-width, 14rem), 100%), 1fr));
+  gap: 0.65rem 1rem;
+  align-items: start;
+}
+
 .fields.thirds { --field-width: 10.5rem; }
 .fields :is(input, select) { width: 100%; }
 

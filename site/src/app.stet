@@ -18,8 +18,11 @@ const commands = [
 view Page() {
   var listener = shortcuts.Listener()
 
+  // This box is what scrolls, so it needs the focus for Page Down to work.
   <div
     class="app"
+    tabindex="-1"
+    autofocus
     on.keydown={match @listener.press(event, commands) else return {
       :undo => state.undo()
       :redo => state.redo()

@@ -23,3 +23,26 @@ test "the verdict names the winner, and the hotel that really does take over" {
   tab.type("Traffic delay", "51")
   expect tab.is_visible("Stay at Seal Point")
 }
+
+test "on a phone, the verdict and the controls stay in view as the hotels scroll past" {
+  tab = open_tab("/")
+  tab.resize(390, 800)
+  tab.scroll_by(css(".app"), 2000, 0)
+  for selector in [".verdict", ".tide-controls", "fieldset", ".hotel:last-child"] {
+    box = tab.bounding_box(css(selector))
+    expect box.x >= 0.0 and box.x + box.width <= 390.0
+  }
+}
+
+test "the tide doesn't move under the pointer as the verdict and the reasons change" {
+  tab = open_tab("/")
+  tide = css("td:last-child .tide")
+  for width in [390, 1000, 1280] {
+    tab.resize(width, 2000)
+    top = tab.bounding_box(tide).y
+    for delay in ["0", "70", "180"] {
+      tab.type("Traffic delay", delay)
+      expect tab.bounding_box(tide).y == top
+    }
+  }
+}

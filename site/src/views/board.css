@@ -48,16 +48,52 @@ thead { position: sticky; top: 0; z-index: 4; }
 .board :global(.out) { background: var(--ruled-out); }
 .board :global(.controls) { padding: 0.45rem 0.85rem; }
 .board :global(h2) { margin: 0; font: 700 0.875rem/1.4 var(--font-sans); }
-.board :global(small) { display: block; color: var(--muted-foreground); font-size: 0.75rem; line-height: 1.35; }
 
-.hotel { display: grid; grid-template-columns: auto 1fr; gap: 0.2rem 0.4rem; align-content: space-between; align-items: center; }
+.board :global(small) {
+  display: block;
+  color: var(--muted-foreground);
+  font-size: 0.75rem;
+  line-height: 1.35;
+}
+
+.corner { align-content: end; }
+
+.hotel {
+  display: grid;
+  grid-template: "rank edit" auto "name name" auto "place place" 1fr / 1fr auto;
+  justify-items: start;
+  align-items: start;
+}
+
 .hotel.wins { box-shadow: inset 0 3px var(--gold); }
-.name { display: flex; grid-column: 1 / -1; justify-content: space-between; }
-.name > button { flex: none; margin: -0.2rem -0.45rem -0.2rem 0; color: var(--muted-foreground); }
-.name h3 { margin: 0; font: 700 1.1rem/1.3 var(--font-heading); }
-h3 button { color: inherit; font: inherit; text-align: left; text-decoration: underline dotted var(--input) 1px; white-space: normal; }
 
-.rank { padding: 0 0.4rem; border-radius: 3px; background: var(--accent); font-size: 0.72rem; font-weight: 700; white-space: nowrap; }
+.hotel > button {
+  grid-area: edit;
+  margin: -0.25rem -0.45rem -0.4rem 0;
+  color: var(--muted-foreground);
+}
+
+.hotel > small { grid-area: place; }
+h3 { grid-area: name; margin: 0.1rem 0 0; font: 700 1.1rem/1.3 var(--font-heading); }
+
+h3 button {
+  color: inherit;
+  font: inherit;
+  text-align: left;
+  text-decoration: underline dotted var(--input) 1px;
+  white-space: normal;
+}
+
+.rank {
+  grid-area: rank;
+  padding: 0 0.4rem;
+  border-radius: 3px;
+  background: var(--accent);
+  font-size: 0.72rem;
+  font-weight: 700;
+  white-space: nowrap;
+}
+
 .wins .rank { background: var(--gold); color: var(--navy); }
 .out .rank { background: var(--alarm); color: white; }
 
@@ -81,5 +117,5 @@ h3 button { color: inherit; font: inherit; text-align: left; text-decoration: un
 
 /* Paper can't scroll, so the columns share its width. */
 @media print {
-  .board { width: 100%; min-width: 0; margin: 0; zoom: 0.6; }
+  .board { width: 100%; min-width: 0; margin: 0; zoom: min(0.6, 4.7 / (var(--hotels) + 2)); }
 }

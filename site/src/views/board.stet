@@ -61,26 +61,24 @@ view Heading(column: Column) {
   drive = length_text(hotel.evening_drive)
 
   <th scope="col" class="hotel" class.wins={column.wins()} class.out={not column.trial.works()}>
-    <div class="name">
-      <h3>
-        <button
-          class="link"
-          aria-label="Timetable for {hotel.name}"
-          data-tip="See the full timetable"
-          on.click={dialogs.open(:timetable(column.id))}
-        >
-          {hotel.name}
-        </button>
-      </h3>
+    <h3>
       <button
-        class="ghost icon small screen-only"
-        aria-label="Edit {hotel.name}"
-        data-tip="Edit or remove"
-        on.click={dialogs.open(:hotel(column.id))}
+        class="link"
+        aria-label="Timetable for {hotel.name}"
+        data-tip="See the full timetable"
+        on.click={dialogs.open(:timetable(column.id))}
       >
-        <Icon name={icons.pencil}/>
+        {hotel.name}
       </button>
-    </div>
+    </h3>
+    <button
+      class="ghost icon small screen-only"
+      aria-label="Edit {hotel.name}"
+      data-tip="Edit or remove"
+      on.click={dialogs.open(:hotel(column.id))}
+    >
+      <Icon name={icons.pencil}/>
+    </button>
     <span class="rank">
       match column.rank {
         none => "Out"

@@ -12,7 +12,17 @@
 
 h1, h2, p { margin: 0; }
 h1 { font: 700 1.25rem/1.35 var(--font-heading); }
-.product { display: flex; gap: 0.4rem; align-items: center; color: #a9c6d3; font-size: 0.7rem; letter-spacing: 0.08em; text-transform: uppercase; }
+
+.product {
+  display: flex;
+  gap: 0.4rem;
+  align-items: center;
+  color: #a9c6d3;
+  font-size: 0.7rem;
+  letter-spacing: 0.08em;
+  text-transform: uppercase;
+}
+
 .route { color: #a9c6d3; font-size: 0.75rem; }
 
 .verdict { padding: 0 1rem; border-left: 1px solid #ffffff30; line-height: 1.3; }

@@ -1,7 +1,14 @@
 .segmented { display: flex; width: 100%; margin-top: 0.2rem; }
 .segmented button { flex: 1; padding-inline: 0.25rem; }
 
-.weight { display: grid; grid-template-columns: 8.6rem 1fr 2rem; gap: 0.4rem; align-items: center; min-height: 2.1rem; }
+.weight {
+  display: grid;
+  grid-template-columns: 8.6rem 1fr 2rem;
+  gap: 0.4rem;
+  align-items: center;
+  min-height: 2.1rem;
+}
+
 .weight input { width: 100%; min-width: 0; --primary: var(--measure); --ring: var(--measure); }
 .weight b { text-align: right; white-space: nowrap; }
 
@@ -17,11 +24,29 @@
 
 .total { font-size: 1.55rem; line-height: 1.3; letter-spacing: -0.02em; }
 .possible { color: var(--muted-foreground); font-size: 0.75rem; }
-.void .total { color: var(--muted-foreground); font-weight: 400; text-decoration: line-through 1px; }
+
+.void .total {
+  color: var(--muted-foreground);
+  font-weight: 400;
+  text-decoration: line-through 1px;
+}
+
 .void .bar { opacity: 0.4; }
 
-.bar { display: flex; height: 0.55rem; margin-top: 0.25rem; border-radius: 2px; overflow: hidden; background: var(--accent); }
-.bar i { background: var(--measure); box-shadow: inset -1px 0 var(--sheet); transition: width 150ms; }
+.bar {
+  display: flex;
+  height: 0.55rem;
+  margin-top: 0.25rem;
+  border-radius: 2px;
+  overflow: hidden;
+  background: var(--accent);
+}
+
+.bar i {
+  background: var(--measure);
+  box-shadow: inset -1px 0 var(--sheet);
+  transition: width 150ms;
+}
 
 .part { display: grid; grid-template-columns: 1fr auto; align-items: baseline; line-height: 1.25; }
 .fact { grid-column: 1 / -1; font-size: 0.8rem; }

@@ -17,12 +17,27 @@ input[type="range"] {
 }
 
 input::-webkit-slider-runnable-track { width: var(--thumb); height: 100%; background: none; }
-input::-webkit-slider-thumb { margin: 0; border-image: none; background: var(--traffic); box-shadow: none; }
+
+input::-webkit-slider-thumb {
+  margin: 0;
+  border-image: none;
+  background: var(--traffic);
+  box-shadow: none;
+}
+
 input::-moz-range-track, input::-moz-range-progress { background: none; }
 input::-moz-range-thumb { background: var(--traffic); }
 
 .delay { display: flex; gap: 0.5rem; align-items: baseline; margin: 0.4rem 0 0.6rem; }
-.delay input { width: 5rem; height: 2.75rem; font-size: 1.7rem; font-weight: 700; text-align: center; }
+
+.delay input {
+  width: 5rem;
+  height: 2.75rem;
+  font-size: 1.7rem;
+  font-weight: 700;
+  text-align: center;
+}
+
 .segmented { display: flex; width: 100%; }
 .segmented button { flex: 1; }
 
@@ -35,8 +50,30 @@ input::-moz-range-thumb { background: var(--traffic); }
   user-select: none;
 }
 
-.pillar { position: absolute; z-index: 1; inset: auto 30% 0; border-radius: 4px 4px 0 0; background: var(--night); transition: height 150ms, background-color 150ms; }
-.pillar span { position: absolute; bottom: calc(100% + 1px); left: 50%; padding: 0 0.3rem; border-radius: 3px; background: var(--sheet); line-height: 1.3; translate: -50%; font-size: 0.75rem; font-weight: 700; white-space: nowrap; }
+.pillar {
+  position: absolute;
+  z-index: 1;
+  inset: auto 30% 0;
+  border-radius: 4px 4px 0 0;
+  background: light-dark(#1d3557, #4767a8);
+  pointer-events: none;
+  transition: height 150ms, background-color 150ms;
+}
+
+.pillar span {
+  position: absolute;
+  bottom: calc(100% + 1px);
+  left: 50%;
+  padding: 0 0.3rem;
+  border-radius: 3px;
+  background: var(--sheet);
+  line-height: 1.3;
+  translate: -50%;
+  font-size: 0.75rem;
+  font-weight: 700;
+  white-space: nowrap;
+}
+
 .pillar.tall span { top: 0.1rem; bottom: auto; background: none; color: white; }
 .pillar.under { background: var(--alarm); color: var(--destructive); }
 
@@ -46,7 +83,27 @@ input::-moz-range-thumb { background: var(--traffic); }
   background: color-mix(in srgb, var(--traffic) 24%, transparent);
 }
 
-.water::before { content: ""; position: absolute; inset: -2px 0 auto; border-top: 2px solid var(--traffic); }
+.water::before {
+  content: "";
+  position: absolute;
+  inset: -2px 0 auto;
+  border-top: 2px solid var(--traffic);
+}
 
-.grip { position: absolute; top: -1rem; right: 0; width: 2.75rem; height: 2rem; touch-action: none; }
-.grip::before { content: ""; position: absolute; inset: 0.6rem 0.6rem 0.75rem; border: 2px solid var(--traffic); border-radius: 1rem; background: var(--sheet); }
+.grip {
+  position: absolute;
+  top: -1rem;
+  right: 0;
+  width: 2.75rem;
+  height: 2rem;
+  touch-action: none;
+}
+
+.grip::before {
+  content: "";
+  position: absolute;
+  inset: 0.6rem 0.6rem 0.75rem;
+  border: 2px solid var(--traffic);
+  border-radius: 1rem;
+  background: var(--sheet);
+}

@@ -81,7 +81,7 @@ fn drag_to(fraction_down: F64) {
 view Pillar(column: Column) {
   (minutes, label) = match column.breaking_point {
     none => (max_delay, "{max_delay}+ min")
-    some(0) => (0, "Fails with no delay")
+    some(0) => (0, "Never works")
     some(breaks_at) => (breaks_at - 1, "{breaks_at - 1} min")
   }
 

@@ -7,7 +7,7 @@ fn ruled_out(tab: BrowserTab) -> Text { tab.texts(css(".out h3")).join(", ") }
 test "each pillar is as tall as the delay that its hotel can take" {
   tab = open_tab("/")
   expect tab.texts(css(".pillar"))
-    == ["110 min", "135 min", "50 min", "75 min", "65 min", "Fails with no delay"]
+    == ["110 min", "135 min", "50 min", "75 min", "65 min", "Never works"]
   expect tab.attribute(css("td:nth-of-type(2) .pillar"), "style") == "height: 75%;"
   expect tab.attribute(css("td:nth-of-type(2) .water"), "style") == "height: 8.33%;"
   expect tab.texts(css(".margin"))[2] == "Can take 35 min more, and then misses dinner."

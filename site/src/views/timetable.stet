@@ -101,7 +101,7 @@ fn margin(reading: Reading) -> Margin {
   } else if is_booking and over == 0 {
     "On time"
   } else {
-    "{-over} min to spare"
+    "{-over} min spare"
   }
 
   Margin {

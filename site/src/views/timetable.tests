@@ -10,11 +10,11 @@ test "a timetable has every stretch of both days, and the margin on each limit" 
   expect tab.is_visible("With 55 min of delay on each drive.")
   expect tab.texts(css(".margins tbody tr")) == [
     "Dinner 20:05 20:00 5 min late",
-    "Day 1 driving 7h05 9h 115 min to spare",
-    "Day 1 duty 11h20 13h 100 min to spare",
+    "Day 1 driving 7h05 9h 115 min spare",
+    "Day 1 duty 11h20 13h 100 min spare",
     "Morning booking 09:20 09:20 On time",
-    "Day 2 driving 4h30 9h 270 min to spare",
-    "Day 2 duty 10h25 13h 155 min to spare",
+    "Day 2 driving 4h30 9h 270 min spare",
+    "Day 2 duty 10h25 13h 155 min spare",
   ]
 
   expect tab.texts(css(".entries tbody tr")).filter(row => not row.is_empty()) == [
