@@ -24,16 +24,25 @@ test "a total's bar is divided as its points are" {
 
 fn tenths(text: Str) -> Int { text.replace(".", "").to_int() else panic("not a figure") }
 
-test "each total that's shown is the sum of the points shown beneath it" (
-  weights: scoring.Weights,
-) {
-  set_time_limit(3m)
-  tab = open_tab("/")
-  for measure in Measure.all { tab.type("{measure.label} weight", "{weights.get(measure)}") }
-  expect tab.texts(css(".weight b")) == Measure.all.map(measure => "× {weights.get(measure)}")
+fn expect_totals_add_up(tab: BrowserTab) {
   expect tab.count(css(".total")) == 6
   for i, total in tab.texts(css(".total")) {
     expect tenths(total) == tab.texts(css("td:nth-of-type({i + 1}) .points")).sum(it => tenths(it))
+  }
+}
+
+test "each total that's shown is the sum of the points shown beneath it" {
+  set_time_limit(3m)
+  tab = open_tab("/")
+
+  // Each slider goes through all 11 weights, in strides of its own, and they all end at 0.
+  for round in 1..=11 {
+    for i, measure in Measure.all {
+      weight = round * (2 * i + 3) % 11
+      tab.type("{measure.label} weight", "{weight}")
+      expect tab.texts(css(".weight b"))[i] == "× {weight}"
+      expect_totals_add_up(tab)
+    }
   }
 }
 
