@@ -1,4 +1,6 @@
 // Puts the hotels side by side, and ranks those that work.
+must only panic explicitly
+
 import ./checks { Trial, breaking_point, is_workable, try_hotel }
 import ./plan { Plan }
 import ./scoring { Score, Weights, score }
@@ -22,11 +24,17 @@ pub fn Column.wins(self) -> Bool { @rank == 1 }
 // Gives a column for each hotel, in their order along the road.
 pub fn compare(plan: Plan) -> List<Column> {
   claim result.size == plan.hotels.size
+  claim every column in result { plan.hotels.get(column.id) == column.hotel }
+  claim every column in result {
+    column.score == score(column.hotel, plan.scales, plan.weights)
+  }
 
   // A hotel that breaks a limit or misses a booking has no rank, so it can never win.
   claim every column in result {
     (column.rank is not none) == is_workable(plan.tour, plan.limits, column.hotel, plan.traffic)
   }
+
+  claim every column in result { (column.rank is not none) == column.trial.works() }
 
   // The winners are just the working hotels that no other working hotel outscores.
   claim every column in result {

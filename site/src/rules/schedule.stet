@@ -1,4 +1,6 @@
 // Works out the driver's two days for one hotel. No weight or score reaches this file.
+must only panic explicitly
+
 import ./clock { minutes_a_day }
 import ./tour { Hotel, Limits, Tour }
 import ./traffic { Delay, Traffic }
@@ -13,7 +15,7 @@ pub fn plan_leg(clear_road: clock.Minutes, delay: Delay, limits: Limits) -> Leg 
   // The breaks are enough for the driving, and one fewer wouldn't be.
   claim clear_road + delay <= (result.breaks + 1) * limits.stint.minutes
   claim result.breaks == 0 or clear_road + delay > result.breaks * limits.stint.minutes
-  claim result.length >= clear_road + delay
+  claim result.length == clear_road + delay + result.breaks * limits.break_length
 
   driving = clear_road + delay
   breaks = max(driving - 1, 0) / limits.stint.minutes
@@ -44,6 +46,23 @@ pub fn plan_days(tour: Tour, limits: Limits, hotel: Hotel, traffic: Traffic) -> 
   claim result.back_on_duty - result.rest_starts >= limits.night_rest.minutes
   claim result.leaves_hotel - result.reaches_hotel >= limits.night_rest.minutes + 2 * hotel.handling
   claim result.leaves_hotel >= minutes_a_day + tour.earliest_departure.minutes
+
+  // No drive is planned to take less time than the road, the traffic and the breaks need.
+  spec to_hotel = plan_leg(hotel.evening_drive, traffic.evening_delay(), limits)
+  spec to_booking = plan_leg(hotel.morning_drive, traffic.morning_delay(), limits)
+  claim result.reaches_hotel - tour.first_day.leaves.minutes == to_hotel.length
+  claim result.reaches_booking - result.leaves_hotel == to_booking.length
+
+  // The luggage and the rest of day 2 are on duty.
+  claim result.rest_starts - result.reaches_hotel == hotel.handling
+  claim result.leaves_hotel - result.back_on_duty == hotel.handling
+  claim result.duty_ends >= minutes_a_day + tour.second_day.duty_ends.minutes
+
+  // The booking is never missed by a coach that could have left sooner.
+  claim if result.reaches_booking > minutes_a_day + tour.second_day.booked_for.minutes {
+    result.back_on_duty - result.rest_starts == limits.night_rest.minutes
+      or result.leaves_hotel == minutes_a_day + tour.earliest_departure.minutes
+  }
 
   evening = plan_leg(hotel.evening_drive, traffic.evening_delay(), limits)
   morning = plan_leg(hotel.morning_drive, traffic.morning_delay(), limits)
