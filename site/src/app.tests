@@ -1,4 +1,7 @@
+import json
 import test_tabs { css, open_tab }
+import ./rules/sample
+import ./rules/tour { Hotel, Limits }
 
 with test_tabs
 
@@ -45,4 +48,38 @@ test "the tide doesn't move under the pointer as the verdict and the reasons cha
       expect tab.bounding_box(tide).y == top
     }
   }
+}
+
+test "the largest and smallest entries still draw, and rank as they should" {
+  var plan = sample.plan()
+  plan.tour.passengers = 999
+  plan.limits = Limits { ..plan.limits, stint: sample.hours(0, minutes: 15), break_length: 1440 }
+  plan.hotels.clear()
+  plan.hotels["far"] = Hotel {
+    ..sample.canal_house,
+    evening_drive: 1440,
+    morning_drive: 1440,
+    handling: 1440,
+    price: 99_999.00,
+  }
+
+  plan.hotels["near"] = Hotel {
+    ..sample.seal_point,
+    evening_drive: 0,
+    morning_drive: 0,
+    handling: 0,
+    price: 0.00,
+  }
+
+  tab = open_tab("/")
+  tab.store(:local, "plan", json.encode(plan))
+  expect tab.texts(css(".rank")) == ["Best", "Out"]
+  expect tab.texts(css("[data-measure=cost] .fact"))
+    == ["£0 each · £0", "£99,999 each · £99,899,001"]
+  expect tab.texts(css(".night div:first-child dd")) == ["16:45", "16:45 (day 98)"]
+}
+
+test "random clicking and typing never breaks the page" {
+  set_time_limit(3m)
+  open_tab("/").run_random_steps(200)
 }

@@ -2,7 +2,7 @@
 
 pub const max_delay = 180
 
-pub type Delay = Int where 0 <= it <= max_delay
+pub type Delay = Int where 0 <= it <= max_delay, "Enter from 0 to 180 minutes."
 
 // Which drives the delay is added to.
 pub table Period | label: Str {

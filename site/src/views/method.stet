@@ -18,7 +18,8 @@ pub view Method() {
           <li data-measure={measure}><b>"{measure.label}. "</b>{scale_text(measure)}</li>
         }
       </ul>
-      <button class="small screen-only" on.click={dialogs.open(:scales)}>
+      // As with the buttons for groups, a field mustn't lose the focus in the middle of the click.
+      <button class="small screen-only" on.mousedown.prevent={} on.click={dialogs.open(:scales)}>
         "Change the price and walk scales"
       </button>
     </section>

@@ -21,13 +21,20 @@ pub view ScoreRows() {
   }
 }
 
+// Leaving a limit's field can add reasons above these buttons, which pushes them down. So they take
+// the focus only once the click is over, or they would move out from under it.
 view GroupButtons() {
   <div class="segmented" role="group" aria-label="Kind of group">
     for group in Group.all {
       <button
+        id="group-{group.name}"
         class="small"
         aria-pressed={state.plan.weights == group.weights}
-        on.click={state.set_weights(group.weights)}
+        on.mousedown.prevent={}
+        on.click={
+          state.set_weights(group.weights)
+          Window.focus("group-{group.name}")
+        }
       >
         {group.label}
       </button>
