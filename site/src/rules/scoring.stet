@@ -119,6 +119,8 @@ pub proof fn worse_never_scores_more(
 
   (good_price, worst_price) = (scales.good_price.units, scales.worst_price.units)
   marks_slide_down(better.price.units, worse.price.units, good_price, worst_price)
+
+  // The walk is marked in the same way as the price.
   marks_slide_down(better.walk, worse.walk, 0, scales.worst_walk)
   prove every measure: Measure {
     weight = weights.get(measure)
