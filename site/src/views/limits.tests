@@ -52,3 +52,23 @@ test "a limit that can't be read is turned down, and the old one stands" {
     "“Break after driving” wasn’t changed. Enter from 0:15 to 24 hours, such as 4:30."
   )
 }
+
+test "each field shows its own limit" {
+  tab = open_tab("/")
+  expect Limit.all.map(limit => tab.value("{limit.label} {limit.unit}"))
+    == ["9:00", "13:00", "11:00", "4:30", "45"]
+}
+
+test "a working hotel names the limit or booking that the traffic would break first" {
+  tab = open_tab("/")
+  expect tab.texts(css(".margin"))[0] == "Can take 95 min more, and then misses Oban ferry."
+  expect tab.texts(css(".margin"))[3] == "Can take 60 min more, and then breaks day 1’s duty limit."
+  enter(tab, "Most driving a day h", "5:17")
+  expect tab.texts(css(".margin"))
+    == ["Can take 12 min more, and then breaks day 1’s driving limit."]
+  tab.click("Morning")
+  expect tab.texts(css(".margin"))
+    == ["Can take 2 min more, and then breaks day 2’s driving limit."]
+  enter(tab, "Most duty a day h", "11:16")
+  expect tab.texts(css(".margin")) == ["Can take 1 min more, and then breaks day 2’s duty limit."]
+}
