@@ -27,12 +27,13 @@
 
 body { background: var(--paper); font-variant-numeric: tabular-nums; }
 
-/* One box scrolls both ways, so that the hotels' names and the controls can both stay in view. */
+/* One box scrolls both ways, so that the hotels' names and the controls can both stay in view.
+   Its upright scrollbar is always there, since only then does 100cqw leave room for it. */
 @media screen {
   .app {
     position: relative;
     height: 100dvh;
-    overflow: auto;
+    overflow: auto scroll;
     outline: none;
     scroll-padding-top: 6rem;
   }
