@@ -12,6 +12,8 @@ pub fn Leg.driving(self) -> Int { @clear_road + @delay }
 
 // A break is taken each time that a stint is used up with some road still to go.
 pub fn plan_leg(clear_road: clock.Minutes, delay: Delay, limits: Limits) -> Leg {
+  claim result.clear_road == clear_road and result.delay == delay
+
   // The breaks are enough for the driving, and one fewer wouldn't be.
   claim clear_road + delay <= (result.breaks + 1) * limits.stint.minutes
   claim result.breaks == 0 or clear_road + delay > result.breaks * limits.stint.minutes
@@ -42,24 +44,39 @@ pub fn on_second_day(time: clock.ClockTime) -> Int { minutes_a_day + time.minute
 // The coach leaves in the morning as late as it can, which keeps day 2's duty short. It never
 // leaves before the driver and the passengers are ready, even if it then misses the booking.
 pub fn plan_days(tour: Tour, limits: Limits, hotel: Hotel, traffic: Traffic) -> Schedule {
+  // Day 1 is as the planner entered it, until the coach leaves for the hotel.
+  claim result.duty_starts == tour.first_day.duty_starts.minutes
+  claim result.leaves_sight == tour.first_day.leaves.minutes
+
   // The driver's rest is never cut short to catch a booking, and none of it goes on the luggage.
+  claim result.rest_ends - result.rest_starts == limits.night_rest.minutes
   claim result.back_on_duty - result.rest_starts >= limits.night_rest.minutes
   claim result.leaves_hotel - result.reaches_hotel >= limits.night_rest.minutes + 2 * hotel.handling
   claim result.leaves_hotel >= minutes_a_day + tour.earliest_departure.minutes
 
-  // No drive is planned to take less time than the road, the traffic and the breaks need.
-  spec to_hotel = plan_leg(hotel.evening_drive, traffic.evening_delay(), limits)
-  spec to_booking = plan_leg(hotel.morning_drive, traffic.morning_delay(), limits)
-  claim result.reaches_hotel - tour.first_day.leaves.minutes == to_hotel.length
-  claim result.reaches_booking - result.leaves_hotel == to_booking.length
+  // The whole delay falls on each drive that the planner chose, and none on the other.
+  spec evening_delay = if traffic.period is :evening | :both { traffic.delay } else { 0 }
+  spec morning_delay = if traffic.period is :morning | :both { traffic.delay } else { 0 }
+  claim result.evening == plan_leg(hotel.evening_drive, evening_delay, limits)
+  claim result.morning == plan_leg(hotel.morning_drive, morning_delay, limits)
 
-  // The luggage and the rest of day 2 are on duty.
+  // Each drive takes just the time that the road, the traffic and the breaks need.
+  claim result.reaches_hotel - tour.first_day.leaves.minutes == result.evening.length
+  claim result.reaches_booking - result.leaves_hotel == result.morning.length
+
+  // The luggage is on duty.
   claim result.rest_starts - result.reaches_hotel == hotel.handling
   claim result.leaves_hotel - result.back_on_duty == hotel.handling
-  claim result.duty_ends >= minutes_a_day + tour.second_day.duty_ends.minutes
 
-  // The booking is never missed by a coach that could have left sooner.
-  claim if result.reaches_booking > minutes_a_day + tour.second_day.booked_for.minutes {
+  // Day 2 ends at its fixed time, or on arrival if that's later.
+  spec fixed_end = minutes_a_day + tour.second_day.duty_ends.minutes
+  claim result.duty_ends == max(fixed_end, result.reaches_booking)
+
+  // The coach leaves just in time: it's never early for the booking, and it's never late if it
+  // could have left sooner.
+  spec booked_for = minutes_a_day + tour.second_day.booked_for.minutes
+  claim result.reaches_booking >= booked_for
+  claim if result.reaches_booking > booked_for {
     result.back_on_duty - result.rest_starts == limits.night_rest.minutes
       or result.leaves_hotel == minutes_a_day + tour.earliest_departure.minutes
   }
