@@ -1,5 +1,6 @@
 // Holds a schedule to the driver's limits and the fixed bookings.
 import ./clock { minutes_a_day }
+import ./definitions { evening_driving, is_workable, morning_driving, with_breaks }
 import ./schedule { Schedule, on_second_day, plan_days }
 import ./tour { Hotel, Limits, Tour }
 import ./traffic { Delay, Period, Traffic, max_delay }
@@ -31,21 +32,6 @@ pub fn Trial.breaches(self) -> List<Reading> {
   claim every breach in result { breach.actual - breach.allowed >= 1 }
 
   @readings.filter(reading => reading.is_breach())
-}
-
-// What the planner means by a hotel that works. This is kept apart from the code that it checks.
-pub spec fn is_workable(tour: Tour, limits: Limits, hotel: Hotel, traffic: Traffic) -> Bool {
-  days = plan_days(tour, limits, hotel, traffic)
-  first_driving = tour.first_day.driving.minutes + hotel.evening_drive + traffic.evening_delay()
-  second_driving = tour.second_day.driving.minutes + hotel.morning_drive + traffic.morning_delay()
-  first_duty = days.rest_starts - tour.first_day.duty_starts.minutes
-  second_duty = days.duty_ends - days.back_on_duty
-  misses_dinner = hotel.dinner is some(dinner) and days.reaches_hotel > dinner.minutes
-
-  max(first_driving, second_driving) <= limits.daily_driving.minutes
-    and max(first_duty, second_duty) <= limits.daily_duty.minutes
-    and days.reaches_booking <= minutes_a_day + tour.second_day.booked_for.minutes
-    and not misses_dinner
 }
 
 pub fn try_hotel(tour: Tour, limits: Limits, hotel: Hotel, traffic: Traffic) -> Trial {
@@ -102,4 +88,32 @@ pub proof fn more_delay_never_helps(
 ) {
   require light.period == heavy.period and light.delay <= heavy.delay
   claim if is_workable(tour, limits, hotel, heavy) { is_workable(tour, limits, hotel, light) }
+}
+
+// No good hotel is ruled out by the time that was picked for leaving it. If the tour can be kept by
+// leaving at any moment at all, the hotel works.
+pub proof fn no_other_departure_would_do(
+  tour: Tour,
+  limits: Limits,
+  hotel: Hotel,
+  traffic: Traffic,
+  leaves: Int,
+) {
+  spec evening = evening_driving(hotel, traffic)
+  spec morning = morning_driving(hotel, traffic)
+  spec arrives = tour.first_day.leaves.minutes + with_breaks(evening, limits)
+  spec off_duty = arrives + hotel.handling
+  spec on_duty = leaves - hotel.handling
+
+  require if hotel.dinner is some(dinner) { arrives <= dinner.minutes }
+  require tour.first_day.driving.minutes + evening <= limits.daily_driving.minutes
+  require off_duty - tour.first_day.duty_starts.minutes <= limits.daily_duty.minutes
+  require on_duty - off_duty >= limits.night_rest.minutes
+  require leaves >= minutes_a_day + tour.earliest_departure.minutes
+  require leaves + with_breaks(morning, limits)
+    <= minutes_a_day + tour.second_day.booked_for.minutes
+  require morning + tour.second_day.driving.minutes <= limits.daily_driving.minutes
+  require minutes_a_day + tour.second_day.duty_ends.minutes - on_duty <= limits.daily_duty.minutes
+
+  claim try_hotel(tour, limits, hotel, traffic).works()
 }

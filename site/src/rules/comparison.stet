@@ -1,7 +1,8 @@
 // Puts the hotels side by side, and ranks those that work.
 must only panic explicitly
 
-import ./checks { Trial, breaking_point, is_workable, try_hotel }
+import ./checks { Trial, breaking_point, try_hotel }
+import ./definitions { is_workable }
 import ./plan { Plan }
 import ./scoring { Score, Weights, score }
 import ./tour { Hotel, Money }
