@@ -21,6 +21,8 @@ pub fn moment_text(moment: Int, expected_day: Int) -> Text {
 }
 
 pub fn breach_text(breach: Reading, tour: Tour) -> Text {
+  claim result.ends_with("by {breach.actual - breach.allowed} min")
+
   by = "by {breach.minutes_over()} min"
   match breach.check {
     :dinner => "Misses dinner {by}"

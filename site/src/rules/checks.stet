@@ -1,6 +1,8 @@
 // Holds a schedule to the driver's limits and the fixed bookings.
 import ./clock { minutes_a_day }
-import ./definitions { evening_driving, is_workable, morning_driving, with_breaks }
+import ./definitions {
+  allowance, evening_driving, is_workable, morning_driving, needed, overrun, with_breaks,
+}
 import ./schedule { Schedule, on_second_day, plan_days }
 import ./tour { Hotel, Limits, Tour }
 import ./traffic { Delay, Period, Traffic, max_delay }
@@ -36,6 +38,27 @@ pub fn Trial.breaches(self) -> List<Reading> {
 
 pub fn try_hotel(tour: Tour, limits: Limits, hotel: Hotel, traffic: Traffic) -> Trial {
   claim result.works() == is_workable(tour, limits, hotel, traffic)
+  claim result.days == plan_days(tour, limits, hotel, traffic)
+
+  // Each limit and booking has its own figures, whether it's kept or not.
+  claim every check: Check {
+    match result.reading(check) {
+      none => allowance(check, tour, limits, hotel) is none
+      some(reading) => reading.actual == needed(check, tour, limits, hotel, traffic)
+        and allowance(check, tour, limits, hotel) == reading.allowed
+    }
+  }
+
+  // Each one that's broken is given once as a reason, with its exact minutes, and no other is.
+  claim every check: Check {
+    is_broken = overrun(check, tour, limits, hotel, traffic) > 0
+    result.breaches().count(breach => breach.check == check) == if is_broken { 1 } else { 0 }
+  }
+
+  claim every breach in result.breaches() {
+    breach.minutes_over() == overrun(breach.check, tour, limits, hotel, traffic)
+      and result.reading(breach.check) == breach
+  }
 
   days = plan_days(tour, limits, hotel, traffic)
   first_driving = tour.first_day.driving.minutes + days.evening.driving()

@@ -1,3 +1,5 @@
+import ./likely_plans { likely_plan }
+import ./model { drive }
 import ./sample { hours, mull_tour, usual_limits }
 
 fn overruns(hotel: Hotel, delay: Delay, limits: Limits = usual_limits) -> List<(Check, Int)> {
@@ -32,22 +34,6 @@ test "a hotel that outlasts every delay has no breaking point" {
   expect breaking_point(mull_tour, limits, sample.drovers_halt, :evening) is none
 }
 
-// A slow model of a drive, which goes a minute at a time and returns when it arrives.
-fn drive(start: Int, minutes: Int, limits: Limits) -> Int {
-  var now = start, at_the_wheel = 0
-  for _ in 0..minutes {
-    if at_the_wheel == limits.stint.minutes {
-      now += limits.break_length
-      at_the_wheel = 0
-    }
-
-    now += 1
-    at_the_wheel += 1
-  }
-
-  now
-}
-
 test "a booking is missed by just as much as the promptest driver would miss it" (
   limits: Limits,
   hotel: Hotel,
@@ -63,4 +49,41 @@ test "a booking is missed by just as much as the promptest driver would miss it"
   booking = trial.readings.first_where(reading => reading.check == :booking)
   expect trial.days.reaches_hotel == at_hotel
   expect booking?.minutes_over() == max(0, at_pier - (33 * 60 + 20))
+}
+
+fn expect_as_modelled(tour: Tour, limits: Limits, hotel: Hotel, traffic: Traffic) {
+  journey = model.travel(tour, limits, hotel, traffic)
+  trial = try_hotel(tour, limits, hotel, traffic)
+  expect journey == model.Journey {
+    reaches_hotel: trial.days.reaches_hotel,
+    rest_starts: trial.days.rest_starts,
+    rest_ends: trial.days.rest_ends,
+    leaves_hotel: trial.days.leaves_hotel,
+    reaches_booking: trial.days.reaches_booking,
+    overruns: trial.breaches().map(breach => (breach.check, breach.minutes_over())),
+  }
+}
+
+test "on any tour, the times and the reasons are the slow model's" (
+  tour: Tour,
+  limits: Limits,
+  hotel: Hotel,
+  traffic: Traffic,
+) {
+  expect_as_modelled(tour, limits, hotel, traffic)
+}
+
+test "they are on likely tours too, where each limit and booking is at times the only reason" {
+  var only_reasons = Set<Check>()
+  for seed in 0..500 {
+    plan = likely_plan(seed)
+    for _, hotel in plan.hotels {
+      expect_as_modelled(plan.tour, plan.limits, hotel, plan.traffic)
+      if try_hotel(plan.tour, plan.limits, hotel, plan.traffic).breaches() is [breach] {
+        only_reasons.add(breach.check)
+      }
+    }
+  }
+
+  expect only_reasons.size == Check.all.size
 }

@@ -1,0 +1,64 @@
+// Plans of the kind that a planner enters, for other tests to use. In a Plan that's generated from
+// its type, nearly every hotel is out. In these, hotels work, tie and drop out as the delay rises.
+import random
+import ./clock { ClockTime, Hours }
+import ./plan { Plan }
+import ./sample
+import ./scoring { Measure }
+import ./tour { Hotel, Limits, Luggage, Money, Parking, Tour }
+import ./traffic { Period, Traffic }
+
+pub fn likely_plan(seed: Int) -> Plan {
+  var dice = random.new(seed), plan = sample.plan()
+  plan.tour = likely_tour(edit dice)
+  plan.limits = likely_limits(edit dice)
+  plan.traffic = Traffic { delay: dice.below(121), period: Period.all[dice.below(3)] }
+  for measure in Measure.all { plan.weights.set(measure, max(dice.below(16) - 5, 0)) }
+
+  plan.hotels.clear()
+  for letter in ["A", "B", "C", "D", "E"][..1 + dice.below(5)] {
+    plan.hotels[letter] = likely_hotel("Inn {letter}", edit dice)
+  }
+
+  plan
+}
+
+fn likely_tour(edit dice: random.Rng) -> Tour {
+  var tour = sample.mull_tour
+  tour.passengers = 10 + dice.below(50)
+  tour.first_day.duty_starts = ClockTime { minutes: between_hours(7, 10, edit dice) }
+  tour.first_day.leaves = ClockTime { minutes: between_hours(14, 18, edit dice) }
+  tour.earliest_departure = ClockTime { minutes: between_hours(5, 8, edit dice) }
+  tour.second_day.booked_for = ClockTime { minutes: between_hours(8, 12, edit dice) }
+  tour.second_day.duty_ends = ClockTime { minutes: between_hours(15, 21, edit dice) }
+  tour
+}
+
+fn likely_limits(edit dice: random.Rng) -> Limits {
+  Limits {
+    daily_driving: Hours { minutes: between_hours(6, 11, edit dice) },
+    daily_duty: Hours { minutes: between_hours(11, 16, edit dice) },
+    stint: Hours { minutes: between_hours(2, 5, edit dice) },
+    break_length: 15 + dice.below(31),
+    night_rest: Hours { minutes: between_hours(8, 12, edit dice) },
+  }
+}
+
+fn likely_hotel(name: Str, edit dice: random.Rng) -> Hotel {
+  dinner = ClockTime { minutes: between_hours(18, 22, edit dice) }
+  Hotel {
+    name,
+    evening_drive: 10 * dice.below(25),
+    morning_drive: dice.below(180),
+    handling: dice.below(40),
+    dinner: if dice.below(2) == 0 { dinner } else { none },
+    price: Money.units(4500 + 1525 * dice.below(5)),
+    parking: Parking.all[dice.below(4)],
+    luggage: Luggage.all[dice.below(4)],
+    walk: 150 * dice.below(4),
+  }
+}
+
+fn between_hours(least: Int, most: Int, edit dice: random.Rng) -> Int {
+  least * 60 + dice.below((most - least) * 60)
+}
