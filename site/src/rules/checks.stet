@@ -84,13 +84,19 @@ fn Reading.new(check: Check, actual: Int, allowed: Int) -> Reading {
 
 // The least delay at which a hotel stops working, or none if it outlasts them all.
 pub fn breaking_point(tour: Tour, limits: Limits, hotel: Hotel, period: Period) -> Delay? {
-  claim if result is some(delay) {
-    not is_workable(tour, limits, hotel, Traffic { delay, period })
-  }
-
+  // It works at every delay below that, and at none from there up.
   claim every delay: Delay {
-    if delay < (result else max_delay + 1) {
-      is_workable(tour, limits, hotel, Traffic { delay, period })
+    is_workable(tour, limits, hotel, Traffic { delay, period })
+      == (delay < (result else max_delay + 1))
+  } by {
+    if result is some(least) and least <= delay {
+      more_delay_never_helps(
+        tour,
+        limits,
+        hotel,
+        Traffic { delay: least, period },
+        Traffic { delay, period },
+      )
     }
   }
 

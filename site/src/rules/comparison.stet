@@ -6,7 +6,7 @@ import ./definitions { is_workable }
 import ./plan { Plan }
 import ./scoring { Score, Weights, score }
 import ./tour { Hotel, Money }
-import ./traffic { Delay }
+import ./traffic { Delay, Traffic, max_delay }
 
 pub data Column {
   key id: Text,
@@ -25,9 +25,38 @@ pub fn Column.wins(self) -> Bool { @rank == 1 }
 // Gives a column for each hotel, in their order along the road.
 pub fn compare(plan: Plan) -> List<Column> {
   claim result.size == plan.hotels.size
+  claim every id, _ in plan.hotels { result.any(column => column.id == id) }
+  claim every i in 1..result.size {
+    result[i - 1].hotel.evening_drive <= result[i].hotel.evening_drive
+  }
+
+  // The order depends on nothing but the hotels.
+  claim every i, entry in along_the_road(plan.hotels) { result[i].id == entry.0 }
+
+  // All that's in a column is its own hotel's, under this plan.
   claim every column in result { plan.hotels.get(column.id) == column.hotel }
   claim every column in result {
     column.score == score(column.hotel, plan.scales, plan.weights)
+  }
+
+  claim every column in result {
+    column.trial == try_hotel(plan.tour, plan.limits, column.hotel, plan.traffic)
+  }
+
+  claim every column in result {
+    column.bill.units == column.hotel.price.units * plan.tour.passengers
+  }
+
+  claim every column in result {
+    column.breaking_point
+      == breaking_point(plan.tour, plan.limits, column.hotel, plan.traffic.period)
+  }
+
+  // A column's hotel works at every delay below its breaking point, and at none from there up.
+  claim every column in result {
+    every delay: Delay {
+      works_with(delay, column.hotel, plan) == (delay < (column.breaking_point else max_delay + 1))
+    }
   }
 
   // A hotel that breaks a limit or misses a booking has no rank, so it can never win.
@@ -42,8 +71,20 @@ pub fn compare(plan: Plan) -> List<Column> {
     column.wins() == (column.trial.works() and not result.any(other => outranks(other, column)))
   }
 
-  unranked = along_the_road(plan.hotels).map(((id, hotel)) => assess(plan, id, hotel))
-  unranked.map(column => Column { ..column, rank: rank_among(unranked, column) })
+  // There's a winner whenever some hotel works.
+  claim result.any(column => column.wins()) == result.any(column => column.trial.works())
+
+  // Each rank is one more than the number of working hotels with a higher total.
+  claim every column in result {
+    if column.rank is some(rank) { rank == 1 + result.count(other => outranks(other, column)) }
+  }
+
+  with_ranks(along_the_road(plan.hotels).map(((id, hotel)) => assess(plan, id, hotel)))
+}
+
+// Whether a hotel would work if the planner dragged the delay to here.
+pub spec fn works_with(delay: Delay, hotel: Hotel, plan: Plan) -> Bool {
+  is_workable(plan.tour, plan.limits, hotel, Traffic { delay, period: plan.traffic.period })
 }
 
 spec fn outranks(other: Column, column: Column) -> Bool {
@@ -51,6 +92,8 @@ spec fn outranks(other: Column, column: Column) -> Bool {
 }
 
 fn along_the_road(hotels: Map<Text, Hotel>) -> List<(Text, Hotel)> {
+  claim every entry in result { hotels.get(entry.0) == entry.1 }
+
   var entries: List<(Text, Hotel)> = hotels.map((id, hotel) => (id, hotel))
   entries.sort_by(((_, hotel)) => hotel.evening_drive)
   entries
@@ -64,6 +107,48 @@ fn assess(plan: Plan, id: Str, hotel: Hotel) -> Column {
     trial: try_hotel(plan.tour, plan.limits, hotel, plan.traffic),
     breaking_point: breaking_point(plan.tour, plan.limits, hotel, plan.traffic.period),
     score: score(hotel, plan.scales, plan.weights),
+  }
+}
+
+// Fills in the ranks, and changes nothing else.
+fn with_ranks(columns: [Column]) -> List<Column> {
+  claim result.size == columns.size
+  claim every i in 0..result.size {
+    identical(result[i], Column { ..columns[i], rank: result[i].rank })
+  }
+
+  claim every column in result { (column.rank is not none) == column.trial.works() }
+  claim result.any(column => column.wins()) == result.any(column => column.trial.works())
+  claim every column in result {
+    if column.rank is some(rank) { rank == 1 + result.count(other => outranks(other, column)) }
+  }
+
+  claim every column in result {
+    column.wins() == (column.trial.works() and not result.any(other => outranks(other, column)))
+  }
+
+  ranked = columns.map(column => Column { ..column, rank: rank_among(columns, column) })
+  prove every i, column in columns {
+    ranked.count(other => outranks(other, ranked[i]))
+      == columns.count(other => outranks(other, column))
+  } by {
+    same_standing(columns, ranked, column, ranked[i])
+  }
+
+  // The best of the working hotels is a winner.
+  spec best = columns.filter(column => column.trial.works()).max_by(column => column.score.total)
+  prove if best is some(column) { rank_among(columns, column) == 1 }
+  ranked
+}
+
+// Filling in the ranks doesn't change how many hotels outrank a column.
+proof fn same_standing(before: [Column], after: [Column], was: Column, now: Column) {
+  require before.size == after.size
+  require every i in 0..before.size { outranks(before[i], was) == outranks(after[i], now) }
+  claim before.count(other => outranks(other, was)) == after.count(other => outranks(other, now))
+
+  if before.size > 0 {
+    same_standing(before[..before.size - 1], after[..after.size - 1], was, now)
   }
 }
 

@@ -1,3 +1,4 @@
+import ./likely_plans { likely_plan }
 import ./sample
 
 fn ranks(plan: Plan) -> List<Int?> { compare(plan).map(column => column.rank) }
@@ -27,4 +28,11 @@ test "there's a winner whenever some hotel works" (weights: Weights, traffic: tr
 
 test "any plan can be compared, and each hotel keeps its id" (plan: Plan) {
   for column in compare(plan) { expect plan.hotels.get(column.id) == column.hotel }
+}
+
+test "of two working hotels, the higher total has the better rank" (seed: Int) {
+  working = compare(likely_plan(seed)).filter_map(column => (column.score.total, try column.rank))
+  for (total, rank) in working {
+    for (other_total, other_rank) in working { expect (total > other_total) == (rank < other_rank) }
+  }
 }
