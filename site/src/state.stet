@@ -2,7 +2,7 @@
 // the functions here.
 import storage
 import extra/undo { History }
-import ./rules/comparison { compare }
+import ./rules/comparison { Comparison }
 import ./rules/plan { Plan }
 import ./rules/sample
 import ./rules/scoring { Measure, Scales, Weight, Weights }
@@ -17,7 +17,8 @@ var history = History<Plan>.new(max_steps: 200)
 var last_slider: Slider? = none
 
 pub live plan = @store.value
-pub live columns = compare(@plan)
+pub live compared = Comparison(@plan)
+pub live columns = @compared.columns
 pub live is_unreadable = @store.is_unreadable
 pub live can_undo = @history.can_undo()
 pub live can_redo = @history.can_redo()

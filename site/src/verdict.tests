@@ -1,9 +1,11 @@
+import ./rules/plan { Plan }
 import ./rules/sample { hours }
 import ./rules/scoring { Weights }
 import ./rules/tour { Hotel }
+import ./rules/traffic { Traffic }
 
 fn said(plan: Plan) -> Text {
-  summary = verdict(plan, compare(plan))
+  summary = verdict(Comparison(plan))
   "{summary.headline}. {summary.detail}"
 }
 

@@ -22,6 +22,16 @@ pub data Column {
 
 pub fn Column.wins(self) -> Bool { @rank == 1 }
 
+// A plan with its columns, so that they can't be taken for another plan's.
+pub type Comparison { pub readonly plan: Plan, pub readonly columns: List<Column> }
+  claim identical(@columns, compare(@plan))
+
+pub fn Comparison.new(plan: Plan) -> Comparison {
+  claim identical(result.plan, plan)
+
+  Comparison { plan, columns: compare(plan) }
+}
+
 // Gives a column for each hotel, in their order along the road.
 pub fn compare(plan: Plan) -> List<Column> {
   claim result.size == plan.hotels.size

@@ -70,5 +70,7 @@ pub spec fn overrun(
 }
 
 pub spec fn is_workable(tour: Tour, limits: Limits, hotel: Hotel, traffic: Traffic) -> Bool {
+  opaque
+
   every check: Check { overrun(check, tour, limits, hotel, traffic) == 0 }
 }

@@ -5,7 +5,7 @@ import ../verdict { verdict }
 import ./toolbar { Toolbar }
 
 pub view Masthead() {
-  live summary = verdict(state.plan, state.columns)
+  live summary = verdict(state.compared)
   tour = state.plan.tour
 
   <header class="masthead pinned">

@@ -1,0 +1,121 @@
+// Decides which hotels the top of the page names. verdict.stet puts that into words.
+import ./comparison { Column, Comparison, works_with }
+import ./plan { Plan }
+import ./scoring { score }
+import ./tour { Hotel }
+import ./traffic { Delay, Traffic }
+
+pub type Advice =
+  | no_hotels
+  | none_ever_works
+  // No hotel works now, but these would with less delay, and they're the last to stop.
+  | too_much_delay(sturdiest: List<Column>, breaks_at: Delay)
+  | stay(winner: Column, handover: Handover?)
+  | tie(winners: List<Column>)
+
+// The delay at which the winner stops working, and the hotels that win then, if any do.
+pub data Handover { breaks_at: Delay, heirs: List<Column> }
+
+// With this delay the hotel works, and no hotel that works has a higher total.
+pub spec fn is_best(delay: Delay, hotel: Hotel, plan: Plan) -> Bool {
+  total = score(hotel, plan.scales, plan.weights).total
+  works_with(delay, hotel, plan) and every _, other in plan.hotels {
+    if works_with(delay, other, plan) { score(other, plan.scales, plan.weights).total <= total }
+  }
+}
+
+// These are all of the plan's best hotels, and no others.
+spec fn are_the_best(delay: Delay, named: [Column], plan: Plan) -> Bool {
+  none_wrong = every column in named {
+    plan.hotels.get(column.id) == column.hotel and is_best(delay, column.hotel, plan)
+  }
+
+  none_missing = every id, hotel in plan.hotels {
+    if is_best(delay, hotel, plan) { named.any(column => column.id == id) }
+  }
+
+  none_wrong and none_missing
+}
+
+spec fn stops_at(breaks_at: Delay, hotel: Hotel, plan: Plan) -> Bool {
+  every delay: Delay { works_with(delay, hotel, plan) == (delay < breaks_at) }
+}
+
+pub fn advise(compared: Comparison) -> Advice {
+  spec plan = compared.plan
+  claim (result is :no_hotels) == plan.hotels.is_empty()
+
+  // Whichever hotels are named as winning, or as taking over, are the best that work at that delay.
+  claim if result is :stay(winner, _) {
+    are_the_best(plan.traffic.delay, [winner], plan) and compared.columns.has(winner)
+  }
+
+  claim if result is :tie(tied) {
+    are_the_best(plan.traffic.delay, tied, plan)
+      and 2 <= tied.size == compared.columns.count(column => column.wins())
+  }
+
+  claim if result is :stay(winner, some(handover)) {
+    stops_at(handover.breaks_at, winner.hotel, plan)
+      and are_the_best(handover.breaks_at, handover.heirs, plan)
+  }
+
+  claim if result is :stay(winner, none) {
+    every delay: Delay { works_with(delay, winner.hotel, plan) }
+  }
+
+  // The planner is never told that no hotel works, or could, when one does.
+  claim if result is :none_ever_works {
+    every _, hotel in plan.hotels { stops_at(0, hotel, plan) }
+  }
+
+  claim if result is :too_much_delay(_, breaks_at) {
+    1 <= breaks_at <= plan.traffic.delay
+      and every _, hotel in plan.hotels { not works_with(breaks_at, hotel, plan) }
+  }
+
+  // The hotels that are said to last the longest do last that long.
+  claim if result is :too_much_delay(sturdiest, breaks_at) {
+    not sturdiest.is_empty() and every column in sturdiest {
+      compared.columns.has(column) and stops_at(breaks_at, column.hotel, plan)
+    }
+  }
+
+  if compared.columns.is_empty() { return :no_hotels }
+  best = winners(compared)
+  match best {
+    [] => last_standing(compared.columns)
+    [winner] => :stay(winner, winner.breaking_point.map(delay => hand_over(compared.plan, delay)))
+    else => :tie(best)
+  }
+}
+
+fn winners(compared: Comparison) -> List<Column> {
+  claim are_the_best(compared.plan.traffic.delay, result, compared.plan)
+
+  prove every column in compared.columns {
+    column.wins() == is_best(compared.plan.traffic.delay, column.hotel, compared.plan)
+  } by {
+    wins_if_best(compared, column)
+  }
+
+  compared.columns.filter(column => column.wins())
+}
+
+proof fn wins_if_best(compared: Comparison, column: Column) {
+  require any other in compared.columns { identical(other, column) }
+  claim column.wins() == is_best(compared.plan.traffic.delay, column.hotel, compared.plan)
+}
+
+fn hand_over(plan: Plan, breaks_at: Delay) -> Handover {
+  claim result.breaks_at == breaks_at and are_the_best(breaks_at, result.heirs, plan)
+
+  heavier = Plan { ..plan, traffic: Traffic { ..plan.traffic, delay: breaks_at } }
+  Handover { breaks_at, heirs: winners(Comparison(heavier)) }
+}
+
+fn last_standing(columns: [Column]) -> Advice {
+  latest = columns.filter_map(column => column.breaking_point).max() else 0
+  if latest == 0 { return :none_ever_works }
+  :too_much_delay(columns.filter(column => column.breaking_point == latest), latest)
+}
