@@ -1,3 +1,5 @@
+import ./rules/likely_plans { likely_plan }
+import ./rules/model
 import ./rules/plan { Plan }
 import ./rules/sample { hours }
 import ./rules/scoring { Weights }
@@ -39,4 +41,89 @@ test "a tie is called a tie" {
   expect said(plan) == "2 hotels tie. Heron Lodge and Twin have the same total."
   plan.weights = Weights { cost: 0, parking: 0, luggage: 0, walk: 0 }
   expect said(plan) == "6 hotels tie. Every weight is 0. Raise one to tell the hotels apart."
+}
+
+test "every hotel that would take over is named" {
+  var plan = sample.plan()
+  plan.hotels["twin"] = Hotel { ..sample.seal_point, name: "Twin" }
+  plan.hotels["triplet"] = Hotel { ..sample.seal_point, name: "Triplet" }
+  expect said(plan).ends_with("after that Seal Point, Twin or Triplet takes over.")
+}
+
+test "the runner-up doesn't take over if it stops working in the same minute" {
+  var plan = sample.plan()
+  plan.hotels["annexe"] = Hotel { ..sample.heron_lodge, name: "Annexe", walk: 70 }
+  expect Comparison(plan).columns[3].rank == 2
+  expect said(plan).ends_with("after that Seal Point takes over.")
+}
+
+type Situation = hopeless | held_up | outlasts | last_one | handover | tie
+
+// What the top of the page should say, by the slow model.
+fn modelled(plan: Plan) -> (Situation, Text) {
+  match model.winners(plan.traffic.delay, plan) {
+    [] => modelled_without_winner(plan)
+    [winner] => {
+      bill = money_text(winner.price * plan.tour.passengers, plan.tour.currency)
+      (situation, ending) = modelled_outlook(winner, plan)
+      (situation, "Stay at {winner.name}. The rooms come to {bill}. {ending}")
+    }
+    tied if plan.weights == Weights { cost: 0, parking: 0, luggage: 0, walk: 0 } =>
+      (:tie, "{tied.size} hotels tie. Every weight is 0. Raise one to tell the hotels apart.")
+    tied => (:tie, "{tied.size} hotels tie. {listed(tied, "and")} have the same total.")
+  }
+}
+
+fn modelled_without_winner(plan: Plan) -> (Situation, Text) {
+  if plan.hotels.is_empty() {
+    return (:hopeless, "No hotels yet. Add the ones that you’re choosing from.")
+  }
+
+  for delay in reverse 0..=180 {
+    working = model.along_the_road(plan).filter(hotel => model.works_with(delay, hotel, plan))
+    if working.is_empty() { continue }
+    detail = "{listed(working, "and")} would work with up to {delay} min of delay."
+    return (:held_up, "No hotel works. {detail}")
+  }
+
+  (:hopeless, "No hotel works. None works even on clear roads. Each column says what’s in the way.")
+}
+
+fn modelled_outlook(winner: Hotel, plan: Plan) -> (Situation, Text) {
+  most = model.most_delay(winner, plan)
+  if most == 180 { return (:outlasts, "It still works with 180 min of delay.") }
+  opening = "It works with up to {most} min of delay, and after that"
+  match model.winners(most + 1, plan) {
+    [] => (:last_one, "{opening} no hotel does.")
+    heirs => (:handover, "{opening} {listed(heirs, "or")} takes over.")
+  }
+}
+
+fn listed(hotels: [Hotel], last_joiner: Str) -> Text {
+  var text = ""
+  for i, hotel in hotels {
+    if i > 0 {
+      text += if i == hotels.size - 1 { " {last_joiner} " } else { ", " }
+    }
+
+    text += hotel.name
+  }
+
+  text
+}
+
+test "in every kind of situation, the verdict is the slow model's, word for word" {
+  var seen = Set<Situation>()
+  for seed in 0..400 {
+    plan = likely_plan(seed)
+    (situation, words) = modelled(plan)
+    expect said(plan) == words
+    seen.add(situation)
+  }
+
+  expect seen.size == Situation.all.size
+}
+
+test "it's the slow model's for unlikely plans too" (plan: Plan) {
+  expect said(plan) == modelled(plan).1
 }

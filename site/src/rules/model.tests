@@ -1,5 +1,6 @@
-// A slow model of the two days, for other tests to compare with. It calls none of the page's code.
+// A slow model of the rules, for other tests to compare with. It calls none of the page's code.
 import ./checks { Check }
+import ./plan { Plan }
 import ./tour { Hotel, Limits, Tour }
 import ./traffic { Traffic }
 
@@ -61,4 +62,44 @@ pub fn travel(tour: Tour, limits: Limits, hotel: Hotel, traffic: Traffic) -> Jou
   if hotel.dinner is some(dinner) { overruns.push((:dinner, reaches_hotel - dinner.minutes)) }
   overruns.retain(((_, minutes)) => minutes > 0)
   Journey { reaches_hotel, rest_starts, rest_ends, leaves_hotel, reaches_booking, overruns }
+}
+
+pub fn works_with(delay: Int, hotel: Hotel, plan: Plan) -> Bool {
+  travel(plan.tour, plan.limits, hotel, Traffic { ..plan.traffic, delay }).overruns.is_empty()
+}
+
+// The most delay that a hotel can take. It's -1 if the hotel never works.
+pub fn most_delay(hotel: Hotel, plan: Plan) -> Int {
+  var most = -1
+  while most < 180 and works_with(most + 1, hotel, plan) { most += 1 }
+  most
+}
+
+// In tenths, for cost, parking, luggage and the walk.
+pub fn points(hotel: Hotel, plan: Plan) -> List<Int> {
+  (scales, weights) = (plan.scales, plan.weights)
+  best_first = [100, 70, 40, 0]
+  [
+    weights.cost * nearest_mark(hotel.price.units, scales.good_price.units, scales.worst_price.units),
+    weights.parking * best_first[Int(hotel.parking)],
+    weights.luggage * best_first[Int(hotel.luggage)],
+    weights.walk * nearest_mark(hotel.walk, 0, scales.worst_walk),
+  ]
+}
+
+// Steps down the scale for as long as the amount is over halfway to the next mark.
+fn nearest_mark(amount: Int, good: Int, worst: Int) -> Int {
+  var lost = 0
+  while lost < 100 and 200 * (amount - good) > (2 * lost + 1) * (worst - good) { lost += 1 }
+  100 - lost
+}
+
+pub fn along_the_road(plan: Plan) -> List<Hotel> {
+  plan.hotels.values().sorted_by(hotel => hotel.evening_drive)
+}
+
+pub fn winners(delay: Int, plan: Plan) -> List<Hotel> {
+  working = along_the_road(plan).filter(hotel => works_with(delay, hotel, plan))
+  highest = working.map(hotel => points(hotel, plan).sum()).max()
+  working.filter(hotel => points(hotel, plan).sum() == highest)
 }
