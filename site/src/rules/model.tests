@@ -80,7 +80,8 @@ pub fn points(hotel: Hotel, plan: Plan) -> List<Int> {
   (scales, weights) = (plan.scales, plan.weights)
   best_first = [100, 70, 40, 0]
   [
-    weights.cost * nearest_mark(hotel.price.units, scales.good_price.units, scales.worst_price.units),
+    weights.cost
+      * nearest_mark(hotel.price.units, scales.good_price.units, scales.worst_price.units),
     weights.parking * best_first[Int(hotel.parking)],
     weights.luggage * best_first[Int(hotel.luggage)],
     weights.walk * nearest_mark(hotel.walk, 0, scales.worst_walk),

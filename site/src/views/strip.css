@@ -20,11 +20,14 @@
 
 .stretch { position: absolute; inset-inline: 0.65rem; }
 
+/* Long figures widen their box into the strip's margins. */
 .figures {
   position: absolute;
   display: block;
-  inset-inline: 0.9rem;
-  margin: 0;
+  inset-inline: 0;
+  width: max-content;
+  min-width: calc(100% - 1.8rem);
+  margin: 0 auto;
   line-height: 1.45;
   pointer-events: none;
 }
@@ -46,23 +49,34 @@
 .second-day { bottom: 0.3rem; }
 
 .night {
-  padding-bottom: 0.2rem;
+  margin-top: 1px;
+  padding-bottom: 0.1rem;
   line-height: 1.35;
-  translate: 0 -100%;
   background: var(--night);
   color: #eef3fb;
+}
+
+/* Outside the rest, figures in the night's colour would make it look longer than it is. */
+.night.displaced {
+  border-radius: 4px;
+  background: var(--sheet);
+  color: var(--foreground);
+  box-shadow: inset 0 0 0 1px var(--input);
 }
 
 .deadline {
   --line: var(--foreground);
   position: absolute;
   inset-inline: 0;
-  border-top: 2px solid var(--line);
   pointer-events: none;
 }
 
+/* A border doesn't shrink on paper, so on the deadline itself it would push the label down. */
+.deadline::before { content: ""; display: block; border-top: 2px solid var(--line); }
+
 .deadline span {
   position: absolute;
+  top: 2px;
   right: 0.65rem;
   max-width: 75%;
   padding: 0 0.3rem;
@@ -76,19 +90,18 @@
   white-space: nowrap;
 }
 
-.deadline[data-check="dinner"] {
-  --line: #e9dfc6;
-  inset-inline: 0.65rem;
-  border-top: 1px dashed var(--line);
-}
+.deadline[data-check="dinner"] { --line: #e9dfc6; inset-inline: 0.65rem; }
+.deadline[data-check="dinner"]::before { border-top: 1px dashed var(--line); }
 
 .deadline[data-check="dinner"] span {
-  right: auto;
-  left: 0;
+  inset: 0 auto auto 0;
   border-radius: 0 3px 3px 0;
   translate: 0 -50%;
   color: var(--navy);
 }
+
+/* A line anywhere but at its own time would mislead. */
+.deadline.displaced::before { border-color: transparent; }
 
 .deadline.missed { --line: var(--alarm); }
 .deadline.missed span { color: white; }

@@ -1,31 +1,27 @@
 // The strip of both days, which runs down each column. All of them share one scale.
 import ../rules/checks { Check, Trial }
 import ../rules/clock { length_text, time_text }
-import ../rules/schedule { on_second_day }
+import ../rules/strip_layout { Scale, deadline_height, night_height, place_labels }
 import ../rules/timeline { Activity, stretches }
 import ../state
 import ../wording { moment_text }
 
-// Each end of a strip keeps this many minutes free for that day's figures, even on a short day.
-const room_for_figures = 7 * 60
 const minutes_between_ticks = 3 * 60
 
 live tour = state.plan.tour
-live booking = on_second_day(@tour.second_day.booked_for)
+live scale = Scale(@tour)
 
-live start =
-  min(@tour.first_day.duty_starts.minutes, @tour.first_day.leaves.minutes - room_for_figures)
+fn percent(ten_thousandths: Int) -> F64 { F64(ten_thousandths) / 100.0 }
 
-live end = max(on_second_day(@tour.second_day.duty_ends), @booking + room_for_figures)
+fn percent_high(minutes: Int) -> F64 { percent(@scale.height(minutes)) }
 
-fn percent_high(minutes: Int) -> F64 {
-  (10_000.0 * F64(minutes) / F64(@end - @start)).round() / 100.0
-}
-
-fn percent_down(moment: Int) -> F64 { percent_high(moment - @start) }
+fn percent_down(moment: Int) -> F64 { percent(@scale.place(moment)) }
 
 pub view Strip(trial: Trial) {
   days = trial.days
+  labels = place_labels(@tour, trial.reading(:dinner)?.allowed, days.rest_ends)
+  is_within_rest = @scale.place(days.rest_starts) <= labels.night
+    and labels.night + night_height <= @scale.place(days.rest_ends)
 
   <div class="strip">
     for i, stretch in stretches(days, state.plan.limits) key i {
@@ -37,12 +33,18 @@ pub view Strip(trial: Trial) {
         style.height="{percent_high(stretch.to - stretch.from)}%"
       ></div>
     }
-    <Deadline trial={trial} check={:dinner} label="Dinner"/>
+    if labels.dinner is some(top) {
+      <Deadline trial={trial} check={:dinner} label="Dinner" place={top + deadline_height / 2}/>
+    }
     <dl class="figures first-day" aria-label="Day 1">
       <Usage trial={trial} check={:first_driving} label="Driving"/>
       <Usage trial={trial} check={:first_duty} label="Duty"/>
     </dl>
-    <dl class="figures night" style.top="{percent_down(min(days.rest_ends, @booking))}%">
+    <dl
+      class="figures night"
+      class.displaced={not is_within_rest}
+      style.top="{percent(labels.night)}%"
+    >
       <div><dt>"Arrives"</dt><dd>{moment_text(days.reaches_hotel, 1)}</dd></div>
       <div><dt>"Rest from"</dt><dd>{moment_text(days.rest_starts, 1)}</dd></div>
       <div><dt>"Rest ends"</dt><dd>{moment_text(days.rest_ends, 2)}</dd></div>
@@ -65,14 +67,17 @@ view Usage(trial: Trial, check: Check, label: Str) {
   </div>
 }
 
-view Deadline(trial: Trial, check: Check, label: Str) {
+view Deadline(trial: Trial, check: Check, label: Str, place: Int? = none) {
   reading = trial.reading(check) else return
+  true_place = @scale.place(reading.allowed)
+  drawn_at = place else true_place
 
   <div
     class="deadline"
     class.missed={reading.is_breach()}
+    class.displaced={drawn_at != true_place}
     data-check={check}
-    style.top="{percent_down(reading.allowed)}%"
+    style.top="{percent(drawn_at)}%"
   >
     <span>"{time_text(reading.allowed)} {label}"</span>
   </div>
@@ -80,7 +85,7 @@ view Deadline(trial: Trial, check: Check, label: Str) {
 
 pub view Axis() {
   <div class="axis" aria-hidden="true">
-    for tick in @start.ceil_div(minutes_between_ticks)..=@end / minutes_between_ticks {
+    for tick in @scale.start.ceil_div(minutes_between_ticks)..=@scale.end / minutes_between_ticks {
       moment = tick * minutes_between_ticks
       is_midnight = moment % clock.minutes_a_day == 0
       <span class.midnight={is_midnight} style.top="{percent_down(moment)}%">
