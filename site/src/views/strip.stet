@@ -36,7 +36,8 @@ pub view Strip(trial: Trial) {
     if labels.dinner is some(top) {
       <Deadline trial={trial} check={:dinner} label="Dinner" place={top + deadline_height / 2}/>
     }
-    <dl class="figures first-day" aria-label="Day 1">
+    // A day's figures bring their ground with them, since a late night can run beneath them.
+    <dl class="figures first-day" data-activity={Activity.sightseeing} aria-label="Day 1">
       <Usage trial={trial} check={:first_driving} label="Driving"/>
       <Usage trial={trial} check={:first_duty} label="Duty"/>
     </dl>
@@ -51,7 +52,7 @@ pub view Strip(trial: Trial) {
       <div><dt>"Leaves"</dt><dd>{moment_text(days.leaves_hotel, 2)}</dd></div>
     </dl>
     <Deadline trial={trial} check={:booking} label={@tour.second_day.booking}/>
-    <dl class="figures second-day" aria-label="Day 2">
+    <dl class="figures second-day" data-activity={Activity.sightseeing} aria-label="Day 2">
       <Usage trial={trial} check={:second_driving} label="Driving"/>
       <Usage trial={trial} check={:second_duty} label="Duty"/>
     </dl>

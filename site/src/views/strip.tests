@@ -167,3 +167,14 @@ test "the longest labels can be read on a phone, in a wide window and on paper" 
   tab.set_printing(true)
   expect unreadable_labels(tab) == []
 }
+
+test "day 2's figures keep their pale ground when a late night runs beneath them" {
+  var plan = sample.plan()
+  plan.limits.night_rest = hours(21)
+  tab = open_tab("/")
+  figures = css("td:last-child .second-day")
+  tab.store(:local, "plan", json.encode(plan))
+  rest = tab.bounding_box(css("td:last-child [data-activity=rest]"))
+  expect is_inside(tab.bounding_box(figures), rest)
+  expect tab.attribute(figures, "data-activity") == "sightseeing"
+}
