@@ -68,10 +68,19 @@ type Amount = Int where 0 <= it <= 9_999_900
 
 // Falls in a straight line from `good` to `worst`, to the nearest tenth of a mark.
 fn sliding_mark(amount: Amount, good: Amount, worst: Amount) -> Mark {
+  claim is_on_the_line(result, amount, good, worst)
+
   if amount <= good { return full_marks }
   if amount >= worst { return 0 }
   span = worst - good
   ((worst - amount) * full_marks + span / 2) / span
+}
+
+// Between the ends of the scale, the mark is within half a tenth of the straight line.
+spec fn is_on_the_line(given: Int, amount: Int, good: Int, worst: Int) -> Bool {
+  if amount <= good { return given == 100 }
+  if amount >= worst { return given == 0 }
+  2 * (given * (worst - good) - 100 * (worst - amount)).abs() <= worst - good
 }
 
 fn mark(hotel: Hotel, measure: Measure, scales: Scales) -> Mark {
@@ -94,6 +103,19 @@ pub fn score(hotel: Hotel, scales: Scales, weights: Weights) -> Score {
   claim result.contributions.map(part => part.measure) == Measure.all
   claim every part in result.contributions { part.weight == weights.get(part.measure) }
   claim 0 <= result.total <= weights.best_total()
+  claim every part in result.contributions { part.points() == part.mark * part.weight }
+
+  // Each mark is this hotel's, on its own measure's scale.
+  spec good_price = scales.good_price.units
+  spec worst_price = scales.worst_price.units
+  claim every part in result.contributions {
+    match part.measure {
+      :cost => is_on_the_line(part.mark, hotel.price.units, good_price, worst_price)
+      :parking => part.mark == parking_mark(hotel.parking)
+      :luggage => part.mark == luggage_mark(hotel.luggage)
+      :walk => is_on_the_line(part.mark, hotel.walk, 0, scales.worst_walk)
+    }
+  }
 
   contributions = Measure.all.map(measure => Contribution {
     measure,
