@@ -1,0 +1,108 @@
+// No claim says what a view draws, so these read the whole board back against the slow model.
+import json
+import test_tabs { BrowserTab, css, open_tab }
+import ../rules/checks { Check }
+import ../rules/likely_plans { likely_plan }
+import ../rules/model
+import ../rules/plan { Plan }
+import ../rules/scoring { Group }
+import ../rules/tour { Hotel }
+import ../wording { moment_text, money_text, points_text }
+
+with test_tabs
+
+table reason_words(check: Check) -> Str {
+  :dinner         => "Misses dinner"
+  :first_driving  => "Day 1 driving over"
+  :first_duty     => "Day 1 duty over"
+  :booking        => "Misses Oban ferry"
+  :second_driving => "Day 2 driving over"
+  :second_duty    => "Day 2 duty over"
+}
+
+fn modelled_rank(hotel: Hotel, plan: Plan) -> Text {
+  working = plan.hotels.values().filter(other => model.works_with(plan.traffic.delay, other, plan))
+  if not working.has(hotel) { return "Out" }
+  ahead = working.count(other => model.points(other, plan).sum() > model.points(hotel, plan).sum())
+  if ahead == 0 { "Best" } else { "No. {ahead + 1}" }
+}
+
+// A column's times, pillar, reasons, total and points, from the top down.
+fn modelled_figures(hotel: Hotel, plan: Plan) -> List<Text> {
+  journey = model.travel(plan.tour, plan.limits, hotel, plan.traffic)
+  var figures: List<Text> = [
+    moment_text(journey.reaches_hotel, 1),
+    moment_text(journey.rest_starts, 1),
+    moment_text(journey.rest_ends, 2),
+    moment_text(journey.leaves_hotel, 2),
+  ]
+
+  figures.push(match model.most_delay(hotel, plan) {
+    -1 => "Never works"
+    180 => "180+ min"
+    most => "{most} min"
+  })
+
+  if journey.overruns.is_empty() { figures.push("Works") }
+  for (check, minutes) in journey.overruns {
+    figures.push("{reason_words(check)} by {minutes} min")
+  }
+
+  points = model.points(hotel, plan)
+  figures + [points_text(points.sum())] + points.map(points_text)
+}
+
+fn expect_as_modelled(tab: BrowserTab, plan: Plan) {
+  hotels = model.along_the_road(plan)
+  expect tab.texts(css(".hotel h3")) == hotels.map(hotel => "{hotel.name}")
+  expect tab.texts(css(".rank")) == hotels.map(hotel => modelled_rank(hotel, plan))
+  expect tab.texts(css("[data-measure=cost] .fact")) == hotels.map(hotel => {
+    bill = hotel.price * plan.tour.passengers
+    "{money_text(hotel.price, :pounds)} each · {money_text(bill, :pounds)}"
+  })
+
+  figures = ":is(.night dd, .pillar, .outcome strong, .total, .points)"
+  for i, hotel in hotels {
+    expect tab.texts(css("td:nth-of-type({i + 1}) {figures}")) == modelled_figures(hotel, plan)
+  }
+
+  expect tab.texts(css(".verdict h2"))[0] == match model.winners(plan.traffic.delay, plan) {
+    [] => "No hotel works"
+    [winner] => "Stay at {winner.name}"
+    tied => "{tied.size} hotels tie"
+  }
+}
+
+test "as one plan follows another, the board shows what the slow model does" {
+  set_time_limit(3m)
+  tab = open_tab("/")
+  var reasons = ""
+  for seed in 0..40 {
+    plan = likely_plan(seed)
+    tab.store(:local, "plan", json.encode(plan))
+    expect_as_modelled(tab, plan)
+    reasons += tab.texts(css(".breach strong")).join(" ")
+  }
+
+  for check in Check.all { expect reasons.contains(reason_words(check)) }
+}
+
+test "the weights' and the delay's controls each change their own entry, and no other" {
+  set_time_limit(3m)
+  tab = open_tab("/")
+  for seed, group in Group.all {
+    var plan = likely_plan(seed)
+    tab.store(:local, "plan", json.encode(plan))
+
+    tab.click(group.label)
+    tab.type("Walking distance weight", "1")
+    tab.type("Traffic delay", "7")
+    tab.click("Both")
+    plan.weights = group.weights
+    plan.weights.walk = 1
+    plan.traffic.delay = 7
+    plan.traffic.period = :both
+    expect_as_modelled(tab, plan)
+    expect tab.stored(:local, "plan") == json.encode(plan)
+  }
+}
