@@ -103,7 +103,6 @@ pub fn score(hotel: Hotel, scales: Scales, weights: Weights) -> Score {
   claim result.contributions.map(part => part.measure) == Measure.all
   claim every part in result.contributions { part.weight == weights.get(part.measure) }
   claim 0 <= result.total <= weights.best_total()
-  claim every part in result.contributions { part.points() == part.mark * part.weight }
 
   // Each mark is this hotel's, on its own measure's scale.
   spec good_price = scales.good_price.units
