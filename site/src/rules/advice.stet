@@ -83,6 +83,14 @@ pub fn advise(compared: Comparison) -> Advice {
 
   if compared.columns.is_empty() { return :no_hotels }
   best = winners(compared)
+
+  // With no winner, every hotel has reached its breaking point.
+  prove if best.is_empty() {
+    every column in compared.columns {
+      column.breaking_point is some(delay) and delay <= plan.traffic.delay
+    }
+  }
+
   match best {
     [] => last_standing(compared.columns)
     [winner] => :stay(winner, winner.breaking_point.map(delay => hand_over(compared.plan, delay)))
@@ -102,9 +110,23 @@ fn winners(compared: Comparison) -> List<Column> {
   compared.columns.filter(column => column.wins())
 }
 
+// Winning is settled among the columns, and they stand for just the plan's hotels.
 proof fn wins_if_best(compared: Comparison, column: Column) {
   require any other in compared.columns { identical(other, column) }
   claim column.wins() == is_best(compared.plan.traffic.delay, column.hotel, compared.plan)
+
+  plan = compared.plan
+  prove every other in compared.columns {
+    other.trial.works() == works_with(plan.traffic.delay, other.hotel, plan)
+  }
+
+  prove every other in compared.columns {
+    other.score.total == score(other.hotel, plan.scales, plan.weights).total
+  }
+
+  prove every _, hotel in plan.hotels {
+    any other in compared.columns { identical(other.hotel, hotel) }
+  }
 }
 
 fn hand_over(plan: Plan, breaks_at: Delay) -> Handover {
@@ -115,6 +137,21 @@ fn hand_over(plan: Plan, breaks_at: Delay) -> Handover {
 }
 
 fn last_standing(columns: [Column]) -> Advice {
+  claim result is :none_ever_works | :too_much_delay(_, _)
+
+  // These are columns with the latest breaking point.
+  claim if result is :too_much_delay(sturdiest, breaks_at) {
+    breaks_at >= 1 and not sturdiest.is_empty() and every column in sturdiest {
+      column.breaking_point == breaks_at and any other in columns { identical(other, column) }
+    }
+  }
+
+  claim every column in columns {
+    if column.breaking_point is some(delay) {
+      delay <= if result is :too_much_delay(_, breaks_at) { breaks_at } else { 0 }
+    }
+  }
+
   latest = columns.filter_map(column => column.breaking_point).max() else 0
   if latest == 0 { return :none_ever_works }
   :too_much_delay(columns.filter(column => column.breaking_point == latest), latest)

@@ -35,7 +35,10 @@ pub fn Comparison.new(plan: Plan) -> Comparison {
 // Gives a column for each hotel, in their order along the road.
 pub fn compare(plan: Plan) -> List<Column> {
   claim result.size == plan.hotels.size
-  claim every id, _ in plan.hotels { result.any(column => column.id == id) }
+  claim every id, hotel in plan.hotels {
+    any column in result { column.id == id and identical(column.hotel, hotel) }
+  }
+
   claim every i in 1..result.size {
     result[i - 1].hotel.evening_drive <= result[i].hotel.evening_drive
   }

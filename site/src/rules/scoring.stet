@@ -139,6 +139,8 @@ pub proof fn worse_never_scores_more(
   claim score(better, scales, weights).total >= score(worse, scales, weights).total
 
   (good_price, worst_price) = (scales.good_price.units, scales.worst_price.units)
+
+  // A lower price never gets a lower mark.
   marks_slide_down(better.price.units, worse.price.units, good_price, worst_price)
 
   // The walk is marked in the same way as the price.
