@@ -18,31 +18,47 @@ The sample runs from Edinburgh to the Oban ferry, and its hotels and times are i
 
 ## The rules that it keeps
 
-These are proved for every input, in site/src/rules.
+These are proved for every plan. What counts as breaking a limit, and by how much, is set out in rules/definitions.stet, which uses the planner's entries and none of the page's code. The files are in site/src.
 
 | Rule | File |
 |-|-|
-| A hotel that breaks a limit or misses a booking has no rank, so it can't win, whatever the weights. Every other hotel is ranked. | comparison.stet, checks.stet |
-| The winners are just the working hotels that no working hotel outscores. | comparison.stet |
-| A hotel that's out has a reason, and each reason is by at least a minute. | checks.stet |
-| Each total is the sum of its four contributions. | scoring.stet |
-| Changing the weights changes nothing in a column but its score and rank, so no time or price. | comparison.stet |
-| A hotel that's no better on any measure never scores more. | scoring.stet |
-| The night's rest is never cut short, and each drive gets just the breaks that it needs. | schedule.stet |
-| The morning booking is never missed by a coach that could have left sooner. | schedule.stet |
-| A hotel works at every delay below its breaking point, and at none from there up. | checks.stet |
+| A hotel that breaks a limit or misses a booking has no rank, so it can't win, whatever the weights. Every other hotel is ranked. | rules/comparison.stet |
+| A rank is one more than the number of working hotels with a higher total. There's a winner whenever some hotel works. | rules/comparison.stet |
+| Each hotel has one column, in road order. Its times, reasons, breaking point, bill and score are that hotel's, under this plan. | rules/comparison.stet |
+| A column's hotel works at every delay below its breaking point, and at none from there up. | rules/comparison.stet |
+| Changing the weights changes nothing in a column but its score and rank, so no time or price. | rules/comparison.stet |
+| Each broken limit and missed booking is a reason once, with its exact minutes, and nothing else is. The figures for those that are kept are exact too. | rules/checks.stet |
+| A hotel isn't ruled out if leaving it at some other time would have worked. | rules/checks.stet |
+| Every time in the two days is exact. The rest is given in full, each drive gets just the breaks that it needs, and the delay falls on just the chosen drives. | rules/schedule.stet |
+| The coach is never early for the morning booking, and never late if it could have left sooner. | rules/schedule.stet |
+| Each total is the sum of its four contributions, and each mark comes from its own measure's scale. | rules/scoring.stet |
+| A hotel that's no better on any measure never scores more. | rules/scoring.stet |
+| The hotels that are picked as winning, tying or taking over are just the best that work at that delay. "No hotel works" is picked only when none does. | rules/advice.stet |
+| A headline that says "Stay at" names a hotel that works, and that no working hotel outscores. A lone winner is always named, and so is a lone hotel that takes over. | verdict.stet |
+| The places that are set aside for a strip's labels are inside it, and don't overlap. | rules/strip_layout.stet |
 
-Everything else is only tested. That includes what the page draws and says, such as each reason's wording and exact minutes, the marks, the bills, the strips, the pillars and the verdict. It also includes which drive a delay is added to, reading what's typed, dragging, Undo, saving and files. Page tests compare the figures with answers worked out by hand, and the minutes late for the booking are compared with a slow model. Printing and dark mode have only been looked at.
+### Where the proofs stop
+
+No claim says what the page draws, and a claim covers only a call that doesn't panic. These are only tested:
+
+- **The board.** Ranks, the night's times, pillars, reasons, bills, points and totals are read back for 40 varied plans, and compared with a slow model (rules/model.tests). Other page tests use answers that were worked out by hand.
+- **The words.** It's proved that a reason's text ends with its minutes, but not which words come before them. The rest of the verdict, including its lists of several names, is compared with the model word for word.
+- **The scores' ingredients:** the marks for each kind of parking and luggage, and that points are mark × weight.
+- **The labels.** That each fits its place, and that none is covered or cut off, is measured in Chromium: for extreme days and nights, at three widths, and in the print layout.
+- **Everything else,** such as the strips' coloured stretches, the timetables, reading what's typed, dragging, Undo, saving and files.
+
+An entry's range is checked at run time, as it's typed or read from a file. Colours, dark mode and the rest of printing have only been looked at.
 
 ## What the brief left open
 
 - **Scores.** Each measure gets a mark out of 10, to one decimal, from a fixed scale that the page explains. Points are mark × weight, with no more rounding. Since a mark doesn't depend on the other hotels, adding one can't reorder the rest. Equal totals share a rank. A hotel that's out still shows its total, struck through.
 - **Room cost** is per passenger. Changing the currency changes only the symbol.
 - **Rest** starts when the coach is unloaded and parked, and is always given in full. So too short a night shows as a missed booking, with the time that the rest ends.
-- **The morning.** The coach leaves just in time for the booking, so a morning delay is one that the planner allows for in advance. It never leaves before the group's earliest time. If the booking is missed, day 2 still ends at its fixed time, or on arrival if that's later.
+- **The morning.** The coach leaves just in time for the booking, so a morning delay is one that the planner allows for in advance. It never leaves before the group's earliest time. If the booking is missed, day 2 still ends at its fixed time, or on arrival if that's later. All of that day's driving still counts, so a very late coach can show more driving than duty.
 - **Dinner** is an optional fixed booking for each hotel, on day 1's date. Meeting a booking or a limit to the minute is allowed.
 - **Traffic** adds up to 180 minutes to a drive. It counts as driving, so it can force a break.
 - **Breaks** count as duty. The driver is taken to start the evening and morning drives fresh. Breaks during the sightseeing, weekly hours and clock changes aren't modelled, and day 2 has to end before midnight. The page checks the planner's own limits, and not the law.
+- **Labels.** The night's figures sit at the end of the rest, and move aside for dinner. Where they don't fit within the rest, they're on a plain card. A dinner that falls among day 1's figures, or right by the booking, keeps its label but has no line. A long name for the booking is shortened, after its time.
 
 ## The code
 
