@@ -87,3 +87,10 @@ test "they are on likely tours too, where each limit and booking is at times the
 
   expect only_reasons.size == Check.all.size
 }
+
+test "a coach that's hours late is still on duty for all of day 2's driving" {
+  limits = Limits { ..usual_limits, night_rest: hours(20) }
+  trial = try_hotel(mull_tour, limits, sample.canal_house, Traffic { delay: 15, period: :evening })
+  expect trial.reading(:second_driving)?.actual == 80 + 180
+  expect trial.reading(:second_duty)?.actual == 15 + 80 + 180
+}
