@@ -82,6 +82,15 @@ fn Reading.new(check: Check, actual: Int, allowed: Int) -> Reading {
   Reading { check, actual, allowed }
 }
 
+// The hours that are shown could be worked: each day's duty has room for its driving and the bags.
+pub proof fn duty_covers_the_work(tour: Tour, limits: Limits, hotel: Hotel, traffic: Traffic) {
+  spec trial = try_hotel(tour, limits, hotel, traffic)
+  claim used(trial, :first_duty) >= used(trial, :first_driving) + hotel.handling
+  claim used(trial, :second_duty) >= used(trial, :second_driving) + hotel.handling
+}
+
+spec fn used(trial: Trial, check: Check) -> Int { trial.reading(check)?.actual else 0 }
+
 // The least delay at which a hotel stops working, or none if it outlasts them all.
 pub fn breaking_point(tour: Tour, limits: Limits, hotel: Hotel, period: Period) -> Delay? {
   // It works at every delay below that, and at none from there up.
