@@ -54,7 +54,7 @@ An entry's range is checked at run time, as it's typed or read from a file. Colo
 - **Scores.** Each measure gets a mark out of 10, to one decimal, from a fixed scale that the page explains. Points are mark × weight, with no more rounding. Since a mark doesn't depend on the other hotels, adding one can't reorder the rest. Equal totals share a rank. A hotel that's out still shows its total, struck through.
 - **Room cost** is per passenger. Changing the currency changes only the symbol.
 - **Rest** starts when the coach is unloaded and parked, and is always given in full. So too short a night shows as a missed booking, with the time that the rest ends.
-- **The morning.** The coach leaves just in time for the booking, so a morning delay is one that the planner allows for in advance. It never leaves before the group's earliest time. If the booking is missed, day 2 still ends at its fixed time, or on arrival if that's later. All of that day's driving still counts, so a very late coach can show more driving than duty.
+- **The morning.** The coach leaves just in time for the booking, so a morning delay is one that the planner allows for in advance. It never leaves before the group's earliest time. If the booking is missed, day 2 still ends at its fixed time, or once all of its driving is done if that's later.
 - **Dinner** is an optional fixed booking for each hotel, on day 1's date. Meeting a booking or a limit to the minute is allowed.
 - **Traffic** adds up to 180 minutes to a drive. It counts as driving, so it can force a break.
 - **Breaks** count as duty. The driver is taken to start the evening and morning drives fresh. Breaks during the sightseeing, weekly hours and clock changes aren't modelled, and day 2 has to end before midnight. The page checks the planner's own limits, and not the law.

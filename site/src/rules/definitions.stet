@@ -35,7 +35,8 @@ pub spec fn needed(
   on_the_road = with_breaks(morning_driving(hotel, traffic), limits)
   soonest = max(driver_ready, group_ready) + on_the_road
   at_booking = max(soonest, second_day + tour.second_day.booked_for.minutes)
-  after_booking = max(second_day + tour.second_day.duty_ends.minutes - at_booking, 0)
+  rest_of_day = second_day + tour.second_day.duty_ends.minutes - at_booking
+  after_booking = max(rest_of_day, tour.second_day.driving.minutes)
 
   match check {
     :dinner => at_hotel

@@ -47,7 +47,7 @@ pub fn travel(tour: Tour, limits: Limits, hotel: Hotel, traffic: Traffic) -> Jou
   while leaves_hotel + on_the_road < booked_for { leaves_hotel += 1 }
 
   reaches_booking = drive(leaves_hotel, morning, limits)
-  var off_duty = reaches_booking
+  var off_duty = reaches_booking + tour.second_day.driving.minutes
   while off_duty < 1440 + tour.second_day.duty_ends.minutes { off_duty += 1 }
 
   (most_driving, most_duty) = (limits.daily_driving.minutes, limits.daily_duty.minutes)

@@ -68,9 +68,9 @@ pub fn plan_days(tour: Tour, limits: Limits, hotel: Hotel, traffic: Traffic) -> 
   claim result.rest_starts - result.reaches_hotel == hotel.handling
   claim result.leaves_hotel - result.back_on_duty == hotel.handling
 
-  // Day 2 ends at its fixed time, or on arrival if that's later.
+  // Day 2 ends at its fixed time, unless a late coach still has driving to do.
   spec fixed_end = minutes_a_day + tour.second_day.duty_ends.minutes
-  claim result.duty_ends == max(fixed_end, result.reaches_booking)
+  claim result.duty_ends == max(fixed_end, result.reaches_booking + tour.second_day.driving.minutes)
 
   // The coach leaves just in time: it's never early for the booking, and it's never late if it
   // could have left sooner.
@@ -89,6 +89,7 @@ pub fn plan_days(tour: Tour, limits: Limits, hotel: Hotel, traffic: Traffic) -> 
   all_ready = max(rest_ends + hotel.handling, on_second_day(tour.earliest_departure))
   leaves_hotel = max(all_ready, on_second_day(tour.second_day.booked_for) - morning.length)
   reaches_booking = leaves_hotel + morning.length
+  driving_ends = reaches_booking + tour.second_day.driving.minutes
 
   Schedule {
     duty_starts: tour.first_day.duty_starts.minutes,
@@ -101,6 +102,6 @@ pub fn plan_days(tour: Tour, limits: Limits, hotel: Hotel, traffic: Traffic) -> 
     leaves_hotel,
     morning,
     reaches_booking,
-    duty_ends: max(on_second_day(tour.second_day.duty_ends), reaches_booking),
+    duty_ends: max(on_second_day(tour.second_day.duty_ends), driving_ends),
   }
 }
