@@ -94,3 +94,32 @@ test "a coach that's hours late is still on duty for all of day 2's driving" {
   expect trial.reading(:second_driving)?.actual == 80 + 180
   expect trial.reading(:second_duty)?.actual == 15 + 80 + 180
 }
+
+test "a driver who has had no time for a break doesn't start the evening drive fresh" {
+  var tour = mull_tour
+  tour.first_day.duty_starts = sample.at(12, 0)
+  tour.first_day.driving = hours(4, minutes: 15)
+  trial = try_hotel(tour, usual_limits, sample.heron_lodge, Traffic { delay: 15, period: :evening })
+
+  // The 2h55 drive needs a 45-minute break, so it ends at 20:10.
+  expect trial.breaches().map(breach => (breach.check, breach.minutes_over())) == [(:dinner, 10)]
+}
+
+test "if there's no time for a break after the booking, it has to come before" {
+  var tour = mull_tour
+  tour.second_day.duty_ends = sample.at(12, 30)
+  trial = try_hotel(tour, usual_limits, sample.trossachs_gate, Traffic { delay: 0, period: :both })
+
+  // Two hours' driving from 07:00, and then the break, end at 09:45.
+  expect trial.breaches().map(breach => (breach.check, breach.minutes_over())) == [(:booking, 25)]
+}
+
+test "no hotel works if the sightseeing has no time for its own breaks" {
+  var tour = mull_tour
+  tour.first_day.duty_starts = sample.at(11, 0)
+  tour.first_day.driving = hours(5)
+  trial = try_hotel(tour, usual_limits, sample.drovers_halt, Traffic { delay: 0, period: :both })
+
+  // Five hours' driving needs a 45-minute break, and the coach stands still for only 30.
+  expect trial.breaches().map(breach => breach.minutes_over()) == [15]
+}
