@@ -89,6 +89,28 @@ pub proof fn duty_covers_the_work(tour: Tour, limits: Limits, hotel: Hotel, traf
   claim used(trial, :second_duty) >= used(trial, :second_driving) + hotel.handling
 }
 
+// No hotel works by denying the driver a break. However many stints a day's driving goes beyond,
+// its duty has room for that many breaks as well.
+pub proof fn a_working_day_has_room_for_its_breaks(
+  tour: Tour,
+  limits: Limits,
+  hotel: Hotel,
+  traffic: Traffic,
+  stints: Size,
+) {
+  spec trial = try_hotel(tour, limits, hotel, traffic)
+  spec off_the_road = hotel.handling + stints * limits.break_length
+
+  require trial.works()
+  claim if used(trial, :first_driving) > stints * limits.stint.minutes {
+    used(trial, :first_duty) >= used(trial, :first_driving) + off_the_road
+  }
+
+  claim if used(trial, :second_driving) > stints * limits.stint.minutes {
+    used(trial, :second_duty) >= used(trial, :second_driving) + off_the_road
+  }
+}
+
 spec fn used(trial: Trial, check: Check) -> Int { trial.reading(check)?.actual else 0 }
 
 // The least delay at which a hotel stops working, or none if it outlasts them all.
