@@ -57,7 +57,8 @@ An entry's range is checked at run time, as it's typed or read from a file. Colo
 - **The morning.** The coach leaves just in time for the booking, so a morning delay is one that the planner allows for in advance. It never leaves before the group's earliest time. If the booking is missed, day 2 still ends at its fixed time, or once all of its driving is done if that's later.
 - **Dinner** is an optional fixed booking for each hotel, on day 1's date. Meeting a booking or a limit to the minute is allowed.
 - **Traffic** adds up to 180 minutes to a drive. It counts as driving, so it can force a break.
-- **Breaks** count as duty. The driver is taken to start the evening and morning drives fresh. Breaks during the sightseeing, weekly hours and clock changes aren't modelled, and day 2 has to end before midnight. The page checks the planner's own limits, and not the law.
+- **Breaks** count as duty. The driver is taken to have as many whole breaks as fit into the time that the coach stands still during the sightseeing, at the best times. Any more are added to the drives to and from the hotel, so the morning drive may end with a break, which has to be over by the booking. If a day's sightseeing has no time for its own breaks, every hotel is out.
+- **Not modelled** are split breaks, weekly hours and clock changes, and day 2 has to end before midnight. The page checks the planner's own limits, and not the law.
 - **Labels.** The night's figures sit at the end of the rest, and move aside for dinner. Where they don't fit within the rest, they're on a plain card. A dinner that falls among day 1's figures, or right by the booking, keeps its label but has no line. A long name for the booking is shortened, after its time.
 
 ## The code

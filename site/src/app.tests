@@ -53,6 +53,8 @@ test "the tide doesn't move under the pointer as the verdict and the reasons cha
 test "the largest and smallest entries still draw, and rank as they should" {
   var plan = sample.plan()
   plan.tour.passengers = 999
+  plan.tour.first_day.driving = sample.hours(0)
+  plan.tour.second_day.driving = sample.hours(0)
   plan.limits = Limits { ..plan.limits, stint: sample.hours(0, minutes: 15), break_length: 1440 }
   plan.hotels.clear()
   plan.hotels["far"] = Hotel {

@@ -29,8 +29,10 @@ pub fn breach_text(breach: Reading, tour: Tour) -> Text {
     :booking => "Misses {tour.second_day.booking} {by}"
     :first_driving => "Day 1 driving over {by}"
     :first_duty => "Day 1 duty over {by}"
+    :first_breaks => "Day 1 breaks short {by}"
     :second_driving => "Day 2 driving over {by}"
     :second_duty => "Day 2 duty over {by}"
+    :second_breaks => "Day 2 breaks short {by}"
   }
 }
 
@@ -46,6 +48,7 @@ pub fn cause_text(breach: Reading, days: Schedule, tour: Tour) -> Text {
 
       "{hold_up}, so arrives {moment_text(breach.actual, 2)} for {time_text(breach.allowed)}."
     }
+    :first_breaks | :second_breaks => "The sightseeing needs {length_text(breach.actual)} of breaks, and has {length_text(breach.allowed)} free."
     else => "{length_text(breach.actual)} against a limit of {length_text(breach.allowed)}."
   }
 }
@@ -69,5 +72,6 @@ fn trouble_text(check: Check, tour: Tour) -> Text {
     :first_duty => "breaks day 1’s duty limit"
     :second_driving => "breaks day 2’s driving limit"
     :second_duty => "breaks day 2’s duty limit"
+    :first_breaks | :second_breaks => panic("traffic doesn't change the sightseeing")
   }
 }

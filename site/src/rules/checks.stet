@@ -1,15 +1,25 @@
 // Holds a schedule to the driver's limits and the fixed bookings.
 import ./clock { minutes_a_day }
 import ./definitions {
-  allowance, evening_driving, is_workable, morning_driving, needed, overrun, with_breaks,
+  allowance, evening_driving, evening_length, is_workable, morning_driving, morning_length, needed,
+  no_break_is_left_out, overrun,
 }
-import ./schedule { Schedule, on_second_day, plan_days }
+import ./schedule { Schedule, Sightseeing, on_second_day, plan_days }
 import ./tour { Hotel, Limits, Tour }
 import ./traffic { Delay, Period, Traffic, max_delay }
 
 // The rest isn't among these, since a schedule always gives it in full. A late rest shows up as a
-// missed booking.
-pub type Check = dinner | first_driving | first_duty | booking | second_driving | second_duty
+// missed booking. Likewise the drives to and from the hotel always get their breaks, so the breaks
+// that are checked are those that each day's sightseeing needs.
+pub type Check =
+  | dinner
+  | first_driving
+  | first_duty
+  | first_breaks
+  | booking
+  | second_driving
+  | second_duty
+  | second_breaks
 
 // For a booking, both numbers are moments. For a limit, they're lengths of time.
 pub data Reading { key check: Check, actual: Int, allowed: Int }
@@ -66,9 +76,11 @@ pub fn try_hotel(tour: Tour, limits: Limits, hotel: Hotel, traffic: Traffic) -> 
   var readings: List<Reading> = [
     Reading(:first_driving, first_driving, limits.daily_driving.minutes),
     Reading(:first_duty, days.rest_starts - days.duty_starts, limits.daily_duty.minutes),
+    breaks_reading(:first_breaks, Sightseeing.on_first_day(tour), limits),
     Reading(:booking, days.reaches_booking, on_second_day(tour.second_day.booked_for)),
     Reading(:second_driving, second_driving, limits.daily_driving.minutes),
     Reading(:second_duty, days.duty_ends - days.back_on_duty, limits.daily_duty.minutes),
+    breaks_reading(:second_breaks, Sightseeing.on_second_day(tour), limits),
   ]
 
   if hotel.dinner is some(dinner) {
@@ -80,6 +92,10 @@ pub fn try_hotel(tour: Tour, limits: Limits, hotel: Hotel, traffic: Traffic) -> 
 
 fn Reading.new(check: Check, actual: Int, allowed: Int) -> Reading {
   Reading { check, actual, allowed }
+}
+
+fn breaks_reading(check: Check, sightseeing: Sightseeing, limits: Limits) -> Reading {
+  Reading(check, sightseeing.time_for_breaks(limits), sightseeing.standing)
 }
 
 // The hours that are shown could be worked: each day's duty has room for its driving and the bags.
@@ -102,6 +118,7 @@ pub proof fn a_working_day_has_room_for_its_breaks(
   spec off_the_road = hotel.handling + stints * limits.break_length
 
   require trial.works()
+
   claim if used(trial, :first_driving) > stints * limits.stint.minutes {
     used(trial, :first_duty) >= used(trial, :first_driving) + off_the_road
   }
@@ -109,6 +126,11 @@ pub proof fn a_working_day_has_room_for_its_breaks(
   claim if used(trial, :second_driving) > stints * limits.stint.minutes {
     used(trial, :second_duty) >= used(trial, :second_driving) + off_the_road
   }
+
+  (first, second) = (Sightseeing.on_first_day(tour), Sightseeing.on_second_day(tour))
+  (evening, morning) = (evening_driving(hotel, traffic), morning_driving(hotel, traffic))
+  no_break_is_left_out(first.driving, first.standing, evening, limits, stints)
+  no_break_is_left_out(second.driving, second.standing, morning, limits, stints)
 }
 
 spec fn used(trial: Trial, check: Check) -> Int { trial.reading(check)?.actual else 0 }
@@ -161,16 +183,18 @@ pub proof fn no_other_departure_would_do(
 ) {
   spec evening = evening_driving(hotel, traffic)
   spec morning = morning_driving(hotel, traffic)
-  spec arrives = tour.first_day.leaves.minutes + with_breaks(evening, limits)
+  spec arrives = tour.first_day.leaves.minutes + evening_length(tour, limits, hotel, traffic)
   spec off_duty = arrives + hotel.handling
   spec on_duty = leaves - hotel.handling
 
   require if hotel.dinner is some(dinner) { arrives <= dinner.minutes }
   require tour.first_day.driving.minutes + evening <= limits.daily_driving.minutes
   require off_duty - tour.first_day.duty_starts.minutes <= limits.daily_duty.minutes
+  require overrun(:first_breaks, tour, limits, hotel, traffic) == 0
+  require overrun(:second_breaks, tour, limits, hotel, traffic) == 0
   require on_duty - off_duty >= limits.night_rest.minutes
   require leaves >= minutes_a_day + tour.earliest_departure.minutes
-  require leaves + with_breaks(morning, limits)
+  require leaves + morning_length(tour, limits, hotel, traffic)
     <= minutes_a_day + tour.second_day.booked_for.minutes
   require morning + tour.second_day.driving.minutes <= limits.daily_driving.minutes
   require minutes_a_day + tour.second_day.duty_ends.minutes - on_duty <= limits.daily_duty.minutes

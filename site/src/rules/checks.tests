@@ -1,5 +1,5 @@
 import ./likely_plans { likely_plan }
-import ./model { drive }
+import ./model { drive_to_booking, drive_to_hotel }
 import ./sample { hours, mull_tour, usual_limits }
 
 fn overruns(hotel: Hotel, delay: Delay, limits: Limits = usual_limits) -> List<(Check, Int)> {
@@ -41,9 +41,10 @@ test "a booking is missed by just as much as the promptest driver would miss it"
 ) {
   evening_delay = if traffic.period is :evening | :both { traffic.delay } else { 0 }
   morning_delay = if traffic.period is :morning | :both { traffic.delay } else { 0 }
-  at_hotel = drive(16 * 60 + 30, hotel.evening_drive + evening_delay, limits)
+  at_hotel = drive_to_hotel(mull_tour, hotel.evening_drive + evening_delay, limits)
   loaded = at_hotel + hotel.handling + limits.night_rest.minutes + hotel.handling
-  at_pier = drive(max(loaded, 31 * 60), hotel.morning_drive + morning_delay, limits)
+  at_pier =
+    drive_to_booking(mull_tour, max(loaded, 31 * 60), hotel.morning_drive + morning_delay, limits)
 
   trial = try_hotel(mull_tour, limits, hotel, traffic)
   booking = trial.readings.first_where(reading => reading.check == :booking)
@@ -121,5 +122,6 @@ test "no hotel works if the sightseeing has no time for its own breaks" {
   trial = try_hotel(tour, usual_limits, sample.drovers_halt, Traffic { delay: 0, period: :both })
 
   // Five hours' driving needs a 45-minute break, and the coach stands still for only 30.
-  expect trial.breaches().map(breach => breach.minutes_over()) == [15]
+  expect trial.breaches().map(breach => (breach.check, breach.minutes_over()))
+    == [(:first_breaks, 15)]
 }

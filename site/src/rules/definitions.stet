@@ -1,6 +1,7 @@
 // What the planner means by a hotel that works, for claims to use. It's all worked out from her
 // entries, and calls none of the page's code, so that a slip there can't change it too.
 import ./checks { Check }
+import ./clock { Minutes }
 import ./tour { Hotel, Limits, Tour }
 import ./traffic { Traffic }
 
@@ -15,10 +16,48 @@ pub spec fn morning_driving(hotel: Hotel, traffic: Traffic) -> Int {
   hotel.morning_drive + if traffic.period is :morning | :both { traffic.delay } else { 0 }
 }
 
-// There's a break after each whole stint, unless the drive ends there.
-pub spec fn with_breaks(driving: Int, limits: Limits) -> Int {
+// There's a break after each whole stint, unless the driving ends there.
+spec fn time_on_breaks(driving: Int, limits: Limits) -> Int {
   breaks = if driving <= 0 { 0 } else { (driving - 1) / limits.stint.minutes }
-  driving + breaks * limits.break_length
+  breaks * limits.break_length
+}
+
+// How long the coach stands still during each day's sightseeing.
+spec fn first_standing(tour: Tour) -> Int {
+  day = tour.first_day
+  day.leaves.minutes - day.duty_starts.minutes - day.driving.minutes
+}
+
+spec fn second_standing(tour: Tour) -> Int {
+  day = tour.second_day
+  day.duty_ends.minutes - day.booked_for.minutes - day.driving.minutes
+}
+
+// The sightseeing's driving that's left for one last stint, if it has as many breaks as will fit.
+spec fn left_over(driving: Int, standing: Int, limits: Limits) -> Minutes {
+  if limits.break_length == 0 { return 0 }
+  breaks = standing / limits.break_length
+  min(max(driving - breaks * limits.stint.minutes, 0), limits.stint.minutes)
+}
+
+// The driving that has to run on into the evening drive, and on from the morning's.
+pub spec fn driven_before(tour: Tour, limits: Limits) -> Minutes {
+  left_over(tour.first_day.driving.minutes, first_standing(tour), limits)
+}
+
+pub spec fn driven_after(tour: Tour, limits: Limits) -> Minutes {
+  left_over(tour.second_day.driving.minutes, second_standing(tour), limits)
+}
+
+// How long each drive takes, with its breaks.
+pub spec fn evening_length(tour: Tour, limits: Limits, hotel: Hotel, traffic: Traffic) -> Int {
+  driving = evening_driving(hotel, traffic)
+  driving + time_on_breaks(driven_before(tour, limits) + driving, limits)
+}
+
+pub spec fn morning_length(tour: Tour, limits: Limits, hotel: Hotel, traffic: Traffic) -> Int {
+  driving = morning_driving(hotel, traffic)
+  driving + time_on_breaks(driving + driven_after(tour, limits), limits)
 }
 
 // When the coach reaches a booking, or how much of a limit the driver uses.
@@ -29,10 +68,10 @@ pub spec fn needed(
   hotel: Hotel,
   traffic: Traffic,
 ) -> Int {
-  at_hotel = tour.first_day.leaves.minutes + with_breaks(evening_driving(hotel, traffic), limits)
+  at_hotel = tour.first_day.leaves.minutes + evening_length(tour, limits, hotel, traffic)
   driver_ready = at_hotel + hotel.handling + limits.night_rest.minutes + hotel.handling
   group_ready = second_day + tour.earliest_departure.minutes
-  on_the_road = with_breaks(morning_driving(hotel, traffic), limits)
+  on_the_road = morning_length(tour, limits, hotel, traffic)
   soonest = max(driver_ready, group_ready) + on_the_road
   at_booking = max(soonest, second_day + tour.second_day.booked_for.minutes)
   rest_of_day = second_day + tour.second_day.duty_ends.minutes - at_booking
@@ -42,19 +81,24 @@ pub spec fn needed(
     :dinner => at_hotel
     :first_driving => tour.first_day.driving.minutes + evening_driving(hotel, traffic)
     :first_duty => at_hotel + hotel.handling - tour.first_day.duty_starts.minutes
+    :first_breaks => time_on_breaks(tour.first_day.driving.minutes, limits)
     :booking => at_booking
     :second_driving => morning_driving(hotel, traffic) + tour.second_day.driving.minutes
     :second_duty => hotel.handling + on_the_road + after_booking
+    :second_breaks => time_on_breaks(tour.second_day.driving.minutes, limits)
   }
 }
 
-// The booked time or the planner's limit. It's none for dinner at a hotel where none is booked.
+// The booked time, the planner's limit or the time that's free for breaks. It's none for dinner at
+// a hotel where none is booked.
 pub spec fn allowance(check: Check, tour: Tour, limits: Limits, hotel: Hotel) -> Int? {
   match check {
     :dinner => hotel.dinner?.minutes
     :booking => second_day + tour.second_day.booked_for.minutes
     :first_driving | :second_driving => limits.daily_driving.minutes
     :first_duty | :second_duty => limits.daily_duty.minutes
+    :first_breaks => first_standing(tour)
+    :second_breaks => second_standing(tour)
   }
 }
 
@@ -74,4 +118,34 @@ pub spec fn is_workable(tour: Tour, limits: Limits, hotel: Hotel, traffic: Traff
   opaque
 
   every check: Check { overrun(check, tour, limits, hotel, traffic) == 0 }
+}
+
+// Each break that a day needs is either among those that fit in the sightseeing, or on the drive.
+pub proof fn no_break_is_left_out(
+  driving: Minutes,
+  standing: Minutes,
+  drive: Size,
+  limits: Limits,
+  stints: Size,
+) {
+  spec on_the_drive = time_on_breaks(left_over(driving, standing, limits) + drive, limits)
+
+  require time_on_breaks(driving, limits) <= standing
+
+  claim if driving + drive > stints * limits.stint.minutes {
+    standing + on_the_drive >= stints * limits.break_length
+  }
+
+  (stint, length) = (limits.stint.minutes, limits.break_length)
+  if length == 0 or driving + drive <= stints * stint { return }
+  fitted = standing / length
+  prove fitted * length <= standing
+  if stints <= fitted { return }
+
+  prove driving == 0 or (driving - 1) / stint <= fitted
+  prove driving <= (fitted + 1) * stint
+  unbroken = left_over(driving, standing, limits) + drive
+  prove unbroken > (stints - fitted) * stint
+  prove (unbroken - 1) / stint >= stints - fitted
+  prove on_the_drive >= (stints - fitted) * length
 }

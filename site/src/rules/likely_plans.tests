@@ -20,7 +20,20 @@ pub fn likely_plan(seed: Int) -> Plan {
     plan.hotels[letter] = likely_hotel("Inn {letter}", edit dice)
   }
 
+  if dice.below(3) == 0 { hurry_a_day(edit plan.tour, edit dice) }
   plan
+}
+
+// Leaves one day's sightseeing with little or no time for a break.
+fn hurry_a_day(edit tour: Tour, edit dice: random.Rng) {
+  standing = dice.below(40)
+  if dice.below(2) == 0 {
+    length = tour.first_day.driving.minutes + standing
+    tour.first_day.duty_starts = ClockTime { minutes: tour.first_day.leaves.minutes - length }
+  } else {
+    length = tour.second_day.driving.minutes + standing
+    tour.second_day.duty_ends = ClockTime { minutes: tour.second_day.booked_for.minutes + length }
+  }
 }
 
 fn likely_tour(edit dice: random.Rng) -> Tour {

@@ -14,20 +14,50 @@ pub data Journey {
   overruns: List<(Check, Int)>,
 }
 
-// Goes a minute at a time, and returns when the coach arrives.
-pub fn drive(start: Int, minutes: Int, limits: Limits) -> Int {
-  var now = start, at_the_wheel = 0
+type Driver { now: Int = 0, at_the_wheel: Int = 0 }
+
+// Goes a minute at a time.
+fn Driver.drive(edit self, minutes: Int, limits: Limits) {
   for _ in 0..minutes {
-    if at_the_wheel == limits.stint.minutes {
-      now += limits.break_length
-      at_the_wheel = 0
-    }
-
-    now += 1
-    at_the_wheel += 1
+    if @at_the_wheel >= limits.stint.minutes { @take_break(limits) }
+    @now += 1
+    @at_the_wheel += 1
   }
+}
 
-  now
+fn Driver.take_break(edit self, limits: Limits) {
+  @now += limits.break_length
+  @at_the_wheel = 0
+}
+
+// Returns when the coach arrives.
+pub fn drive(start: Int, minutes: Int, limits: Limits, at_the_wheel: Int = 0) -> Int {
+  var driver = Driver { now: start, at_the_wheel }
+  driver.drive(minutes, limits)
+  driver.now
+}
+
+// The driver gets day 1's driving done first, and then has one more break if there's time.
+pub fn drive_to_hotel(tour: Tour, minutes: Int, limits: Limits) -> Int {
+  leaves = tour.first_day.leaves.minutes
+  var driver = Driver { now: tour.first_day.duty_starts.minutes }
+  driver.drive(tour.first_day.driving.minutes, limits)
+  if driver.now + limits.break_length <= leaves { driver.take_break(limits) }
+
+  // One who has had to skip a break can't go on without it.
+  at_the_wheel = if driver.now > leaves { limits.stint.minutes } else { driver.at_the_wheel }
+  drive(leaves, minutes, limits, at_the_wheel: at_the_wheel)
+}
+
+// The drive ends with a break if day 2 couldn't otherwise be done in the time that it has.
+pub fn drive_to_booking(tour: Tour, start: Int, minutes: Int, limits: Limits) -> Int {
+  day = tour.second_day
+  var driver = Driver { now: start }
+  driver.drive(minutes, limits)
+  done =
+    drive(day.booked_for.minutes, day.driving.minutes, limits, at_the_wheel: driver.at_the_wheel)
+  if minutes > 0 and done > day.duty_ends.minutes { driver.take_break(limits) }
+  driver.now
 }
 
 pub fn travel(tour: Tour, limits: Limits, hotel: Hotel, traffic: Traffic) -> Journey {
@@ -35,28 +65,34 @@ pub fn travel(tour: Tour, limits: Limits, hotel: Hotel, traffic: Traffic) -> Jou
   if traffic.period is :evening | :both { evening += traffic.delay }
   if traffic.period is :morning | :both { morning += traffic.delay }
 
-  reaches_hotel = drive(tour.first_day.leaves.minutes, evening, limits)
+  reaches_hotel = drive_to_hotel(tour, evening, limits)
   rest_starts = reaches_hotel + hotel.handling
   rest_ends = rest_starts + limits.night_rest.minutes
 
   // Once it could be loaded, the coach waits for the group, and then for as long as it can afford.
   booked_for = 1440 + tour.second_day.booked_for.minutes
-  on_the_road = drive(0, morning, limits)
+  on_the_road = drive_to_booking(tour, 0, morning, limits)
   var leaves_hotel = rest_ends + hotel.handling
   while leaves_hotel < 1440 + tour.earliest_departure.minutes { leaves_hotel += 1 }
   while leaves_hotel + on_the_road < booked_for { leaves_hotel += 1 }
 
-  reaches_booking = drive(leaves_hotel, morning, limits)
+  reaches_booking = drive_to_booking(tour, leaves_hotel, morning, limits)
   var off_duty = reaches_booking + tour.second_day.driving.minutes
   while off_duty < 1440 + tour.second_day.duty_ends.minutes { off_duty += 1 }
+
+  (first, second) = (tour.first_day, tour.second_day)
+  first_done = drive(first.duty_starts.minutes, first.driving.minutes, limits)
+  second_done = drive(second.booked_for.minutes, second.driving.minutes, limits)
 
   (most_driving, most_duty) = (limits.daily_driving.minutes, limits.daily_duty.minutes)
   var overruns: List<(Check, Int)> = [
     (:first_driving, tour.first_day.driving.minutes + evening - most_driving),
     (:first_duty, rest_starts - tour.first_day.duty_starts.minutes - most_duty),
+    (:first_breaks, first_done - first.leaves.minutes),
     (:booking, reaches_booking - booked_for),
     (:second_driving, morning + tour.second_day.driving.minutes - most_driving),
     (:second_duty, off_duty - (leaves_hotel - hotel.handling) - most_duty),
+    (:second_breaks, second_done - second.duty_ends.minutes),
   ]
 
   if hotel.dinner is some(dinner) { overruns.push((:dinner, reaches_hotel - dinner.minutes)) }

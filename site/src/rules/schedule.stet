@@ -1,27 +1,74 @@
 // Works out the driver's two days for one hotel. No weight or score reaches this file.
 must only panic explicitly
 
-import ./clock { minutes_a_day }
+import ./clock { Minutes, minutes_a_day }
+import ./definitions { driven_after, driven_before }
 import ./tour { Hotel, Limits, Tour }
 import ./traffic { Delay, Traffic }
 
+// The fixed part of a day. For the time that it isn't driving, the coach stands still.
+pub data Sightseeing { driving: Minutes, standing: Minutes }
+
+pub fn Sightseeing.on_first_day(tour: Tour) -> Sightseeing {
+  (day, driving) = (tour.first_day, tour.first_day.driving.minutes)
+  Sightseeing { driving, standing: day.leaves.minutes - day.duty_starts.minutes - driving }
+}
+
+pub fn Sightseeing.on_second_day(tour: Tour) -> Sightseeing {
+  (day, driving) = (tour.second_day, tour.second_day.driving.minutes)
+  Sightseeing { driving, standing: day.duty_ends.minutes - day.booked_for.minutes - driving }
+}
+
+// Each break that fits in the time spent standing sets one stint apart. The driving that's left
+// shares a stint with the drive to or from the hotel.
+fn Sightseeing.shared_driving(self, limits: Limits) -> Minutes {
+  if limits.break_length == 0 { return 0 }
+  set_apart = @standing / limits.break_length * limits.stint.minutes
+  (@driving - set_apart).clamp(0, limits.stint.minutes)
+}
+
+// The minutes of breaks that it would need even with no hotel to drive to.
+pub fn Sightseeing.time_for_breaks(self, limits: Limits) -> Int {
+  breaks_within(@driving, limits) * limits.break_length
+}
+
+// A break is taken each time that a stint is used up with some driving still to do.
+fn breaks_within(driving: Size, limits: Limits) -> Int {
+  max(driving - 1, 0) / limits.stint.minutes
+}
+
 // One drive, to or from the hotel. Time in traffic counts as driving.
-pub data Leg { clear_road: clock.Minutes, delay: Delay, breaks: Int, length: Int }
+pub data Leg {
+  clear_road: Minutes,
+  delay: Delay,
+  // How much of its first stint has been used before it begins.
+  driven_before: Minutes,
+  breaks: Int,
+  length: Int,
+}
 
 pub fn Leg.driving(self) -> Int { @clear_road + @delay }
 
-// A break is taken each time that a stint is used up with some road still to go.
-pub fn plan_leg(clear_road: clock.Minutes, delay: Delay, limits: Limits) -> Leg {
-  claim result.clear_road == clear_road and result.delay == delay
+// `before` and `after` are the driving on each side that no break separates from this drive.
+pub fn plan_leg(
+  clear_road: Minutes,
+  delay: Delay,
+  limits: Limits,
+  before: Minutes = 0,
+  after: Minutes = 0,
+) -> Leg {
+  claim result.clear_road == clear_road and result.delay == delay and result.driven_before == before
 
   // The breaks are enough for the driving, and one fewer wouldn't be.
-  claim clear_road + delay <= (result.breaks + 1) * limits.stint.minutes
-  claim result.breaks == 0 or clear_road + delay > result.breaks * limits.stint.minutes
+  spec unbroken = before + clear_road + delay + after
+  claim unbroken <= (result.breaks + 1) * limits.stint.minutes
+  claim result.breaks == 0 or unbroken > result.breaks * limits.stint.minutes
   claim result.length == clear_road + delay + result.breaks * limits.break_length
 
   driving = clear_road + delay
-  breaks = max(driving - 1, 0) / limits.stint.minutes
-  Leg { clear_road, delay, breaks, length: driving + breaks * limits.break_length }
+  breaks = breaks_within(before + driving + after, limits)
+  length = driving + breaks * limits.break_length
+  Leg { clear_road, delay, driven_before: before, breaks, length }
 }
 
 // Each moment is in minutes from the midnight that begins day 1.
@@ -57,8 +104,10 @@ pub fn plan_days(tour: Tour, limits: Limits, hotel: Hotel, traffic: Traffic) -> 
   // The whole delay falls on each drive that the planner chose, and none on the other.
   spec evening_delay = if traffic.period is :evening | :both { traffic.delay } else { 0 }
   spec morning_delay = if traffic.period is :morning | :both { traffic.delay } else { 0 }
-  claim result.evening == plan_leg(hotel.evening_drive, evening_delay, limits)
-  claim result.morning == plan_leg(hotel.morning_drive, morning_delay, limits)
+  claim result.evening
+    == plan_leg(hotel.evening_drive, evening_delay, limits, before: driven_before(tour, limits))
+  claim result.morning
+    == plan_leg(hotel.morning_drive, morning_delay, limits, after: driven_after(tour, limits))
 
   // Each drive takes just the time that the road, the traffic and the breaks need.
   claim result.reaches_hotel - tour.first_day.leaves.minutes == result.evening.length
@@ -81,8 +130,10 @@ pub fn plan_days(tour: Tour, limits: Limits, hotel: Hotel, traffic: Traffic) -> 
       or result.leaves_hotel == minutes_a_day + tour.earliest_departure.minutes
   }
 
-  evening = plan_leg(hotel.evening_drive, traffic.evening_delay(), limits)
-  morning = plan_leg(hotel.morning_drive, traffic.morning_delay(), limits)
+  before = Sightseeing.on_first_day(tour).shared_driving(limits)
+  after = Sightseeing.on_second_day(tour).shared_driving(limits)
+  evening = plan_leg(hotel.evening_drive, traffic.evening_delay(), limits, before: before)
+  morning = plan_leg(hotel.morning_drive, traffic.morning_delay(), limits, after: after)
   reaches_hotel = tour.first_day.leaves.minutes + evening.length
   rest_starts = reaches_hotel + hotel.handling
   rest_ends = rest_starts + limits.night_rest.minutes

@@ -34,13 +34,15 @@ fn Timeline.spend_until(edit self, activity: Activity, moment: Int) {
 
 // Nobody knows where the traffic will be, so it's drawn at the end of the drive.
 fn Timeline.drive(edit self, leg: Leg, limits: Limits) {
+  var driven = 0
   for stint in 0..=leg.breaks {
     if stint > 0 { @spend(:pause, limits.break_length) }
-    driven = stint * limits.stint.minutes
-    at_the_wheel = min(leg.driving() - driven, limits.stint.minutes)
+    used_up = if stint == 0 { leg.driven_before } else { 0 }
+    at_the_wheel = min(leg.driving() - driven, limits.stint.minutes - used_up)
     moving = (leg.clear_road - driven).clamp(0, at_the_wheel)
     @spend(:driving, moving)
     @spend(:traffic, at_the_wheel - moving)
+    driven += at_the_wheel
   }
 }
 

@@ -10,6 +10,17 @@ test "a break falls where the stint runs out, even in traffic" {
   expect evening == [(:driving, 250), (:traffic, 20), (:pause, 45), (:traffic, 10)]
 }
 
+test "after a hurried day 1 the break comes early, and before a hurried day 2 it comes last" {
+  var tour = sample.mull_tour
+  tour.first_day.duty_starts = sample.at(13, 0)
+  tour.second_day.duty_ends = sample.at(12, 20)
+  clear = Traffic { delay: 0, period: :both }
+  days = plan_days(tour, sample.usual_limits, sample.trossachs_gate, clear)
+  on_the_road = stretches(days, sample.usual_limits).filter(it => it.activity is :driving | :pause)
+  expect on_the_road.map(it => (it.activity, it.to - it.from))
+    == [(:driving, 60), (:pause, 45), (:driving, 20), (:driving, 120), (:pause, 45)]
+}
+
 test "the stretches agree with the schedule that's checked" (
   tour: Tour,
   limits: Limits,

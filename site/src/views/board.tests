@@ -15,9 +15,11 @@ table reason_words(check: Check) -> Str {
   :dinner         => "Misses dinner"
   :first_driving  => "Day 1 driving over"
   :first_duty     => "Day 1 duty over"
+  :first_breaks   => "Day 1 breaks short"
   :booking        => "Misses Oban ferry"
   :second_driving => "Day 2 driving over"
   :second_duty    => "Day 2 duty over"
+  :second_breaks  => "Day 2 breaks short"
 }
 
 fn modelled_rank(hotel: Hotel, plan: Plan) -> Text {

@@ -38,6 +38,17 @@ test "the planner's own breaks are added to the drive" {
   expect tab.texts(css(".breach"))[0] == "Misses dinner by 5 min Arrives 20:05 for 20:00."
 }
 
+test "breaks that the sightseeing has no time for rule out every hotel, with the minutes" {
+  tab = open_tab("/")
+  enter(tab, "Break after driving h", "0:30")
+  expect tab.is_visible("No hotel works")
+  reason = "Day 1 breaks short by 30 min The sightseeing needs 4h30 of breaks, and has 4h free."
+  expect tab.count(css(".breach", text: reason)) == 6
+  tab.click("Timetable for Heron Lodge")
+  expect tab.texts(css(".margins tr", showing: "breaks"))
+    == ["Day 1 sightseeing’s breaks 4h30 4h 30 min over"]
+}
+
 test "a limit that can't be read is turned down, and the old one stands" {
   tab = open_tab("/")
   before = tab.texts(css(".strip"))

@@ -32,12 +32,12 @@ pub view Method() {
           "before the driver and the group are ready."
         </li>
         <li>
-          "Time in traffic counts as driving. Breaks are added to the drives to and from the hotel, "
-          "and the driver is taken to start each of those fresh."
+          "Time in traffic counts as driving. The driver is taken to have as many breaks as fit into "
+          "the sightseeing, at the best times. Any more are added to the drives to and from the hotel."
         </li>
         <li>
-          "Only the limits that you enter are checked. Weekly hours, and breaks during the "
-          "sightseeing, are yours to check."
+          "Only the limits that you enter are checked. Weekly hours, and when the sightseeing’s "
+          "breaks really fall, are yours to check."
         </li>
       </ul>
     </section>

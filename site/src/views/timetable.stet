@@ -36,8 +36,9 @@ const margin_columns = [
 pub view Timetable(column: Column, on.close) {
   live entries = stretches(column.trial.days, state.plan.limits).map(it => entry(it, column))
   live entry_table = data_table.table(@entries, row => row.time, entry_columns, is_paged: false)
-  live margins =
-    column.trial.readings.sorted_by(reading => Int(reading.check)).map(it => margin(it))
+  live margins = column.trial.readings.filter(is_listed)
+    .sorted_by(reading => Int(reading.check))
+    .map(it => margin(it))
   live margin_table = data_table.table(@margins, row => row.check, margin_columns)
 
   <dialog.Dialog class="roomy" aria-label="Timetable" on.close={on.close()}>
@@ -88,9 +89,16 @@ table check_label(check: Check) -> Str {
   :dinner         => "Dinner"
   :first_driving  => "Day 1 driving"
   :first_duty     => "Day 1 duty"
+  :first_breaks   => "Day 1 sightseeing’s breaks"
   :booking        => "Morning booking"
   :second_driving => "Day 2 driving"
   :second_duty    => "Day 2 duty"
+  :second_breaks  => "Day 2 sightseeing’s breaks"
+}
+
+// The page doesn't plan the sightseeing's breaks, so it has a figure only when they can't fit.
+fn is_listed(reading: Reading) -> Bool {
+  reading.is_breach() or reading.check is not :first_breaks | :second_breaks
 }
 
 fn margin(reading: Reading) -> Margin {
