@@ -83,3 +83,11 @@ test "a working hotel names the limit or booking that the traffic would break fi
   enter(tab, "Most duty a day h", "11:16")
   expect tab.texts(css(".margin")) == ["Can take 1 min more, and then breaks day 2’s duty limit."]
 }
+
+test "twenty minutes isn't taken for twenty hours" {
+  tab = open_tab("/")
+  for text in ["0 20", "0020"] {
+    enter(tab, "Break after driving h", text)
+    expect tab.value("Break after driving h") == "4:30"
+  }
+}
