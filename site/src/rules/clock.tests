@@ -10,6 +10,31 @@ test "hours that are unclear or too long are refused" {
   }
 }
 
+test "in any hours that are accepted, one number is the hours and the next is the minutes" {
+  var entries: List<Text> = [""], accepted = 0
+  for _ in 0..6 {
+    entries = entries.flat_map(entry => ["0", "2", " ", ":", "h"].map(typed => "{entry}{typed}"))
+    for entry in entries {
+      hours = Hours.read(entry) else continue
+      expect (entry, meant_by(entry)) == (entry, some(Int(hours.minutes)))
+      accepted += 1
+    }
+  }
+
+  expect accepted > 100
+}
+
+// The minutes that a person would see in an entry, or none if they could be in doubt.
+fn meant_by(entry: Str) -> Int? {
+  spaced = entry.replace(":", " ").replace("h", " ")
+  match spaced.words().list() {
+    [hours] if hours.size <= 2 => 60 * try hours.to_int()
+    [hours, minutes] if hours.size <= 2 and minutes.size == 2 =>
+      60 * (try hours.to_int()) + (try minutes.to_int())
+    else => none
+  }
+}
+
 test "a time of day needs its minutes, and comes before midnight" {
   expect ClockTime.read("23:59")?.minutes == 1439
   for text in ["", "9", "24:00", "09:75"] { expect ClockTime.read(text) is none }
