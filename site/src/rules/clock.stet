@@ -35,17 +35,18 @@ pub Hours is FromText {
 
   // A decimal point is refused, since 4.30 could mean either 4:30 or 4:18.
   fn read(text: Str) -> Hours? {
-    plain = text.lower_ascii().replace(" ", "").replace("h", ":")
+    plain = text.lower_ascii().replace("h", ":")
     (hours, rest) = plain.cut(':')
-    minutes = if rest is some(digits) and not digits.is_empty() { digits } else { "00" }
-    Hours { minutes: try join_parts(hours, minutes) }
+    minutes = if rest is some(digits) and not digits.is_blank() { digits.trim() } else { "00" }
+    Hours { minutes: try join_parts(hours.trim(), minutes) }
   }
 }
 
 fn join_parts(hour_digits: Str, minute_digits: Str) -> Minutes? {
   hours = try hour_digits.parse_digits(10)
   minutes = try minute_digits.parse_digits(10)
-  if hours > 24 or minutes > 59 or minute_digits.size != 2 { return none }
+  if hour_digits.size > 2 or minute_digits.size != 2 { return none }
+  if hours > 24 or minutes > 59 { return none }
   Minutes.of(hours * 60 + minutes)
 }
 
