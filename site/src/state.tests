@@ -39,6 +39,16 @@ test "two tabs share the plan, and neither undoes the other's work" with test_ta
   expect first.is_disabled("Undo") and not second.is_disabled("Undo")
 }
 
+test "a tab that was asleep doesn't erase a hotel that was added meanwhile" with test_tabs {
+  tab = open_tab("/")
+  var newer = sample.plan()
+  newer.hotels["new"] = Hotel { ..sample.seal_point, name: "Falls Inn" }
+  tab.store(:local, "plan", json.encode(newer), is_heard: false)
+  tab.type("Traffic delay", "20")
+  tab.reload()
+  expect tab.count(css(".hotel")) == 7 and tab.value("Traffic delay") == "20"
+}
+
 test "the page says so if what was saved can't be read" with test_tabs {
   tab = open_blank_tab()
   tab.store(:local, "plan", "damaged")
