@@ -1,5 +1,5 @@
 import json
-import test_tabs { css, open_blank_tab, open_tab }
+import test_tabs { BrowserTab, css, open_blank_tab, open_tab }
 
 test "any plan reads back as it was saved" (saved: Plan) {
   expect json.try_decode<Plan>(json.encode(saved)) == saved
@@ -47,6 +47,74 @@ test "a tab that was asleep doesn't erase a hotel that was added meanwhile" with
   tab.type("Traffic delay", "20")
   tab.reload()
   expect tab.count(css(".hotel")) == 7 and tab.value("Traffic delay") == "20"
+}
+
+type Control = delay | period | weight | group | limit | hotel | removal | tour | scales
+
+fn use_control(tab: BrowserTab, control: Control) {
+  match control {
+    :delay => tab.type("Traffic delay", "20")
+    :period => tab.click("Both")
+    :weight => tab.type("Room cost weight", "9")
+    :group => tab.click("Seniors")
+    :limit => {
+      tab.type("Most duty a day h", "12")
+      tab.press("enter")
+    }
+    :hotel => save_field(tab, "Edit Heron Lodge", "Name", "Egret Lodge")
+    :removal => {
+      tab.click("Edit Heron Lodge")
+      tab.click("Remove")
+    }
+    :tour => save_field(tab, "Edit tour", "Passengers", "31")
+    :scales => save_field(tab, "Change the price and walk scales", "Price that gets 10", "60")
+  }
+}
+
+fn save_field(tab: BrowserTab, form: Str, field: Str, text: Str) {
+  tab.click(form)
+  tab.type(field, text)
+  tab.click("Save")
+}
+
+// Every part of this differs from the sample, in an entry that no Control changes.
+fn saved_by_another_tab() -> Text {
+  var newer = sample.plan()
+  newer.tour.title = "West coast"
+  newer.limits.break_length = 30
+  newer.hotels["new"] = Hotel { ..sample.seal_point, name: "Falls Inn" }
+  newer.hotels["loch awe"] = Hotel { ..sample.heron_lodge, walk: 5 }
+  newer.scales.worst_walk = 900
+  newer.weights.walk = 1
+  json.encode(newer)
+}
+
+test "whichever control is used, a tab that missed a save ends up as one that heard it"
+    with test_tabs {
+  set_time_limit(3m)
+  control = each(Control.all)
+  var boards = List<Text>()
+  for is_heard in [true, false] {
+    tab = open_tab("/", browser: if is_heard { "awake" } else { "asleep" })
+    tab.click("Morning")
+    tab.store(:local, "plan", saved_by_another_tab(), is_heard: is_heard)
+    use_control(tab, control)
+    boards.push(tab.texts(css(".masthead, main")).join(" "))
+
+    tab.click("Undo")
+    expect tab.stored(:local, "plan") == saved_by_another_tab() and tab.is_disabled("Undo")
+  }
+
+  expect boards[0] == boards[1]
+}
+
+test "Undo and Redo leave a save alone, even if this tab missed it" with test_tabs {
+  tab = open_tab("/")
+  for button in ["Morning", "Both", "Undo"] { tab.click(button) }
+  tab.store(:local, "plan", saved_by_another_tab(), is_heard: false)
+  tab.click(each("Undo", "Redo"))
+  expect tab.stored(:local, "plan") == saved_by_another_tab()
+  expect tab.is_visible("West coast") and tab.is_disabled("Undo") and tab.is_disabled("Redo")
 }
 
 test "the page says so if what was saved can't be read" with test_tabs {
