@@ -23,14 +23,18 @@ pub live is_unreadable = @store.is_unreadable
 pub live can_undo = @history.can_undo()
 pub live can_redo = @history.can_redo()
 
+// A tab that's asleep misses other tabs' saves, so this comes before anything builds on the plan.
+pub fn catch_up() { @store.read_again() }
+
 // A run of moves of one slider is a single step for Undo.
-fn change(make_change: fn(edit Plan), slider: Slider? = none) {
+fn change(make_change: pure fn(edit Plan), slider: Slider? = none) {
+  catch_up()
   var changed = copy @plan
   make_change(edit changed)
   if changed == @plan { return }
   if slider is none or slider != @last_slider { @history.record(@plan) }
   @last_slider = slider
-  @store.set(changed)
+  @store.change(make_change)
 }
 
 fn forget_history() {
@@ -39,12 +43,14 @@ fn forget_history() {
 }
 
 pub fn undo() {
+  catch_up()
   var earlier = copy @plan
   if @history.undo(edit earlier) { @store.set(earlier) }
   @last_slider = none
 }
 
 pub fn redo() {
+  catch_up()
   var later = copy @plan
   if @history.redo(edit later) { @store.set(later) }
   @last_slider = none

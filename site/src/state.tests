@@ -117,6 +117,17 @@ test "Undo and Redo leave a save alone, even if this tab missed it" with test_ta
   expect tab.is_visible("West coast") and tab.is_disabled("Undo") and tab.is_disabled("Redo")
 }
 
+test "with no room to save, the page says so and goes on working" with test_tabs {
+  tab = open_tab("/")
+  tab.set_storage_full(true)
+  for button in ["Seniors", "Both", "Morning", "Undo"] { tab.click(button) }
+  expect tab.has_text(css("[role=alert]"), "couldn't be saved")
+  tab.set_storage_full(false)
+  tab.type("Traffic delay", "40")
+  tab.reload()
+  expect tab.texts(css("[aria-pressed=true]")) == ["Both", "Seniors"]
+}
+
 test "the page says so if what was saved can't be read" with test_tabs {
   tab = open_blank_tab()
   tab.store(:local, "plan", "damaged")

@@ -11,7 +11,10 @@ pub type Subject = tour | scales | hotel(id: Text) | timetable(id: Text)
 
 var subject: Subject? = none
 
-pub fn open(wanted: Subject) { @subject = wanted }
+pub fn open(wanted: Subject) {
+  state.catch_up()
+  @subject = wanted
+}
 
 pub fn add_hotel() { open(:hotel(page.uuid())) }
 

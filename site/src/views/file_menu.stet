@@ -39,6 +39,7 @@ pub view FileMenu() {
 
 fn download() {
   menus.close_popover()
+  state.catch_up()
   Files.download(File([json.encode(state.plan)], "{state.plan.tour.title}.json"))
 }
 

@@ -42,6 +42,7 @@ pub view LimitFields() {
 
 view LimitField(limit: Limit) {
   fn enter(text: Str) {
+    state.catch_up()
     if with_entry(state.plan.limits, limit, text) is some(limits) {
       state.set_limits(limits)
     } else {
