@@ -15,6 +15,14 @@ test "the plan is still there after a reload" with test_tabs {
   expect tab.value("Traffic delay") == "40" and tab.texts(css(".board")) == board
 }
 
+// A test can't kill the browser, but :unsent is the one area that outlasts that.
+test "a change is saved where a crash can't take it" with test_tabs {
+  tab = open_tab("/")
+  tab.type("Traffic delay", "40")
+  saved = tab.stored(:unsent, "plan") else ""
+  expect json.try_decode<Plan>(saved)?.traffic.delay == 40
+}
+
 test "Undo takes back a whole drag at once, and Redo restores it" with test_tabs {
   tab = open_tab("/")
   tab.click("Mixed")
