@@ -30,7 +30,7 @@ view Page() {
   >
     if state.is_unreadable {
       <p class="alert warning pinned" role="alert">
-        "Your saved tour couldn’t be read, so this is the sample."
+        "Your saved tour couldn’t be read, so this is the sample or an older copy."
       </p>
     }
     <Masthead/>

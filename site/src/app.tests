@@ -74,7 +74,7 @@ test "the largest and smallest entries still draw, and rank as they should" {
   }
 
   tab = open_tab("/")
-  tab.store(:local, "plan", json.encode(plan))
+  tab.store(:unsent, "plan", json.encode(plan))
   expect tab.texts(css(".rank")) == ["Best", "Out"]
   expect tab.texts(css("[data-measure=cost] .fact"))
     == ["£0 each · £0", "£99,999 each · £99,899,001"]

@@ -11,15 +11,23 @@ import ./rules/traffic { Delay, Period }
 
 type Slider = delay | weight(Measure)
 
+// Earlier versions saved the plan in an area that a crash can set back. It's only read now.
+live earlier_store = storage.slot("plan", sample.plan())
+
 // Undo would erase another tab's work, so a change from there ends the history.
-live store = storage.slot("plan", sample.plan(), on.outside_change: forget_history())
+live store =
+  storage.slot("plan", @earlier_store.value, area: :unsent, on.outside_change: forget_history())
+
 var history = History<Plan>.new(max_steps: 200)
 var last_slider: Slider? = none
 
 pub live plan = @store.value
 pub live compared = Comparison(@plan)
 pub live columns = @compared.columns
-pub live is_unreadable = @store.is_unreadable
+
+pub live is_unreadable =
+  @store.is_unreadable or (@store.found is none and @earlier_store.is_unreadable)
+
 pub live can_undo = @history.can_undo()
 pub live can_redo = @history.can_redo()
 

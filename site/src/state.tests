@@ -1,5 +1,5 @@
 import json
-import test_tabs { BrowserTab, css, open_blank_tab, open_tab }
+import test_tabs { BrowserTab, TabStorageArea, css, open_blank_tab, open_tab }
 
 test "any plan reads back as it was saved" (saved: Plan) {
   expect json.try_decode<Plan>(json.encode(saved)) == saved
@@ -21,6 +21,21 @@ test "a change is saved where a crash can't take it" with test_tabs {
   tab.type("Traffic delay", "40")
   saved = tab.stored(:unsent, "plan") else ""
   expect json.try_decode<Plan>(saved)?.traffic.delay == 40
+}
+
+test "a tour that an earlier version saved is opened, and carries on" with test_tabs {
+  tab = open_blank_tab()
+  tab.store(:local, "plan", saved_by_another_tab())
+  tab.visit("/")
+  expect tab.is_visible("West coast")
+  tab.type("Traffic delay", "40")
+  tab.reload()
+  expect tab.is_visible("West coast") and tab.value("Traffic delay") == "40"
+
+  tab.click("File")
+  tab.click("Restore the sample")
+  tab.reload()
+  expect tab.is_visible("Edinburgh to the Isle of Mull")
 }
 
 test "Undo takes back a whole drag at once, and Redo restores it" with test_tabs {
@@ -51,7 +66,7 @@ test "a tab that was asleep doesn't erase a hotel that was added meanwhile" with
   tab = open_tab("/")
   var newer = sample.plan()
   newer.hotels["new"] = Hotel { ..sample.seal_point, name: "Falls Inn" }
-  tab.store(:local, "plan", json.encode(newer), is_heard: false)
+  tab.store(:unsent, "plan", json.encode(newer), is_heard: false)
   tab.type("Traffic delay", "20")
   tab.reload()
   expect tab.count(css(".hotel")) == 7 and tab.value("Traffic delay") == "20"
@@ -105,12 +120,12 @@ test "whichever control is used, a tab that missed a save ends up as one that he
   for is_heard in [true, false] {
     tab = open_tab("/", browser: if is_heard { "awake" } else { "asleep" })
     tab.click("Morning")
-    tab.store(:local, "plan", saved_by_another_tab(), is_heard: is_heard)
+    tab.store(:unsent, "plan", saved_by_another_tab(), is_heard: is_heard)
     use_control(tab, control)
     boards.push(tab.texts(css(".masthead, main")).join(" "))
 
     tab.click("Undo")
-    expect tab.stored(:local, "plan") == saved_by_another_tab() and tab.is_disabled("Undo")
+    expect tab.stored(:unsent, "plan") == saved_by_another_tab() and tab.is_disabled("Undo")
   }
 
   expect boards[0] == boards[1]
@@ -119,9 +134,9 @@ test "whichever control is used, a tab that missed a save ends up as one that he
 test "Undo and Redo leave a save alone, even if this tab missed it" with test_tabs {
   tab = open_tab("/")
   for button in ["Morning", "Both", "Undo"] { tab.click(button) }
-  tab.store(:local, "plan", saved_by_another_tab(), is_heard: false)
+  tab.store(:unsent, "plan", saved_by_another_tab(), is_heard: false)
   tab.click(each("Undo", "Redo"))
-  expect tab.stored(:local, "plan") == saved_by_another_tab()
+  expect tab.stored(:unsent, "plan") == saved_by_another_tab()
   expect tab.is_visible("West coast") and tab.is_disabled("Undo") and tab.is_disabled("Redo")
 }
 
@@ -137,8 +152,8 @@ test "with no room to save, the page says so and goes on working" with test_tabs
 }
 
 test "the page says so if what was saved can't be read" with test_tabs {
-  tab = open_blank_tab()
-  tab.store(:local, "plan", "damaged")
-  tab.visit("/")
-  expect tab.is_visible("Your saved tour couldn’t be read, so this is the sample.")
+  tab = open_tab("/")
+  tab.store(each(TabStorageArea.unsent, TabStorageArea.local), "plan", "damaged")
+  tab.reload()
+  expect tab.is_visible("Your saved tour couldn’t be read, so this is the sample or an older copy.")
 }

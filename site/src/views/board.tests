@@ -81,7 +81,7 @@ test "as one plan follows another, the board shows what the slow model does" {
   var reasons = ""
   for seed in 0..40 {
     plan = likely_plan(seed)
-    tab.store(:local, "plan", json.encode(plan))
+    tab.store(:unsent, "plan", json.encode(plan))
     expect_as_modelled(tab, plan)
     reasons += tab.texts(css(".breach strong")).join(" ")
   }
@@ -94,7 +94,7 @@ test "the weights' and the delay's controls each change their own entry, and no 
   tab = open_tab("/")
   for seed, group in Group.all {
     var plan = likely_plan(seed)
-    tab.store(:local, "plan", json.encode(plan))
+    tab.store(:unsent, "plan", json.encode(plan))
 
     tab.click(group.label)
     tab.type("Walking distance weight", "1")
@@ -105,6 +105,6 @@ test "the weights' and the delay's controls each change their own entry, and no 
     plan.traffic.delay = 7
     plan.traffic.period = :both
     expect_as_modelled(tab, plan)
-    expect tab.stored(:local, "plan") == json.encode(plan)
+    expect tab.stored(:unsent, "plan") == json.encode(plan)
   }
 }
