@@ -84,3 +84,10 @@ test "an edit isn't lost if another tab removes the hotel meanwhile" {
   first.click("Save")
   expect second.is_visible("Stay at Egret Lodge")
 }
+
+test "a stray Escape doesn't throw away a hotel that has just been typed in" {
+  tab = open_tab("/")
+  fill_in(tab, "Falls Inn")
+  tab.press("escape")
+  expect tab.count(css("form .fields")) == 3
+}
