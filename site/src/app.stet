@@ -1,4 +1,5 @@
 // Compares hotels for a coach tour's overnight stop.
+import widgets/dialog
 import widgets/shortcuts { Command }
 import widgets/toasts
 import widgets/tooltips
@@ -39,6 +40,7 @@ view Page() {
       <Method/>
     </main>
     <OpenDialog/>
+    <dialog.ConfirmDialog/>
     <toasts.ToastList/>
     <tooltips.Tooltips/>
   </div>

@@ -1,11 +1,11 @@
 import calls
 import editing { Draft }
 import form_state
-import widgets/dialog
 import widgets/toasts
 import ../rules/tour { Hotel, Luggage, Parking }
 import ../state
 import ./field { Field }
+import ./form_dialog { FormDialog }
 
 // Edits the hotel that has this id, or adds one if there's none.
 pub view HotelForm(id: Str, on.close) {
@@ -25,9 +25,8 @@ pub view HotelForm(id: Str, on.close) {
 
   title = if @saved is some(hotel) { "Edit {hotel.name}" } else { "Add a hotel" }
 
-  // Unlike a plain Dialog, this one doesn't lose a half-filled form to a click outside it.
-  <dialog.AlertDialog class="roomy" aria-label={title} on.close={on.close()}>
-    <form edits={edit @draft} key={id} on.submit={save(form)}>
+  <FormDialog form_id="hotel-form" label={title} on.close={on.close()}>
+    <form id="hotel-form" edits={edit @draft} key={id} on.submit={save(form)}>
       <h2>{title}</h2>
       <div class="fields">
         <Field label="Name"><input value={edit @draft.name} maxlength="60"/></Field>
@@ -84,7 +83,7 @@ pub view HotelForm(id: Str, on.close) {
         <button class="primary">"Save"</button>
       </footer>
     </form>
-  </dialog.AlertDialog>
+  </FormDialog>
 }
 
 action remove(id: Text, hotel: Hotel) {

@@ -49,6 +49,7 @@ test "a form with mistakes says what they are, and saves nothing" {
   tab.click("Save")
   expect tab.texts(css(".field-error")) == ["Enter a name.", "Enter a price from 0 to 99,999."]
   tab.press("escape")
+  tab.click("Discard")
   expect tab.count(css(".hotel")) == 6 and tab.is_disabled("Undo")
 }
 

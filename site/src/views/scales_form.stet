@@ -1,10 +1,10 @@
 import calls
 import editing { Draft }
 import form_state
-import widgets/dialog
 import ../rules/scoring { Scales }
 import ../state
 import ./field { Field }
+import ./form_dialog { FormDialog }
 
 pub view ScalesForm(on.close) {
   var draft = Draft.of(state.plan.scales)
@@ -14,8 +14,8 @@ pub view ScalesForm(on.close) {
     on.close()
   }
 
-  <dialog.AlertDialog class="roomy" aria-label="Scales" on.close={on.close()}>
-    <form edits={edit @draft} key="scales" on.submit={save(form)}>
+  <FormDialog form_id="scales-form" label="Scales" on.close={on.close()}>
+    <form id="scales-form" edits={edit @draft} key="scales" on.submit={save(form)}>
       <h2>"What’s cheap, dear and too far?"</h2>
       <div class="fields thirds">
         <Field label="Price that gets 10">
@@ -33,5 +33,5 @@ pub view ScalesForm(on.close) {
         <button class="primary">"Save"</button>
       </footer>
     </form>
-  </dialog.AlertDialog>
+  </FormDialog>
 }

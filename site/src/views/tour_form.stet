@@ -1,10 +1,10 @@
 import calls
 import editing { Draft }
 import form_state
-import widgets/dialog
 import ../rules/tour { Currency, Tour }
 import ../state
 import ./field { Field }
+import ./form_dialog { FormDialog }
 
 pub view TourForm(on.close) {
   var draft = Draft.of(state.plan.tour)
@@ -14,8 +14,8 @@ pub view TourForm(on.close) {
     on.close()
   }
 
-  <dialog.AlertDialog class="roomy" aria-label="The two fixed days" on.close={on.close()}>
-    <form edits={edit @draft} key="tour" on.submit={save(form)}>
+  <FormDialog form_id="tour-form" label="The two fixed days" on.close={on.close()}>
+    <form id="tour-form" edits={edit @draft} key="tour" on.submit={save(form)}>
       <h2>"The two fixed days"</h2>
       <div class="fields thirds">
         <Field label="Tour"><input value={edit @draft.title} maxlength="60"/></Field>
@@ -69,5 +69,5 @@ pub view TourForm(on.close) {
         <button class="primary">"Save"</button>
       </footer>
     </form>
-  </dialog.AlertDialog>
+  </FormDialog>
 }
