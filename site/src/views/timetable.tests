@@ -42,3 +42,11 @@ test "a timetable says when the ferry is missed, and when another tab removes it
   second.click("Remove")
   expect first.is_visible("This hotel has been removed in another tab.")
 }
+
+test "a printed timetable isn't followed by the rest of the page" {
+  tab = open_tab("/")
+  tab.click("Timetable for Heron Lodge")
+  expect tab.is_visible(css(".method"))
+  tab.set_printing(true)
+  expect not tab.is_visible(css(".method"))
+}
