@@ -73,5 +73,6 @@ dialog.roomy h3 {
 
 @media print {
   .screen-only, .file-menu { display: none !important; }
+  .app:has(dialog[open]) > :is(main, header) { display: none; }
   body { background: none; print-color-adjust: exact; }
 }
