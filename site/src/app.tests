@@ -37,6 +37,18 @@ test "on a phone, the verdict and the controls stay in view as the hotels scroll
   }
 }
 
+test "each hotel that the keyboard reaches comes out from behind the controls" {
+  set_time_limit(2m)
+  tab = open_tab("/")
+  tab.resize(each(740, 900, 1100), 700)
+  tab.focus("Edit Canal House")
+  for _ in 0..11 {
+    tab.press("shift+tab")
+    controls = tab.bounding_box(css(".corner"))
+    expect tab.bounding_box(css(".hotel :focus")).x >= controls.x + controls.width
+  }
+}
+
 test "the tide doesn't move under the pointer as the verdict and the reasons change" {
   tab = open_tab("/")
   tide = css("td:last-child .tide")
