@@ -63,6 +63,7 @@ thead { position: sticky; top: 0; z-index: 4; }
   grid-template: "rank edit" auto "name name" auto "place place" 1fr / 1fr auto;
   justify-items: start;
   align-items: start;
+  scroll-margin-left: var(--controls-width);
 }
 
 .hotel.wins { box-shadow: inset 0 3px var(--gold); }

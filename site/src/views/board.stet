@@ -21,7 +21,7 @@ pub view Board() {
             <small>"Nearest to {state.plan.tour.first_day.place} first"</small>
           </div>
         </th>
-        for column in state.columns { <Heading column={column}/> }
+        for i, column in state.columns { <Heading column={column} position={i}/> }
       </tr>
     </thead>
     <tbody>
@@ -56,11 +56,12 @@ pub view EmptyBoard() {
   </div>
 }
 
-view Heading(column: Column) {
+view Heading(column: Column, position: Int) {
   hotel = column.hotel
   drive = length_text(hotel.evening_drive)
 
-  <th scope="col" class="hotel" class.wins={column.wins()} class.out={not column.trial.works()}>
+  // The browser takes a button that's behind the controls to be in view, and won't scroll to it.
+  <th id="hotel-{position}" scope="col" class="hotel" class.wins={column.wins()} class.out={not column.trial.works()} on.keyup={if event.key == "Tab" { Window.scroll_into_view("hotel-{position}") }}>
     <h3>
       <button
         class="link"
