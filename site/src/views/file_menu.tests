@@ -1,4 +1,4 @@
-import test_tabs { BrowserTab, css, open_tab }
+import test_tabs { BrowserTab, css, open_tab, wait }
 
 with test_tabs
 
@@ -43,4 +43,23 @@ test "with no hotels the page asks for one, and Undo brings them back" {
   tab.click("Cancel")
   tab.click("Undo")
   expect tab.count(css(".hotel")) == 6
+}
+
+test "a removed hotel can't be put back into a different tour" {
+  var other = sample.plan()
+  other.tour.title = "Ring of Kerry"
+  other.hotels.clear()
+
+  tab = open_tab("/")
+  tab.click("Edit Heron Lodge")
+  tab.click("Remove")
+  expect tab.is_visible("Put it back")
+  if each(true, false) {
+    open_text(tab, json.encode(other))
+  } else {
+    tab.store(:unsent, "plan", json.encode(other))
+  }
+
+  wait(1s)
+  expect tab.is_visible("Ring of Kerry") and not tab.is_visible("Put it back")
 }
