@@ -95,3 +95,10 @@ action remove(id: Text, hotel: Hotel) {
   // Undo may have brought it back already, and it may have been edited since.
   if is_wanted and not state.plan.hotels.has(id) { state.set_hotel(id, hotel) }
 }
+
+// A hotel's times belong to its own tour, so the offer to put it back ends if that changes.
+task withdraw_offers {
+  restart on state.plan.tour
+
+  remove.stop()
+}
