@@ -1,6 +1,6 @@
 // Sums up the comparison in a headline and a sentence or two.
 import ./rules/advice { Handover, advise, is_best }
-import ./rules/comparison { Column, Comparison }
+import ./rules/comparison { Column, Comparison, works_with }
 import ./rules/traffic { max_delay }
 import ./wording { money_text }
 
@@ -12,6 +12,13 @@ pub fn verdict(compared: Comparison) -> Verdict {
     any _, hotel in compared.plan.hotels {
       result.headline == "Stay at {hotel.name}"
         and is_best(compared.plan.traffic.delay, hotel, compared.plan)
+    }
+  }
+
+  // It says that no hotel works only when none does.
+  claim if result.headline == "No hotel works" {
+    every _, hotel in compared.plan.hotels {
+      not works_with(compared.plan.traffic.delay, hotel, compared.plan)
     }
   }
 

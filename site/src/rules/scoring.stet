@@ -98,6 +98,7 @@ pub fn Contribution.points(self) -> Int { @mark * @weight }
 
 pub type Score { pub readonly contributions: List<Contribution>, pub readonly total: Int }
   claim @total == @contributions.sum(part => part.points())
+  claim @total == @contributions.sum(part => part.mark * part.weight)
 
 pub fn score(hotel: Hotel, scales: Scales, weights: Weights) -> Score {
   claim result.contributions.map(part => part.measure) == Measure.all

@@ -1,5 +1,6 @@
+import ./likely_plans { likely_plan }
 import ./sample
-import ./schedule { plan_days }
+import ./schedule { Sightseeing, plan_days }
 import ./tour { Hotel, Tour }
 import ./traffic { Traffic }
 
@@ -34,6 +35,29 @@ test "the stretches agree with the schedule that's checked" (
   expect time_spent(all, :traffic) == traffic.evening_delay() + traffic.morning_delay()
   expect time_spent(all, :handling) == 2 * hotel.handling
   expect time_spent(all, :rest) == limits.night_rest.minutes
+}
+
+test "nobody who follows the stretches drives for longer than a stint" {
+  for seed in 0..500 {
+    plan = likely_plan(seed)
+    (tour, limits) = (plan.tour, plan.limits)
+    for _, hotel in plan.hotels {
+      var at_the_wheel = unbroken(Sightseeing.on_first_day(tour), limits)
+      for stretch in stretches(plan_days(tour, limits, hotel, plan.traffic), limits) {
+        if stretch.activity is :pause | :rest { at_the_wheel = 0 }
+        if stretch.activity is :driving | :traffic { at_the_wheel += stretch.to - stretch.from }
+        expect at_the_wheel <= limits.stint.minutes
+      }
+
+      expect at_the_wheel + unbroken(Sightseeing.on_second_day(tour), limits)
+        <= limits.stint.minutes
+    }
+  }
+}
+
+// If a day's sightseeing has no time for a break, its driving counts towards the stint beside it.
+fn unbroken(day: Sightseeing, limits: Limits) -> Int {
+  if day.standing < limits.break_length { min(day.driving, limits.stint.minutes) } else { 0 }
 }
 
 fn time_spent(all: [Stretch], activity: Activity) -> Int {

@@ -61,7 +61,14 @@ view Heading(column: Column, position: Int) {
   drive = length_text(hotel.evening_drive)
 
   // The browser takes a button that's behind the controls to be in view, and won't scroll to it.
-  <th id="hotel-{position}" scope="col" class="hotel" class.wins={column.wins()} class.out={not column.trial.works()} on.keyup={if event.key == "Tab" { Window.scroll_into_view("hotel-{position}") }}>
+  <th
+    id="hotel-{position}"
+    scope="col"
+    class="hotel"
+    class.wins={column.wins()}
+    class.out={not column.trial.works()}
+    on.keyup={if event.key == "Tab" { Window.scroll_into_view("hotel-{position}") }}
+  >
     <h3>
       <button
         class="link"

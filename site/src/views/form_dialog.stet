@@ -19,7 +19,12 @@ pub view FormDialog(label: Str, form_id: Str, on.close, children: view()) {
     skip if running
 
     if @is_edited {
-      is_agreed = await dialog.confirm(question, accept: "Discard", decline: "Keep editing", is_destructive: true)
+      is_agreed = await dialog.confirm(
+        question,
+        accept: "Discard",
+        decline: "Keep editing",
+        is_destructive: true,
+      )
       if not is_agreed { return }
     }
 
