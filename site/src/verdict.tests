@@ -1,3 +1,4 @@
+import json
 import ./rules/likely_plans { likely_plan }
 import ./rules/model
 import ./rules/plan { Plan }
@@ -126,4 +127,17 @@ test "in every kind of situation, the verdict is the slow model's, word for word
 
 test "it's the slow model's for unlikely plans too" (plan: Plan) {
   expect said(plan) == modelled(plan).1
+}
+
+// Whatever opens as a tour gets the slow model's verdict.
+fn opened(file: Str) -> Text? {
+  plan = try json.try_decode<Plan>(file)
+  if said(plan) != modelled(plan).1 { panic("the verdict isn't the model's") }
+  said(plan)
+}
+
+test "a file that the page once saved still opens" {
+  file = `{"tour":{"title":"Mull","passengers":40,"currency":"pounds","first_day":{"place":"Edinburgh Castle","duty_starts":"09:00","leaves":"16:30","driving":"3:30"},"earliest_departure":"07:00","second_day":{"place":"Iona","booking":"Oban ferry","booked_for":"09:20","duty_ends":"18:00","driving":"3:00"}},"limits":{"daily_driving":"9:00","daily_duty":"13:00","stint":"4:30","break_length":45,"night_rest":"11:00"},"hotels":{"a":{"name":"Heron Lodge","place":"Loch Awe","evening_drive":160,"morning_drive":35,"handling":15,"dinner":"20:00","price":78.00,"parking":"reserved_bay","luggage":"to_rooms","walk":60}},"scales":{"good_price":50.00,"worst_price":100.00,"worst_walk":400},"weights":{"cost":5,"parking":5,"luggage":5,"walk":5},"traffic":{"delay":15,"period":"evening"}}`
+  expect opened(file)
+    == "Stay at Heron Lodge. The rooms come to £3,120. It works with up to 50 min of delay, and after that no hotel does."
 }
