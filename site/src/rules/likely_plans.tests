@@ -5,7 +5,7 @@ import ./clock { ClockTime, Hours }
 import ./plan { Plan }
 import ./sample
 import ./scoring { Measure }
-import ./tour { Hotel, Limits, Luggage, Money, Parking, Tour }
+import ./tour { FirstDay, Hotel, Limits, Luggage, Money, Parking, SecondDay, Tour }
 import ./traffic { Period, Traffic }
 
 pub fn likely_plan(seed: Int) -> Plan {
@@ -26,13 +26,14 @@ pub fn likely_plan(seed: Int) -> Plan {
 
 // Leaves one day's sightseeing with little or no time for a break.
 fn hurry_a_day(edit tour: Tour, edit dice: random.Rng) {
-  standing = dice.below(40)
+  driving = Hours { minutes: between_hours(2, 6, edit dice) }
+  length = driving.minutes + dice.below(60)
   if dice.below(2) == 0 {
-    length = tour.first_day.driving.minutes + standing
-    tour.first_day.duty_starts = ClockTime { minutes: tour.first_day.leaves.minutes - length }
+    duty_starts = ClockTime { minutes: tour.first_day.leaves.minutes - length }
+    tour.first_day = FirstDay { ..tour.first_day, duty_starts, driving }
   } else {
-    length = tour.second_day.driving.minutes + standing
-    tour.second_day.duty_ends = ClockTime { minutes: tour.second_day.booked_for.minutes + length }
+    duty_ends = ClockTime { minutes: tour.second_day.booked_for.minutes + length }
+    tour.second_day = SecondDay { ..tour.second_day, duty_ends, driving }
   }
 }
 
