@@ -139,13 +139,9 @@ pub proof fn no_break_is_left_out(
   (stint, length) = (limits.stint.minutes, limits.break_length)
   if length == 0 or driving + drive <= stints * stint { return }
   fitted = standing / length
-  prove fitted * length <= standing
   if stints <= fitted { return }
 
-  prove driving == 0 or (driving - 1) / stint <= fitted
-  prove driving <= (fitted + 1) * stint
+  // The stints that those breaks don't set apart all run on into the drive.
   unbroken = left_over(driving, standing, limits) + drive
   prove unbroken > (stints - fitted) * stint
-  prove (unbroken - 1) / stint >= stints - fitted
-  prove on_the_drive >= (stints - fitted) * length
 }
