@@ -14,7 +14,14 @@ A web page for choosing where a coach party sleeps between two fixed sightseeing
 3. **Set the weights,** or pick a kind of group. The top of the page names the winner, and the hotel to fall back on.
 4. **Click a hotel's name** for its timetable, or its pencil to edit or remove it.
 
-The sample runs from Edinburgh to the Oban ferry, and its hotels and times are invented. For your own tour, use Edit tour and Add hotel. File saves, opens, prints and clears. Undo takes back the last 200 changes, until the page is reloaded or another tab changes the tour.
+The sample runs from Edinburgh to the Oban ferry, and its hotels and times are invented. For your own tour, use Edit tour and Add hotel. File saves, opens, prints and clears. Undo takes back the last 200 changes, until the page is reloaded or another tab changes the tour. Escape or a reload asks before it discards an edited form.
+
+## Questions for the owner
+
+1. **Should the planner enter when the driver last had a break?** The page assumes that the sightseeing's breaks fall at the best times. If all of the sample's 3h30 of driving came just before 16:30, Heron Lodge would need a break and miss dinner, yet it would still win. One more entry for each day would settle it.
+2. **Can dinner be at or after midnight?** It's taken to be on day 1's date, so 00:00 rules the hotel out by some 18 hours. Reading early times as day 2 would let 07:30, mistyped for 19:30, pass unnoticed.
+3. **Should Open a file, Restore the sample and Remove all hotels ask first?** They act at once, and only Undo brings the tour back, so a reload makes the loss final.
+4. **Should a saved tour that can't be read be offered as a file?** The page warns until the first change, and the browser keeps the old text, but the page has no way to get it out.
 
 ## The rules that it keeps
 
@@ -28,13 +35,14 @@ These are proved for every plan. What counts as breaking a limit, and by how muc
 | A column's hotel works at every delay below its breaking point, and at none from there up. | rules/comparison.stet |
 | Changing the weights changes nothing in a column but its score and rank, so no time or price. | rules/comparison.stet |
 | Each broken limit and missed booking is a reason once, with its exact minutes, and nothing else is. The figures for those that are kept are exact too. | rules/checks.stet |
+| Each day's duty is long enough for its driving and the bags. If the hotel works, it's also long enough for every break that the whole day's driving needs. | rules/checks.stet |
 | A hotel isn't ruled out if leaving it at some other time would have worked. | rules/checks.stet |
-| Every time in the two days is exact. The rest is given in full, each drive gets just the breaks that it needs, and the delay falls on just the chosen drives. | rules/schedule.stet |
+| Every time in the two days is exact. The rest is given in full, each drive gets just the number of breaks that it needs (see Breaks, below), and the delay falls on just the chosen drives. | rules/schedule.stet |
 | The coach is never early for the morning booking, and never late if it could have left sooner. | rules/schedule.stet |
-| Each total is the sum of its four contributions, and each mark comes from its own measure's scale. | rules/scoring.stet |
+| Each total is the sum of mark × weight for its four measures, and each mark comes from its own measure's scale. | rules/scoring.stet |
 | A hotel that's no better on any measure never scores more. | rules/scoring.stet |
 | The hotels that are picked as winning, tying or taking over are just the best that work at that delay. "No hotel works" is picked only when none does. | rules/advice.stet |
-| A headline that says "Stay at" names a hotel that works, and that no working hotel outscores. A lone winner is always named, and so is a lone hotel that takes over. | verdict.stet |
+| A headline that says "Stay at" names a hotel that works, and that no working hotel outscores. A lone winner is always named, and so is a lone hotel that takes over. It says "No hotel works" only when none does. | verdict.stet |
 | The places that are set aside for a strip's labels are inside it, and don't overlap. | rules/strip_layout.stet |
 
 ### Where the proofs stop
@@ -43,11 +51,11 @@ No claim says what the page draws, and a claim covers only a call that doesn't p
 
 - **The board.** Ranks, the night's times, pillars, reasons, bills, points and totals are read back for 40 varied plans, and compared with a slow model (rules/model.tests). Other page tests use answers that were worked out by hand.
 - **The words.** It's proved that a reason's text ends with its minutes, but not which words come before them. The rest of the verdict, including its lists of several names, is compared with the model word for word.
-- **The scores' ingredients:** the marks for each kind of parking and luggage, and that points are mark × weight.
-- **The labels.** That each fits its place, and that none is covered or cut off, is measured in Chromium: for extreme days and nights, at three widths, and in the print layout.
-- **Everything else,** such as the strips' coloured stretches, the timetables, reading what's typed, dragging, Undo, saving and files.
+- **The scores' ingredients:** the marks for each kind of parking and luggage.
+- **The labels.** Their claim shares the page's own scale from times to heights, which is checked against figures worked out by hand. That each label fits its place, and that none is covered or cut off, is measured in Chromium: for extreme days and nights, at three widths, and in the print layout.
+- **Everything else,** such as the strips' coloured stretches, the timetables, where in a drive its breaks fall, reading what's typed, dragging, Undo, saving and files.
 
-An entry's range is checked at run time, as it's typed or read from a file. Colours, dark mode and the rest of printing have only been looked at.
+An entry's range is checked at run time, as it's typed or read from a file. Colours, dark mode and the rest of printing have only been looked at, and recovery from a killed browser has only been tried by hand.
 
 ## What the brief left open
 
@@ -58,7 +66,7 @@ An entry's range is checked at run time, as it's typed or read from a file. Colo
 - **Dinner** is an optional fixed booking for each hotel, on day 1's date. Meeting a booking or a limit to the minute is allowed.
 - **Traffic** adds up to 180 minutes to a drive. It counts as driving, so it can force a break.
 - **Breaks** count as duty. The driver is taken to have as many whole breaks as fit into the time that the coach stands still during the sightseeing, at the best times. Any more are added to the drives to and from the hotel, so the morning drive may end with a break, which has to be over by the booking. If a day's sightseeing has no time for its own breaks, every hotel is out.
-- **Not modelled** are split breaks, weekly hours and clock changes, and day 2 has to end before midnight. The page checks the planner's own limits, and not the law.
+- **Not modelled** are split breaks, weekly hours and clock changes. Day 2 has to end before midnight. The page checks the planner's own limits, and not the law.
 - **Labels.** The night's figures sit at the end of the rest, and move aside for dinner. Where they don't fit within the rest, they're on a plain card. A dinner that falls among day 1's figures, or right by the booking, keeps its label but has no line. A long name for the booking is shortened, after its time.
 
 ## The code
