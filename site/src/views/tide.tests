@@ -60,6 +60,21 @@ test "a delay can be typed, unless it's out of range" {
   }
 }
 
+test "a delay of 200 shows all three digits" {
+  tab = open_tab("/")
+  tab.type("Minutes of delay", "200")
+  tab.press("enter")
+  expect tab.value("Minutes of delay") == "200"
+  expect not tab.overflows_horizontally("Minutes of delay")
+}
+
+test "a delay of 200 is turned down with the range" {
+  tab = open_tab("/")
+  tab.type("Minutes of delay", "200")
+  tab.press("enter")
+  expect tab.has_text(css("[role=alert]"), "from 0 to 180 minutes")
+}
+
 test "the line follows a drag past the top, and stays where it's let go" {
   tab = open_tab("/")
   tab.resize(1440, 1000)
