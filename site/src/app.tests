@@ -62,6 +62,46 @@ test "the tide doesn't move under the pointer as the verdict and the reasons cha
   }
 }
 
+// Each field that's typed into on the board, its widest entry, one that's too large, and its range.
+const typed_fields = [
+  ("Most driving a day h", "24:00", "24:01", "up to 24 hours"),
+  ("Most duty a day h", "24:00", "24:01", "up to 24 hours"),
+  ("Least rest at night h", "24:00", "24:01", "up to 24 hours"),
+  ("Break after driving h", "24:00", "24:01", "from 0:15 to 24 hours"),
+  ("Length of a break min", "1440", "1441", "up to 1440 minutes"),
+  ("Minutes of delay", "180", "181", "from 0 to 180 minutes"),
+]
+
+test "every field on the board shows the whole of its widest entry" {
+  set_time_limit(2m)
+  tab = open_tab("/")
+  tab.resize(each(390, 1280), 800)
+  expect tab.count(css("input:not([type=range])")) == typed_fields.size
+
+  // This has the longest words beside the delay.
+  tab.click("Both")
+  for (field, widest, _, _) in typed_fields {
+    tab.type(field, widest)
+    tab.press("enter")
+    expect tab.value(field) == widest and not tab.overflows_horizontally(field)
+  }
+}
+
+test "every field on the board gives its range when it turns an entry down" {
+  set_time_limit(2m)
+  tab = open_tab("/")
+  for (field, _, too_large, range) in typed_fields {
+    before = tab.value(field)
+    for text in [too_large, "-1", "1.5", "soon", ""] {
+      tab.type(field, text)
+      tab.press("enter")
+      expect tab.has_text(css("[role=alert], [aria-live]"), range)
+      tab.click("Dismiss")
+      expect tab.value(field) == before and tab.is_disabled("Undo")
+    }
+  }
+}
+
 test "the largest and smallest entries still draw, and rank as they should" {
   var plan = sample.plan()
   plan.tour.passengers = 999

@@ -72,7 +72,7 @@ test "a delay of 200 is turned down with the range" {
   tab = open_tab("/")
   tab.type("Minutes of delay", "200")
   tab.press("enter")
-  expect tab.has_text(css("[role=alert]"), "from 0 to 180 minutes")
+  expect tab.has_text(css("[role=alert], [aria-live]"), "from 0 to 180 minutes")
 }
 
 test "the line follows a drag past the top, and stays where it's let go" {
