@@ -33,6 +33,7 @@ input::-moz-range-thumb { background: var(--traffic); }
 .delay input {
   width: 5rem;
   height: 2.75rem;
+  padding-inline: 0.25rem;
   font-size: 1.7rem;
   font-weight: 700;
   text-align: center;

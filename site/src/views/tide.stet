@@ -1,7 +1,8 @@
 // The traffic delay, drawn as a tide that rises across the columns. Each hotel is a pillar as tall
 // as the delay that it can take, so the shortest goes under first.
+import widgets/toasts
 import ../rules/comparison { Column }
-import ../rules/traffic { Period, max_delay }
+import ../rules/traffic { Delay, Period, max_delay }
 import ../state
 
 live delay = state.plan.traffic.delay
@@ -13,12 +14,7 @@ pub view TideControls() {
     <div>
       <h2>"Traffic delay"</h2>
       <label class="delay">
-        <input
-          aria-label="Minutes of delay"
-          inputmode="numeric"
-          value={@delay}
-          on.change={state.set_delay(value)}
-        />
+        <DelayField/>
         <span>
           if state.plan.traffic.period == :both { "min on each drive" } else { "min" }
         </span>
@@ -50,6 +46,40 @@ pub view TideControls() {
       "Each pillar is as tall as the delay that its hotel can take. One that’s under can’t win."
     </small>
   </div>
+}
+
+view DelayField() {
+  // An entry that's turned down stays to be corrected, until the field is left or the line moves.
+  var refused: Text? = none
+
+  task follow_the_line {
+    restart on @delay
+
+    @refused = none
+  }
+
+  fn enter(text: Str) {
+    if text.trim().to_int() is some(number) and Delay.of(number) is some(minutes) {
+      @refused = none
+      state.set_delay(minutes)
+    } else {
+      @refused = text
+      toasts.show(
+        "The delay wasn’t changed. Enter from 0 to {max_delay} minutes, such as 30.",
+        kind: :error,
+        duration: 10s,
+      )
+    }
+  }
+
+  <input
+    aria-label="Minutes of delay"
+    inputmode="numeric"
+    aria-invalid={@refused is not none}
+    value={@refused else "{@delay}"}
+    on.change={enter(value)}
+    on.blur={@refused = none}
+  />
 }
 
 pub view Tide(column: Column) {

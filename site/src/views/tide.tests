@@ -75,6 +75,22 @@ test "a delay of 200 is turned down with the range" {
   expect tab.has_text(css("[role=alert], [aria-live]"), "from 0 to 180 minutes")
 }
 
+test "a delay that's turned down gives way to the real one, however it's left" {
+  (tab, other) = (open_tab("/"), open_tab("/"))
+  tab.type("Minutes of delay", "200")
+  tab.press("tab")
+  expect tab.value("Minutes of delay") == "15"
+
+  for text in ["200", "15", "200"] {
+    tab.type("Minutes of delay", text)
+    tab.press("enter")
+    expect tab.value("Minutes of delay") == text
+  }
+
+  other.type("Traffic delay", "40")
+  expect tab.value("Minutes of delay") == "40"
+}
+
 test "the line follows a drag past the top, and stays where it's let go" {
   tab = open_tab("/")
   tab.resize(1440, 1000)
