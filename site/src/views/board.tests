@@ -40,7 +40,7 @@ fn modelled_figures(hotel: Hotel, plan: Plan) -> List<Text> {
   ]
 
   figures.push(match model.most_delay(hotel, plan) {
-    -1 => "Never works"
+    -1 => "Out even on clear roads"
     180 => "180+ min"
     most => "{most} min"
   })

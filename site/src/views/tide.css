@@ -44,6 +44,7 @@ input::-moz-range-thumb { background: var(--traffic); }
 
 .tide {
   position: relative;
+  container-type: inline-size;
   height: var(--depth);
   margin: calc(var(--thumb) / 2) -0.65rem 0.5rem calc(-0.65rem - 1px);
   box-shadow: 0 1px var(--input);
@@ -61,10 +62,13 @@ input::-moz-range-thumb { background: var(--traffic); }
   transition: height 150ms, background-color 150ms;
 }
 
+/* A long label wraps, so that it leaves the grip in view. */
 .pillar span {
   position: absolute;
   bottom: calc(100% + 1px);
   left: 50%;
+  width: max-content;
+  max-width: calc(100cqw - 4.4rem);
   padding: 0 0.3rem;
   border-radius: 3px;
   background: var(--sheet);
@@ -72,7 +76,7 @@ input::-moz-range-thumb { background: var(--traffic); }
   translate: -50%;
   font-size: 0.75rem;
   font-weight: 700;
-  white-space: nowrap;
+  text-align: center;
 }
 
 .pillar.tall span { top: 0.1rem; bottom: auto; background: none; color: white; }

@@ -111,7 +111,7 @@ fn drag_to(fraction_down: F64) {
 view Pillar(column: Column) {
   (minutes, label) = match column.breaking_point {
     none => (max_delay, "{max_delay}+ min")
-    some(0) => (0, "Never works")
+    some(0) => (0, "Out even on clear roads")
     some(breaks_at) => (breaks_at - 1, "{breaks_at - 1} min")
   }
 

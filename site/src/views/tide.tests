@@ -7,7 +7,7 @@ fn ruled_out(tab: BrowserTab) -> Text { tab.texts(css(".out h3")).join(", ") }
 test "each pillar is as tall as the delay that its hotel can take" {
   tab = open_tab("/")
   expect tab.texts(css(".pillar"))
-    == ["110 min", "135 min", "50 min", "75 min", "65 min", "Never works"]
+    == ["110 min", "135 min", "50 min", "75 min", "65 min", "Out even on clear roads"]
   expect tab.attribute(css("td:nth-of-type(2) .pillar"), "style") == "height: 75%;"
   expect tab.attribute(css("td:nth-of-type(2) .water"), "style") == "height: 8.33%;"
   expect tab.texts(css(".margin"))[2] == "Can take 35 min more, and then misses dinner."
@@ -16,6 +16,18 @@ test "each pillar is as tall as the delay that its hotel can take" {
   expect tab.texts(css(".pillar"))[0] == "20 min"
   tab.click("Both")
   expect tab.texts(css(".pillar"))[1] == "67 min"
+}
+
+test "the longest label on a pillar stays in its column, and clear of the grip" {
+  tab = open_tab("/")
+  for width in [390, 1280, 2400] {
+    tab.resize(width, 1000)
+    tide = tab.bounding_box(css("td:last-child .tide"))
+    label = tab.bounding_box(css("td:last-child .pillar span"))
+
+    // The grip is drawn in the last 35 pixels.
+    expect tide.x <= label.x and label.x + label.width <= tide.x + tide.width - 35.0
+  }
 }
 
 test "as the delay rises, the hotels drop out in the order of their pillars" {
