@@ -16,12 +16,26 @@ A web page for choosing where a coach party sleeps between two fixed sightseeing
 
 The sample runs from Edinburgh to the Oban ferry, and its hotels and times are invented. For your own tour, use Edit tour and Add hotel. File saves, opens, prints and clears. Undo takes back the last 200 changes, until the page is reloaded or another tab changes the tour. Escape or a reload asks before it discards an edited form.
 
-## Questions for the owner
+Open a file, Restore the sample and Remove all hotels ask first, naming the tour and how many hotels would go. Cancel or Escape changes nothing. They don't ask if the plan is the untouched sample, or if nothing would change. If another tab changes the plan while the question is open, a yes brings up the question again, about the new plan.
 
-1. **Should the planner enter when the driver last had a break?** The page assumes that the sightseeing's breaks fall at the best times. If all of the sample's 3h30 of driving came just before 16:30, Heron Lodge would need a break and miss dinner, yet it would still win. One more entry for each day would settle it.
-2. **Can dinner be at or after midnight?** It's taken to be on day 1's date, so 00:00 rules the hotel out by some 18 hours. Reading early times as day 2 would let 07:30, mistyped for 19:30, pass unnoticed.
-3. **Should Open a file, Restore the sample and Remove all hotels ask first?** They act at once, and only Undo brings the tour back, so a reload makes the loss final.
-4. **Should a saved tour that can't be read be offered as a file?** The page warns until the first change, and the browser keeps the old text, but the page has no way to get it out.
+## The driver's breaks
+
+Breaks count as duty. A stint is the most driving that's allowed without one, which is the limit "Break after driving". Edit tour has two optional entries, each from 0:00 to that day's sightseeing driving. The form refuses more, and a file with more isn't opened.
+
+- Day 1's **Driving since the last break** shares a stint with the evening drive.
+- Day 2's **Driving before the next break** shares a stint with the morning drive. So that drive may end with a break, which has to be over by the booking.
+
+The sample has 0:00 for both, and a tour that was saved without them opens with both blank.
+
+| If | Then |
+|-|-|
+| An entry is blank | The driver is taken to have as many whole breaks as fit into the time that the coach stands still that day, at the best times. The driving that they don't set apart shares the stint. The page says so beside the limits, naming the day. |
+| An entry is less than a blank would count | The larger figure is used, since the day has no time for that break. The page gives the figure beside the limits. |
+| An entry is more than a stint | Every hotel is out by the excess, alongside any other reasons. The times count the entry as one whole stint. |
+| A day's sightseeing has no time for its own breaks | Every hotel is out. |
+| A break's length is 0 | The entries have no effect, and neither notice shows. |
+
+The night's rest always ends a stint, even if it's set shorter than a break.
 
 ## The rules that it keeps
 
@@ -63,10 +77,10 @@ An entry's range is checked at run time, as it's typed or read from a file. Colo
 - **Room cost** is per passenger. Changing the currency changes only the symbol.
 - **Rest** starts when the coach is unloaded and parked, and is always given in full. So too short a night shows as a missed booking, with the time that the rest ends.
 - **The morning.** The coach leaves just in time for the booking, so a morning delay is one that the planner allows for in advance. It never leaves before the group's earliest time. If the booking is missed, day 2 still ends at its fixed time, or once all of its driving is done if that's later.
-- **Dinner** is an optional fixed booking for each hotel, on day 1's date. Meeting a booking or a limit to the minute is allowed.
+- **Dinner** is an optional fixed booking for each hotel, on day 1's date, so it can't be at or after midnight. Meeting a booking or a limit to the minute is allowed.
 - **Traffic** adds up to 180 minutes to a drive. It counts as driving, so it can force a break.
-- **Breaks** count as duty. The driver is taken to have as many whole breaks as fit into the time that the coach stands still during the sightseeing, at the best times. Any more are added to the drives to and from the hotel, so the morning drive may end with a break, which has to be over by the booking. If a day's sightseeing has no time for its own breaks, every hotel is out.
 - **Not modelled** are split breaks, weekly hours and clock changes. Day 2 has to end before midnight. The page checks the planner's own limits, and not the law.
+- **A saved tour that can't be read** gets a warning until the first change. The browser keeps its text, but the page doesn't offer that as a file.
 - **Labels.** The night's figures sit at the end of the rest, and move aside for dinner. Where they don't fit within the rest, they're on a plain card. A dinner that falls among day 1's figures, or right by the booking, keeps its label but has no line. A long name for the booking is shortened, after its time.
 
 ## The code
