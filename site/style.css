@@ -68,6 +68,7 @@ dialog.roomy h3 {
 
 .fields.thirds { --field-width: 10.5rem; }
 .fields :is(input, select) { width: 100%; }
+.fields .hint { align-self: end; color: var(--muted-foreground); }
 
 .file-menu { --popover-width: 14rem; padding: 0.35rem; }
 

@@ -18,6 +18,7 @@ pub const mull_tour = Tour {
     duty_starts: at(9, 0),
     leaves: at(16, 30),
     driving: hours(3, 30),
+    since_break: hours(0),
   },
   earliest_departure: at(7, 0),
   second_day: SecondDay {
@@ -26,6 +27,7 @@ pub const mull_tour = Tour {
     booked_for: at(9, 20),
     duty_ends: at(18, 0),
     driving: hours(3),
+    before_break: hours(0),
   },
 }
 

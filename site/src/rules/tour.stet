@@ -14,9 +14,18 @@ pub table Currency | symbol: Str | label: Str {
 }
 
 // Day 1, up to the moment when the coach leaves for the hotel.
-pub data FirstDay { place: Name, duty_starts: ClockTime, leaves: ClockTime, driving: Hours }
+pub data FirstDay {
+  place: Name,
+  duty_starts: ClockTime,
+  leaves: ClockTime,
+  driving: Hours,
+  // How much of that driving comes after the last break, if the planner has said.
+  since_break: Hours? = none,
+}
   where duty_starts.minutes + driving.minutes <= leaves.minutes,
-    "Day 1’s driving has to fit between the start of duty and leaving for the hotel."
+    "Day 1’s driving has to fit between the start of duty and leaving for the hotel.",
+    (since_break?.minutes else 0) <= driving.minutes,
+    "Day 1’s driving since the last break can’t be more than the driving done by then."
 
 // Day 2, from the booking that the coach has to reach in the morning.
 pub data SecondDay {
@@ -25,9 +34,13 @@ pub data SecondDay {
   booked_for: ClockTime,
   duty_ends: ClockTime,
   driving: Hours,
+  // How much of that driving comes before the next break, if the planner has said.
+  before_break: Hours? = none,
 }
   where booked_for.minutes + driving.minutes <= duty_ends.minutes,
-    "Day 2’s driving has to fit between the booking and the end of duty."
+    "Day 2’s driving has to fit between the booking and the end of duty.",
+    (before_break?.minutes else 0) <= driving.minutes,
+    "Day 2’s driving before the next break can’t be more than the driving after the booking."
 
 pub data Tour {
   title: Name,

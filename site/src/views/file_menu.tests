@@ -25,9 +25,17 @@ test "a tour that's saved to a file opens as it was" {
   expect tab.texts(css(".board")) == board
 }
 
-test "a file that isn't a tour, or has a weight out of range, changes nothing" {
-  tampered = json.encode(sample.plan()).replace(`"cost":5`, `"cost":11`)
-  for text in ["hello", "[]", tampered] {
+test "a file that isn't a tour, or has an entry out of range, changes nothing" {
+  saved = json.encode(sample.plan())
+  texts = [
+    "hello",
+    "[]",
+    saved.replace(`"cost":5`, `"cost":11`),
+    saved.replace(`"since_break":"0:00"`, `"since_break":"3:31"`),
+    saved.replace(`"before_break":"0:00"`, `"before_break":"3:01"`),
+  ]
+
+  for text in texts {
     tab = open_tab("/")
     open_text(tab, text)
     expect tab.is_visible("That file couldn’t be read as a tour, so nothing has changed.")

@@ -42,6 +42,12 @@ pub view TourForm(on.close) {
         <Field label="Driving done by then (h:mm)">
           <input value={edit @draft.first_day.driving}/>
         </Field>
+        <Field label="Driving since the last break">
+          <input aria-describedby="since-break-hint" value={edit @draft.first_day.since_break}/>
+        </Field>
+        <small id="since-break-hint" class="hint">
+          "Up to leaving for the hotel, as h:mm. If it’s blank, breaks are assumed to fall at the best times."
+        </small>
       </div>
       <h3>"Day 2"</h3>
       <div class="fields thirds">
@@ -63,6 +69,14 @@ pub view TourForm(on.close) {
         <Field label="Driver’s duty ends">
           <input type="time" value={edit @draft.second_day.duty_ends}/>
         </Field>
+      </div>
+      <div class="fields">
+        <Field label="Driving before the next break">
+          <input aria-describedby="before-break-hint" value={edit @draft.second_day.before_break}/>
+        </Field>
+        <small id="before-break-hint" class="hint">
+          "From the booking onward, as h:mm. If it’s blank, breaks are assumed to fall at the best times."
+        </small>
       </div>
       <footer>
         <button type="button" class="end" on.click={on.close()}>"Cancel"</button>

@@ -51,3 +51,25 @@ test "a day that can't happen is refused, with the reason" {
   tab.click("Cancel")
   expect tab.is_disabled("Undo")
 }
+
+test "the driving on each side of the night can be blank, or up to that day's driving" {
+  (field, most, too_much, reason) = each(
+    ("Driving since the last break", "3:30", "3:31", "can’t be more than the driving done by then"),
+    ("Driving before the next break", "3:00", "3:01", "can’t be more than the driving after"),
+  )
+
+  tab = open_tab("/")
+  tab.click("Edit tour")
+  expect tab.value(field) == "0:00"
+  tab.type(field, too_much)
+  tab.click("Save")
+  expect tab.has_text(css("dialog"), reason) and tab.stored(:unsent, "plan") is none
+
+  for text in [most, "", "0:00"] {
+    tab.type(field, text)
+    tab.click("Save")
+    tab.reload()
+    tab.click("Edit tour")
+    expect tab.value(field) == text
+  }
+}
