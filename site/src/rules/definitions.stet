@@ -1,7 +1,7 @@
 // What the planner means by a hotel that works, for claims to use. It's all worked out from her
 // entries, and calls none of the page's code, so that a slip there can't change it too.
 import ./checks { Check }
-import ./clock { Minutes }
+import ./clock { Hours, Minutes }
 import ./tour { Hotel, Limits, Tour }
 import ./traffic { Traffic }
 
@@ -40,13 +40,22 @@ spec fn left_over(driving: Int, standing: Int, limits: Limits) -> Minutes {
   min(max(driving - breaks * limits.stint.minutes, 0), limits.stint.minutes)
 }
 
-// The driving that has to run on into the evening drive, and on from the morning's.
+// The planner's figure for unbroken driving counts for nothing if it's blank, or if breaks take no
+// time.
+spec fn entered(entry: Hours?, limits: Limits) -> Minutes {
+  if entry is some(hours) and limits.break_length > 0 { hours.minutes } else { 0 }
+}
+
+// The driving that has to run on into the evening drive, and on from the morning's. It's her
+// figure, up to one whole stint, unless more than that is left over.
 pub spec fn driven_before(tour: Tour, limits: Limits) -> Minutes {
-  left_over(tour.first_day.driving.minutes, first_standing(tour), limits)
+  hers = min(entered(tour.first_day.since_break, limits), limits.stint.minutes)
+  max(hers, left_over(tour.first_day.driving.minutes, first_standing(tour), limits))
 }
 
 pub spec fn driven_after(tour: Tour, limits: Limits) -> Minutes {
-  left_over(tour.second_day.driving.minutes, second_standing(tour), limits)
+  hers = min(entered(tour.second_day.before_break, limits), limits.stint.minutes)
+  max(hers, left_over(tour.second_day.driving.minutes, second_standing(tour), limits))
 }
 
 // How long each drive takes, with its breaks.

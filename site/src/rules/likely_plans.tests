@@ -21,7 +21,14 @@ pub fn likely_plan(seed: Int) -> Plan {
   }
 
   if dice.below(3) == 0 { hurry_a_day(edit plan.tour, edit dice) }
+  plan.tour.first_day.since_break = some_part_of(plan.tour.first_day.driving, edit dice)
+  plan.tour.second_day.before_break = some_part_of(plan.tour.second_day.driving, edit dice)
   plan
+}
+
+// Half of these are blank.
+fn some_part_of(driving: Hours, edit dice: random.Rng) -> Hours? {
+  if dice.below(2) == 0 { none } else { Hours { minutes: dice.below(driving.minutes + 1) } }
 }
 
 // Leaves one day's sightseeing with little or no time for a break.

@@ -45,18 +45,23 @@ pub fn drive_to_hotel(tour: Tour, minutes: Int, limits: Limits) -> Int {
   if driver.now + limits.break_length <= leaves { driver.take_break(limits) }
 
   // One who has had to skip a break can't go on without it.
-  at_the_wheel = if driver.now > leaves { limits.stint.minutes } else { driver.at_the_wheel }
+  at_best = if driver.now > leaves { limits.stint.minutes } else { driver.at_the_wheel }
+
+  // The planner may know that the last break came sooner.
+  at_the_wheel = max(at_best, tour.first_day.since_break?.minutes else 0)
   drive(leaves, minutes, limits, at_the_wheel: at_the_wheel)
 }
 
-// The drive ends with a break if day 2 couldn't otherwise be done in the time that it has.
+// The drive ends with a break if day 2 couldn't otherwise be done in the time that it has, or if
+// the driver couldn't last until the next break that the planner expects.
 pub fn drive_to_booking(tour: Tour, start: Int, minutes: Int, limits: Limits) -> Int {
   day = tour.second_day
   var driver = Driver { now: start }
   driver.drive(minutes, limits)
   done =
     drive(day.booked_for.minutes, day.driving.minutes, limits, at_the_wheel: driver.at_the_wheel)
-  if minutes > 0 and done > day.duty_ends.minutes { driver.take_break(limits) }
+  can_last = driver.at_the_wheel + (day.before_break?.minutes else 0) <= limits.stint.minutes
+  if minutes > 0 and (done > day.duty_ends.minutes or not can_last) { driver.take_break(limits) }
   driver.now
 }
 

@@ -7,24 +7,31 @@ import ./tour { Hotel, Limits, Tour }
 import ./traffic { Delay, Traffic }
 
 // The fixed part of a day. For the time that it isn't driving, the coach stands still.
-pub data Sightseeing { driving: Minutes, standing: Minutes }
+pub data Sightseeing {
+  driving: Minutes,
+  standing: Minutes,
+  // The planner's figure for the driving that no break separates from the hotel's drive.
+  entered: Minutes?,
+}
 
 pub fn Sightseeing.on_first_day(tour: Tour) -> Sightseeing {
   (day, driving) = (tour.first_day, tour.first_day.driving.minutes)
-  Sightseeing { driving, standing: day.leaves.minutes - day.duty_starts.minutes - driving }
+  standing = day.leaves.minutes - day.duty_starts.minutes - driving
+  Sightseeing { driving, standing, entered: day.since_break?.minutes }
 }
 
 pub fn Sightseeing.on_second_day(tour: Tour) -> Sightseeing {
   (day, driving) = (tour.second_day, tour.second_day.driving.minutes)
-  Sightseeing { driving, standing: day.duty_ends.minutes - day.booked_for.minutes - driving }
+  standing = day.duty_ends.minutes - day.booked_for.minutes - driving
+  Sightseeing { driving, standing, entered: day.before_break?.minutes }
 }
 
 // Each break that fits in the time spent standing sets one stint apart. The driving that's left
-// shares a stint with the drive to or from the hotel.
+// shares a stint with the drive to or from the hotel, unless the planner has entered more.
 fn Sightseeing.shared_driving(self, limits: Limits) -> Minutes {
   if limits.break_length == 0 { return 0 }
   set_apart = @standing / limits.break_length * limits.stint.minutes
-  (@driving - set_apart).clamp(0, limits.stint.minutes)
+  min(max(@driving - set_apart, @entered else 0), limits.stint.minutes)
 }
 
 // The minutes of breaks that it would need even with no hotel to drive to.

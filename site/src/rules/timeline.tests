@@ -56,8 +56,10 @@ test "nobody who follows the stretches drives for longer than a stint" {
 }
 
 // If a day's sightseeing has no time for a break, its driving counts towards the stint beside it.
+// Otherwise what the planner entered does.
 fn unbroken(day: Sightseeing, limits: Limits) -> Int {
-  if day.standing < limits.break_length { min(day.driving, limits.stint.minutes) } else { 0 }
+  driving = if day.standing < limits.break_length { day.driving } else { day.entered else 0 }
+  min(driving, limits.stint.minutes)
 }
 
 fn time_spent(all: [Stretch], activity: Activity) -> Int {

@@ -1,4 +1,4 @@
-import test_tabs { css, open_tab }
+import test_tabs { BrowserTab, css, open_tab }
 
 with test_tabs
 
@@ -72,4 +72,49 @@ test "the driving on each side of the night can be blank, or up to that day's dr
     tab.click("Edit tour")
     expect tab.value(field) == text
   }
+}
+
+fn edit_tour(tab: BrowserTab, entries: [(Str, Str)]) {
+  tab.click("Edit tour")
+  for (field, text) in entries { tab.type(field, text) }
+  tab.click("Save")
+}
+
+// The time of arriving, the time of leaving, the pillar and the outcome, for the nth hotel.
+fn summary(tab: BrowserTab, nth: Int) -> Text {
+  parts = ":is(.night :is(:first-child, :last-child) > dd, .pillar, .outcome strong)"
+  tab.texts(css("td:nth-of-type({nth}) {parts}")).join(", ")
+}
+
+test "driving since the last break brings a break into the evening drive" {
+  tab = open_tab("/")
+  edit_tour(tab, [("Driving since the last break", "3:30")])
+  expect summary(tab, 3) == "20:10, 08:45, 5 min, Misses dinner by 10 min"
+  expect summary(tab, 5) == "20:55, 08:55, 45 min, Works"
+  expect summary(tab, 6) == "21:40, 09:10, Out even on clear roads, Misses Oban ferry by 70 min"
+  expect tab.is_visible("Stay at Seal Point")
+  expect tab.attribute(css("td:nth-of-type(3) [data-activity=pause]"), "data-tip")
+    == "Break, 17:30 to 18:15"
+
+  tab.click("Timetable for Heron Lodge")
+  expect tab.texts(css(".entries tr", showing: "Break")) == ["Day 1, 17:30 Break 45 min"]
+}
+
+test "one minute more since the last break can cost a whole break" {
+  tab = open_tab("/")
+  edit_tour(tab, [("Driving since the last break", "1:35")])
+  expect summary(tab, 3) == "19:25, 08:45, 15 min, Works" and tab.is_visible("Stay at Heron Lodge")
+  edit_tour(tab, [("Driving since the last break", "1:36")])
+  expect summary(tab, 3) == "20:10, 08:45, 14 min, Misses dinner by 10 min"
+}
+
+test "driving before the next break can end the morning drive with a break" {
+  tab = open_tab("/")
+  others = css("td:not(:nth-of-type(1)) .strip")
+  before = tab.texts(others)
+  edit_tour(tab, [("Driving before the next break", "2:30")])
+  expect summary(tab, 1) == "18:05, 07:20, 110 min, Works" and tab.texts(others) == before
+  edit_tour(tab, [("Driving before the next break", "3:00")])
+  expect summary(tab, 1) == "18:05, 07:00, Out even on clear roads, Misses Oban ferry by 25 min"
+  expect tab.texts(others) == before and before.size == 5
 }
