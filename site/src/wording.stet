@@ -30,9 +30,11 @@ pub fn breach_text(breach: Reading, tour: Tour) -> Text {
     :first_driving => "Day 1 driving over {by}"
     :first_duty => "Day 1 duty over {by}"
     :first_breaks => "Day 1 breaks short {by}"
+    :first_unbroken => "Day 1 unbroken driving over {by}"
     :second_driving => "Day 2 driving over {by}"
     :second_duty => "Day 2 duty over {by}"
     :second_breaks => "Day 2 breaks short {by}"
+    :second_unbroken => "Day 2 unbroken driving over {by}"
   }
 }
 
@@ -72,6 +74,7 @@ fn trouble_text(check: Check, tour: Tour) -> Text {
     :first_duty => "breaks day 1’s duty limit"
     :second_driving => "breaks day 2’s driving limit"
     :second_duty => "breaks day 2’s duty limit"
-    :first_breaks | :second_breaks => panic("traffic doesn't change the sightseeing")
+    :first_breaks | :second_breaks | :first_unbroken | :second_unbroken =>
+      panic("traffic doesn't change the sightseeing")
   }
 }

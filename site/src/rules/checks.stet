@@ -10,16 +10,19 @@ import ./traffic { Delay, Period, Traffic, max_delay }
 
 // The rest isn't among these, since a schedule always gives it in full. A late rest shows up as a
 // missed booking. Likewise the drives to and from the hotel always get their breaks, so the breaks
-// that are checked are those that each day's sightseeing needs.
+// that are checked are those that each day's sightseeing needs, and the unbroken driving is what
+// the planner entered.
 pub type Check =
   | dinner
   | first_driving
   | first_duty
   | first_breaks
+  | first_unbroken
   | booking
   | second_driving
   | second_duty
   | second_breaks
+  | second_unbroken
 
 // For a booking, both numbers are moments. For a limit, they're lengths of time.
 pub data Reading { key check: Check, actual: Int, allowed: Int }
@@ -73,14 +76,17 @@ pub fn try_hotel(tour: Tour, limits: Limits, hotel: Hotel, traffic: Traffic) -> 
   days = plan_days(tour, limits, hotel, traffic)
   first_driving = tour.first_day.driving.minutes + days.evening.driving()
   second_driving = days.morning.driving() + tour.second_day.driving.minutes
+  (first, second) = (Sightseeing.on_first_day(tour), Sightseeing.on_second_day(tour))
   var readings: List<Reading> = [
     Reading(:first_driving, first_driving, limits.daily_driving.minutes),
     Reading(:first_duty, days.rest_starts - days.duty_starts, limits.daily_duty.minutes),
-    breaks_reading(:first_breaks, Sightseeing.on_first_day(tour), limits),
+    Reading(:first_breaks, first.time_for_breaks(limits), first.standing),
+    Reading(:first_unbroken, first.unbroken_driving(limits), limits.stint.minutes),
     Reading(:booking, days.reaches_booking, on_second_day(tour.second_day.booked_for)),
     Reading(:second_driving, second_driving, limits.daily_driving.minutes),
     Reading(:second_duty, days.duty_ends - days.back_on_duty, limits.daily_duty.minutes),
-    breaks_reading(:second_breaks, Sightseeing.on_second_day(tour), limits),
+    Reading(:second_breaks, second.time_for_breaks(limits), second.standing),
+    Reading(:second_unbroken, second.unbroken_driving(limits), limits.stint.minutes),
   ]
 
   if hotel.dinner is some(dinner) {
@@ -92,10 +98,6 @@ pub fn try_hotel(tour: Tour, limits: Limits, hotel: Hotel, traffic: Traffic) -> 
 
 fn Reading.new(check: Check, actual: Int, allowed: Int) -> Reading {
   Reading { check, actual, allowed }
-}
-
-fn breaks_reading(check: Check, sightseeing: Sightseeing, limits: Limits) -> Reading {
-  Reading(check, sightseeing.time_for_breaks(limits), sightseeing.standing)
 }
 
 // The hours that are shown could be worked: each day's duty has room for its driving and the bags.

@@ -125,3 +125,14 @@ test "no hotel works if the sightseeing has no time for its own breaks" {
   expect trial.breaches().map(breach => (breach.check, breach.minutes_over()))
     == [(:first_breaks, 15)]
 }
+
+test "an entry may equal the limit on a stint, and exceed it only if a break takes no time" {
+  var tour = mull_tour
+  tour.first_day.since_break = hours(3)
+  tour.second_day.before_break = hours(3)
+  (stint, break_length, over) = each((180, 45, 0), (179, 45, 1), (179, 0, 0))
+  limits = Limits { ..usual_limits, stint: hours(0, minutes: stint), break_length }
+  trial = try_hotel(tour, limits, sample.drovers_halt, Traffic { delay: 0, period: :both })
+  expect trial.breaches().map(breach => (breach.check, breach.minutes_over()))
+    == [(Check.first_unbroken, over), (Check.second_unbroken, over)].filter(it => it.1 > 0)
+}

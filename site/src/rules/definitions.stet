@@ -91,10 +91,12 @@ pub spec fn needed(
     :first_driving => tour.first_day.driving.minutes + evening_driving(hotel, traffic)
     :first_duty => at_hotel + hotel.handling - tour.first_day.duty_starts.minutes
     :first_breaks => time_on_breaks(tour.first_day.driving.minutes, limits)
+    :first_unbroken => entered(tour.first_day.since_break, limits)
     :booking => at_booking
     :second_driving => morning_driving(hotel, traffic) + tour.second_day.driving.minutes
     :second_duty => hotel.handling + on_the_road + after_booking
     :second_breaks => time_on_breaks(tour.second_day.driving.minutes, limits)
+    :second_unbroken => entered(tour.second_day.before_break, limits)
   }
 }
 
@@ -108,6 +110,7 @@ pub spec fn allowance(check: Check, tour: Tour, limits: Limits, hotel: Hotel) ->
     :first_duty | :second_duty => limits.daily_duty.minutes
     :first_breaks => first_standing(tour)
     :second_breaks => second_standing(tour)
+    :first_unbroken | :second_unbroken => limits.stint.minutes
   }
 }
 

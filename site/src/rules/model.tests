@@ -1,5 +1,6 @@
 // A slow model of the rules, for other tests to compare with. It calls none of the page's code.
 import ./checks { Check }
+import ./clock { Hours }
 import ./plan { Plan }
 import ./tour { Hotel, Limits, Tour }
 import ./traffic { Traffic }
@@ -94,15 +95,22 @@ pub fn travel(tour: Tour, limits: Limits, hotel: Hotel, traffic: Traffic) -> Jou
     (:first_driving, tour.first_day.driving.minutes + evening - most_driving),
     (:first_duty, rest_starts - tour.first_day.duty_starts.minutes - most_duty),
     (:first_breaks, first_done - first.leaves.minutes),
+    (:first_unbroken, beyond_a_stint(first.since_break, limits)),
     (:booking, reaches_booking - booked_for),
     (:second_driving, morning + tour.second_day.driving.minutes - most_driving),
     (:second_duty, off_duty - (leaves_hotel - hotel.handling) - most_duty),
     (:second_breaks, second_done - second.duty_ends.minutes),
+    (:second_unbroken, beyond_a_stint(second.before_break, limits)),
   ]
 
   if hotel.dinner is some(dinner) { overruns.push((:dinner, reaches_hotel - dinner.minutes)) }
   overruns.retain(((_, minutes)) => minutes > 0)
   Journey { reaches_hotel, rest_starts, rest_ends, leaves_hotel, reaches_booking, overruns }
+}
+
+fn beyond_a_stint(entry: Hours?, limits: Limits) -> Int {
+  unbroken = entry else return 0
+  if limits.break_length == 0 { 0 } else { unbroken.minutes - limits.stint.minutes }
 }
 
 pub fn works_with(delay: Int, hotel: Hotel, plan: Plan) -> Bool {

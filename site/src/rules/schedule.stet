@@ -34,6 +34,11 @@ fn Sightseeing.shared_driving(self, limits: Limits) -> Minutes {
   min(max(@driving - set_apart, @entered else 0), limits.stint.minutes)
 }
 
+// A break that takes no time can fall anywhere, so then none of the driving is unbroken.
+pub fn Sightseeing.unbroken_driving(self, limits: Limits) -> Minutes {
+  if limits.break_length == 0 { 0 } else { @entered else 0 }
+}
+
 // The minutes of breaks that it would need even with no hotel to drive to.
 pub fn Sightseeing.time_for_breaks(self, limits: Limits) -> Int {
   breaks_within(@driving, limits) * limits.break_length

@@ -12,14 +12,16 @@ import ../wording { moment_text, money_text, points_text }
 with test_tabs
 
 table reason_words(check: Check) -> Str {
-  :dinner         => "Misses dinner"
-  :first_driving  => "Day 1 driving over"
-  :first_duty     => "Day 1 duty over"
-  :first_breaks   => "Day 1 breaks short"
-  :booking        => "Misses Oban ferry"
-  :second_driving => "Day 2 driving over"
-  :second_duty    => "Day 2 duty over"
-  :second_breaks  => "Day 2 breaks short"
+  :dinner          => "Misses dinner"
+  :first_driving   => "Day 1 driving over"
+  :first_duty      => "Day 1 duty over"
+  :first_breaks    => "Day 1 breaks short"
+  :first_unbroken  => "Day 1 unbroken driving over"
+  :booking         => "Misses Oban ferry"
+  :second_driving  => "Day 2 driving over"
+  :second_duty     => "Day 2 duty over"
+  :second_breaks   => "Day 2 breaks short"
+  :second_unbroken => "Day 2 unbroken driving over"
 }
 
 fn modelled_rank(hotel: Hotel, plan: Plan) -> Text {

@@ -86,19 +86,22 @@ fn entry(stretch: Stretch, column: Column) -> Entry {
 }
 
 table check_label(check: Check) -> Str {
-  :dinner         => "Dinner"
-  :first_driving  => "Day 1 driving"
-  :first_duty     => "Day 1 duty"
-  :first_breaks   => "Day 1 sightseeing’s breaks"
-  :booking        => "Morning booking"
-  :second_driving => "Day 2 driving"
-  :second_duty    => "Day 2 duty"
-  :second_breaks  => "Day 2 sightseeing’s breaks"
+  :dinner          => "Dinner"
+  :first_driving   => "Day 1 driving"
+  :first_duty      => "Day 1 duty"
+  :first_breaks    => "Day 1 sightseeing’s breaks"
+  :first_unbroken  => "Day 1 unbroken driving"
+  :booking         => "Morning booking"
+  :second_driving  => "Day 2 driving"
+  :second_duty     => "Day 2 duty"
+  :second_breaks   => "Day 2 sightseeing’s breaks"
+  :second_unbroken => "Day 2 unbroken driving"
 }
 
-// The page doesn't plan the sightseeing's breaks, so it has a figure only when they can't fit.
+// The page doesn't plan the sightseeing's breaks, so they're listed only when they break a limit.
 fn is_listed(reading: Reading) -> Bool {
-  reading.is_breach() or reading.check is not :first_breaks | :second_breaks
+  reading.is_breach()
+    or reading.check is not :first_breaks | :second_breaks | :first_unbroken | :second_unbroken
 }
 
 fn margin(reading: Reading) -> Margin {

@@ -118,3 +118,21 @@ test "driving before the next break can end the morning drive with a break" {
   expect summary(tab, 1) == "18:05, 07:00, Out even on clear roads, Misses Oban ferry by 25 min"
   expect tab.texts(others) == before and before.size == 5
 }
+
+test "an entry above the limit on a stint rules out every hotel, and counts as one whole stint" {
+  tab = open_tab("/")
+  edit_tour(tab, [("Driving since the last break", "3:30")])
+  tab.type("Break after driving h", "3:00")
+  tab.press("enter")
+  reason = "Day 1 unbroken driving over by 30 min"
+  expect tab.is_visible("No hotel works")
+  expect tab.count(css(".breach", text: "{reason} 3h30 against a limit of 3h.")) == 6
+  expect summary(tab, 1) == "18:50, 07:20, Out even on clear roads, {reason}"
+  expect summary(tab, 5)
+    == "21:40, 09:10, Out even on clear roads, {reason}, Misses Oban ferry by 15 min"
+
+  tab.click("Timetable for Trossachs Gate")
+  expect tab.texts(css(".margins tr", showing: "unbroken"))
+    == ["Day 1 unbroken driving 3h30 3h 30 min over"]
+  expect tab.texts(css(".entries tr", showing: "Break")) == ["Day 1, 16:30 Break 45 min"]
+}
