@@ -3,8 +3,8 @@ import ./rules/checks { Check, Reading, try_hotel }
 import ./rules/clock { length_text, minutes_a_day, time_text }
 import ./rules/comparison { Column }
 import ./rules/plan { Plan }
-import ./rules/schedule { Schedule, on_second_day }
-import ./rules/tour { Currency, Money, Tour }
+import ./rules/schedule { Schedule, Sightseeing, on_second_day }
+import ./rules/tour { Currency, Limits, Money, Tour }
 import ./rules/traffic { Traffic, max_delay }
 
 pub fn money_text(amount: Money, currency: Currency) -> Text {
@@ -53,6 +53,18 @@ pub fn cause_text(breach: Reading, days: Schedule, tour: Tour) -> Text {
     :first_breaks | :second_breaks => "The sightseeing needs {length_text(breach.actual)} of breaks, and has {length_text(breach.allowed)} free."
     else => "{length_text(breach.actual)} against a limit of {length_text(breach.allowed)}."
   }
+}
+
+// Says what has been assumed about each day's breaks, if anything has.
+pub fn break_notices(tour: Tour, limits: Limits) -> List<Text> {
+  days = [("Day 1", Sightseeing.on_first_day(tour)), ("Day 2", Sightseeing.on_second_day(tour))]
+  days.filter_map(((name, day)) => match try day.assumption(limits) {
+    :best_times => "{name}’s breaks are assumed to fall at the best times. Say when in Edit tour."
+    :more_driving(minutes) => {
+      lacking = if day.standing < limits.break_length { "a break" } else { "another break" }
+      "{name} counts {length_text(minutes)} of unbroken driving, since it has no time for {lacking}."
+    }
+  })
 }
 
 // Says how much more delay a working hotel can take, and what goes wrong after that.

@@ -34,6 +34,16 @@ fn Sightseeing.shared_driving(self, limits: Limits) -> Minutes {
   min(max(@driving - set_apart, @entered else 0), limits.stint.minutes)
 }
 
+// What the times rest on, where it isn't the planner's own figure.
+pub type Assumption = best_times | more_driving(Minutes)
+
+pub fn Sightseeing.assumption(self, limits: Limits) -> Assumption? {
+  if limits.break_length == 0 { return none }
+  hers = @entered else return :best_times
+  shared = @shared_driving(limits)
+  if shared > hers { :more_driving(shared) } else { none }
+}
+
 // A break that takes no time can fall anywhere, so then none of the driving is unbroken.
 pub fn Sightseeing.unbroken_driving(self, limits: Limits) -> Minutes {
   if limits.break_length == 0 { 0 } else { @entered else 0 }

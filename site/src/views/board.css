@@ -98,7 +98,9 @@ h3 button {
 .wins .rank { background: var(--gold); color: var(--navy); }
 .out .rank { background: var(--alarm); color: white; }
 
-.beside-axis { margin-right: 2.5rem; }
+/* There's room for both notices about breaks, or leaving a limit's field could move the controls
+   below in the middle of a click. */
+.beside-axis { min-height: 22.75rem; margin-right: 2.5rem; }
 
 .outcome { font-size: 0.8rem; line-height: 1.3; }
 .works { display: flex; gap: 0.25rem; align-items: center; color: var(--success); }

@@ -25,6 +25,24 @@ test "a tour that's saved to a file opens as it was" {
   expect tab.texts(css(".board")) == board
 }
 
+test "a file from before the entries about breaks opens with both blank, and the same answers" {
+  file = `{"tour":{"title":"Edinburgh to the Isle of Mull","passengers":40,"currency":"pounds","first_day":{"place":"Edinburgh Castle","duty_starts":"09:00","leaves":"16:30","driving":"3:30"},"earliest_departure":"07:00","second_day":{"place":"Mull and Iona","booking":"Oban ferry","booked_for":"09:20","duty_ends":"18:00","driving":"3:00"}},"limits":{"daily_driving":"9:00","daily_duty":"13:00","stint":"4:30","break_length":45,"night_rest":"11:00"},"hotels":{"callander":{"name":"Trossachs Gate","place":"Callander","evening_drive":80,"morning_drive":120,"handling":20,"dinner":"19:45","price":62.00,"parking":"coach_park","luggage":"lift","walk":180},"tyndrum":{"name":"Drovers’ Halt","place":"Tyndrum","evening_drive":135,"morning_drive":60,"handling":10,"price":58.00,"parking":"on_site","luggage":"stairs","walk":40},"loch awe":{"name":"Heron Lodge","place":"Loch Awe","evening_drive":160,"morning_drive":35,"handling":15,"dinner":"20:00","price":78.00,"parking":"reserved_bay","luggage":"to_rooms","walk":60},"oban":{"name":"Harbour Lights","place":"Oban","evening_drive":195,"morning_drive":5,"handling":35,"price":89.00,"parking":"street","luggage":"to_lobby","walk":120},"benderloch":{"name":"Seal Point","place":"Benderloch","evening_drive":205,"morning_drive":25,"handling":15,"price":71.00,"parking":"reserved_bay","luggage":"to_lobby","walk":80},"crinan":{"name":"Canal House","place":"Crinan","evening_drive":250,"morning_drive":80,"handling":15,"price":54.00,"parking":"reserved_bay","luggage":"to_rooms","walk":20}},"scales":{"good_price":50.00,"worst_price":100.00,"worst_walk":400},"weights":{"cost":5,"parking":5,"luggage":5,"walk":5},"traffic":{"delay":15,"period":"evening"}}`
+  tab = open_tab("/")
+  cells = tab.texts(css(".board td"))
+  open_text(tab, file)
+  expect tab.count(css("dialog")) == 0
+  expect tab.texts(css(".assumed p")) == [
+    "Day 1’s breaks are assumed to fall at the best times. Say when in Edit tour.",
+    "Day 2’s breaks are assumed to fall at the best times. Say when in Edit tour.",
+  ]
+
+  expect tab.is_visible("Stay at Heron Lodge") and tab.texts(css(".pillar"))[2] == "50 min"
+  expect tab.texts(css(".board td")) == cells
+  tab.click("Edit tour")
+  expect tab.value("Driving since the last break") == ""
+  expect tab.value("Driving before the next break") == ""
+}
+
 test "a file that isn't a tour, or has an entry out of range, changes nothing" {
   saved = json.encode(sample.plan())
   texts = [

@@ -20,3 +20,5 @@ input {
   font-weight: 700;
   text-align: right;
 }
+
+.assumed p { margin: 0.35rem 0 0; color: var(--primary-text); font-size: 0.75rem; line-height: 1.3; }

@@ -3,6 +3,7 @@ import widgets/toasts
 import ../rules/clock { Hours, Minutes }
 import ../rules/tour { Limits, Stint }
 import ../state
+import ../wording { break_notices }
 
 table Limit     | label: Str            | unit: Str | wanted: Str {
   daily_driving | "Most driving a day"  | "h"       | "up to 24 hours, such as 9 or 9:30"
@@ -38,6 +39,9 @@ pub view LimitFields() {
     <legend>"Enter your own limits."</legend>
     for limit in Limit.all { <LimitField limit={limit}/> }
   </fieldset>
+  <div class="assumed" role="status">
+    for notice in break_notices(state.plan.tour, state.plan.limits) { <p>{notice}</p> }
+  </div>
 }
 
 view LimitField(limit: Limit) {

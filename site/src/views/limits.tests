@@ -1,4 +1,6 @@
+import json
 import test_tabs { BrowserTab, css, open_tab }
+import ../rules/sample { at, hours }
 
 with test_tabs
 
@@ -90,4 +92,18 @@ test "twenty minutes isn't taken for twenty hours" {
     enter(tab, "Break after driving h", text)
     expect tab.value("Break after driving h") == "4:30"
   }
+}
+
+test "the longest notices about breaks come and go without moving the controls below" {
+  var plan = sample.plan()
+  plan.tour.first_day.duty_starts = at(12, 0)
+  plan.tour.second_day.duty_ends = at(13, 20)
+  plan.limits.stint = hours(2, minutes: 40)
+  tab = open_tab("/")
+  tab.resize(each(390, 1280), 2000)
+  tab.store(:unsent, "plan", json.encode(plan))
+  expect tab.count(css(".assumed p", showing: "0 min of unbroken driving")) == 2
+  before = tab.bounding_box("Morning")
+  enter(tab, "Length of a break min", "0")
+  expect tab.count(css(".assumed p")) == 0 and tab.bounding_box("Morning") == before
 }

@@ -32,12 +32,18 @@ pub view Method() {
           "before the driver and the group are ready."
         </li>
         <li>
-          "Time in traffic counts as driving. The driver is taken to have as many breaks as fit into "
-          "the sightseeing, at the best times. Any more are added to the drives to and from the hotel."
+          "Time in traffic counts as driving. Day 1’s driving since the last break runs on into the "
+          "evening drive, and the morning drive into day 2’s driving before the next break. Breaks "
+          "are added to those drives as they’re needed."
+        </li>
+        <li>
+          "If you leave one of those entries blank, that day has as many breaks as fit, at the best "
+          "times. An entry can’t make a break that the day has no time for, and one that’s over your "
+          "limit rules out every hotel."
         </li>
         <li>
           "Only the limits that you enter are checked. Weekly hours, and when the sightseeing’s "
-          "breaks really fall, are yours to check."
+          "other breaks really fall, are yours to check."
         </li>
       </ul>
     </section>

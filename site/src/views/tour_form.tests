@@ -119,6 +119,16 @@ test "driving before the next break can end the morning drive with a break" {
   expect tab.texts(others) == before and before.size == 5
 }
 
+test "an entry can't make a break that the day has no time for, and the page says so" {
+  tab = open_tab("/")
+  expect tab.count(css(".assumed p")) == 0
+  edit_tour(tab, [("Driver’s duty starts", "12:00"), ("Driving done by then (h:mm)", "4:15")])
+  expect tab.texts(css(".assumed p"))
+    == ["Day 1 counts 4h15 of unbroken driving, since it has no time for a break."]
+  expect summary(tab, 3) == "20:10, 08:45, 5 min, Misses dinner by 10 min"
+  expect tab.is_visible("Stay at Seal Point")
+}
+
 test "an entry above the limit on a stint rules out every hotel, and counts as one whole stint" {
   tab = open_tab("/")
   edit_tour(tab, [("Driving since the last break", "3:30")])
