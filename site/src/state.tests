@@ -34,6 +34,7 @@ test "a tour that an earlier version saved is opened, and carries on" with test_
 
   tab.click("File")
   tab.click("Restore the sample")
+  tab.click("Restore")
   tab.reload()
   expect tab.is_visible("Edinburgh to the Isle of Mull")
 }

@@ -3,6 +3,7 @@ import browser
 import icons { Icon }
 import json
 import uploads
+import widgets/dialog
 import widgets/menus
 import widgets/toasts
 import ../rules/plan { Plan }
@@ -48,6 +49,7 @@ action open(file: File) {
 
   menus.close_popover()
   if await Files.read_text(file) is some(text) and json.try_decode<Plan>(text) is some(opened) {
+    if not await may_go_ahead(:open(opened)) { return }
     state.replace_plan(opened)
     toasts.show("Opened {opened.tour.title}.", kind: :success)
   } else {
@@ -60,14 +62,55 @@ fn print() {
   Window.print()
 }
 
-fn remove_all_hotels() {
+action remove_all_hotels() {
+  skip if running
+
   menus.close_popover()
-  state.remove_all_hotels()
+  if await may_go_ahead(:remove_hotels) { state.remove_all_hotels() }
 }
 
-fn restore_sample() {
+action restore_sample() {
+  skip if running
+
   menus.close_popover()
+  if not await may_go_ahead(:restore) { return }
   if state.plan == sample.plan() { return }
   state.replace_plan(sample.plan())
   toasts.show("This is the sample again. Undo brings your tour back.")
+}
+
+// The choices that lose the planner's work.
+type Loss = open(Plan) | restore | remove_hotels
+
+fn Loss.changes(self, plan: Plan) -> Bool {
+  match self {
+    :open(opened) => plan != opened
+    :restore => plan != sample.plan()
+    :remove_hotels => not plan.hotels.is_empty()
+  }
+}
+
+// Asks, unless there's nothing to lose. A yes covers only the plan that the question was about, so
+// it's asked again if another tab has changed that meanwhile.
+fn may_go_ahead(loss: Loss) -> Bool {
+  state.catch_up()
+  loop {
+    at_stake = copy state.plan
+    if at_stake == sample.plan() or not loss.changes(at_stake) { return true }
+    if not await ask(loss, at_stake) { return false }
+    state.catch_up()
+    if state.plan == at_stake { return true }
+  }
+}
+
+fn ask(loss: Loss, plan: Plan) -> Bool {
+  (title, hotels) = ("“{plan.tour.title}”", plan.hotels.size.with_noun("hotel", "hotels"))
+  replaced = "This replaces your tour, {title}, and its {hotels}."
+  (question, detail, accept) = match loss {
+    :open(_) => ("Open this file?", replaced, "Open")
+    :restore => ("Restore the sample?", replaced, "Restore")
+    :remove_hotels => ("Remove all hotels?", "This removes {hotels} from {title}.", "Remove")
+  }
+
+  await dialog.confirm(question, detail: detail, accept: accept, is_destructive: true)
 }

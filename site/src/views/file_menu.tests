@@ -20,6 +20,7 @@ test "a tour that's saved to a file opens as it was" {
   board = tab.texts(css(".board"))
   choose(tab, "Save to a file")
   choose(tab, "Restore the sample")
+  tab.click("Restore")
   expect tab.value("Traffic delay") == "15"
   open_text(tab, tab.downloads()[0].body)
   expect tab.texts(css(".board")) == board
@@ -82,10 +83,100 @@ test "a removed hotel can't be put back into a different tour" {
   expect tab.is_visible("Put it back")
   if each(true, false) {
     open_text(tab, json.encode(other))
+    tab.click("Open")
   } else {
     tab.store(:unsent, "plan", json.encode(other))
   }
 
   wait(1s)
   expect tab.is_visible("Ring of Kerry") and not tab.is_visible("Put it back")
+}
+
+fn one_hotel_tour(title: Str) -> Text {
+  var plan = sample.plan()
+  plan.tour.title = title
+  plan.hotels.retain((id, _) => id == "oban")
+  json.encode(plan)
+}
+
+// Each choice that can lose a tour is known here by the button that agrees to it.
+const agreements = ["Open", "Restore", "Remove"]
+
+fn start(tab: BrowserTab, agreement: Str) {
+  match agreement {
+    "Open" => open_text(tab, one_hotel_tour("Ring of Kerry"))
+    "Restore" => choose(tab, "Restore the sample")
+    else => choose(tab, "Remove all hotels")
+  }
+}
+
+table hotels_after(agreement: Str) -> Int {
+  "Open"    => 1
+  "Restore" => 6
+  else      => 0
+}
+
+test "nothing is lost until the planner agrees, and then one Undo brings it back" {
+  set_time_limit(2m)
+  agreement = each(agreements)
+  tab = open_tab("/")
+  tab.click("Edit Heron Lodge")
+  tab.type("Room cost per passenger (£)", "70")
+  tab.click("Save")
+  saved = tab.stored(:unsent, "plan")
+
+  for is_escaped in [true, false] {
+    start(tab, agreement)
+    expect tab.has_text(css("dialog"), "“Edinburgh to the Isle of Mull”")
+    expect tab.has_text(css("dialog"), " 6 hotels") and tab.is_focused("Cancel")
+    if is_escaped { tab.press("escape") } else { tab.click("Cancel") }
+    expect tab.count(css("dialog")) == 0 and tab.count(css(".hotel")) == 6
+    expect tab.stored(:unsent, "plan") == saved and tab.count("Dismiss") == 0
+  }
+
+  start(tab, agreement)
+  tab.click(agreement)
+  expect tab.count(css(".hotel")) == hotels_after(agreement)
+  expect not tab.is_visible("£70 each · £2,800")
+  tab.click("Undo")
+  expect tab.is_visible("£70 each · £2,800") and tab.stored(:unsent, "plan") == saved
+}
+
+test "nothing is asked about the untouched sample" {
+  agreement = each(agreements)
+  tab = open_tab("/")
+  start(tab, agreement)
+  expect tab.count(css("dialog")) == 0 and tab.count(css(".hotel")) == hotels_after(agreement)
+}
+
+test "nothing is asked when nothing would change" {
+  tab = open_tab("/")
+  choose(tab, "Remove all hotels")
+  saved = tab.stored(:unsent, "plan") else panic("the change wasn't saved")
+  choose(tab, "Remove all hotels")
+  expect tab.count(css("dialog")) == 0
+  for text in [saved, "hello"] {
+    open_text(tab, text)
+    expect tab.count(css("dialog")) == 0 and tab.stored(:unsent, "plan") == saved
+  }
+
+  expect tab.is_visible("That file couldn’t be read as a tour, so nothing has changed.")
+}
+
+test "the question is about the latest tour, whenever another tab saved it" {
+  set_time_limit(2m)
+  (agreement, is_heard) = (each(agreements), each(true, false))
+  tab = open_tab("/")
+  tab.store(:unsent, "plan", one_hotel_tour("West coast"), is_heard: is_heard)
+  start(tab, agreement)
+  expect tab.has_text(css("dialog"), "“West coast”") and tab.has_text(css("dialog"), " 1 hotel")
+
+  tab.store(:unsent, "plan", one_hotel_tour("East coast"), is_heard: is_heard)
+  tab.click(agreement)
+  expect tab.has_text(css("dialog"), "“East coast”")
+  expect tab.stored(:unsent, "plan") == one_hotel_tour("East coast")
+
+  tab.click(agreement)
+  expect tab.count(css("dialog")) == 0
+    and tab.stored(:unsent, "plan") != one_hotel_tour("East coast")
 }
