@@ -66,6 +66,8 @@ pub fn try_hotel(tour: Tour, limits: Limits, hotel: Hotel, traffic: Traffic) -> 
   claim every check: Check {
     is_broken = overrun(check, tour, limits, hotel, traffic) > 0
     result.breaches().count(breach => breach.check == check) == if is_broken { 1 } else { 0 }
+  } by {
+    a_lone_reading_gives_one_reason(result.readings, check)
   }
 
   claim every breach in result.breaches() {
@@ -93,11 +95,27 @@ pub fn try_hotel(tour: Tour, limits: Limits, hotel: Hotel, traffic: Traffic) -> 
     readings.push(Reading(:dinner, days.reaches_hotel, dinner.minutes))
   }
 
+  prove every reading in readings {
+    reading.actual == needed(reading.check, tour, limits, hotel, traffic)
+      and allowance(reading.check, tour, limits, hotel) == reading.allowed
+  }
+
   Trial { days, readings }
 }
 
 fn Reading.new(check: Check, actual: Int, allowed: Int) -> Reading {
   Reading { check, actual, allowed }
+}
+
+proof fn a_lone_reading_gives_one_reason(readings: [Reading], check: Check) {
+  spec found = readings.first_where(reading => reading.check == check)
+
+  require readings.count(reading => reading.check == check) <= 1
+
+  claim readings.filter(reading => reading.is_breach()).count(breach => breach.check == check)
+    == if found is some(reading) and reading.is_breach() { 1 } else { 0 }
+
+  if readings.size > 0 { a_lone_reading_gives_one_reason(readings[..readings.size - 1], check) }
 }
 
 // The hours that are shown could be worked: each day's duty has room for its driving and the bags.
@@ -194,6 +212,8 @@ pub proof fn no_other_departure_would_do(
   require off_duty - tour.first_day.duty_starts.minutes <= limits.daily_duty.minutes
   require overrun(:first_breaks, tour, limits, hotel, traffic) == 0
   require overrun(:second_breaks, tour, limits, hotel, traffic) == 0
+  require overrun(:first_unbroken, tour, limits, hotel, traffic) == 0
+  require overrun(:second_unbroken, tour, limits, hotel, traffic) == 0
   require on_duty - off_duty >= limits.night_rest.minutes
   require leaves >= minutes_a_day + tour.earliest_departure.minutes
   require leaves + morning_length(tour, limits, hotel, traffic)
