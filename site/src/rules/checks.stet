@@ -115,7 +115,9 @@ proof fn a_lone_reading_gives_one_reason(readings: [Reading], check: Check) {
   claim readings.filter(reading => reading.is_breach()).count(breach => breach.check == check)
     == if found is some(reading) and reading.is_breach() { 1 } else { 0 }
 
-  if readings.size > 0 { a_lone_reading_gives_one_reason(readings[..readings.size - 1], check) }
+  if readings.size > 0 {
+    a_lone_reading_gives_one_reason(readings[..readings.size - 1], check)
+  }
 }
 
 // The hours that are shown could be worked: each day's duty has room for its driving and the bags.

@@ -2,10 +2,10 @@
 must only panic explicitly
 
 import ./checks { Trial, breaking_point, try_hotel }
-import ./definitions { is_workable }
+import ./definitions { has_raised_entries, is_workable, raising_an_entry_never_helps }
 import ./plan { Plan }
 import ./scoring { Score, Weights, score }
-import ./tour { Hotel, Money }
+import ./tour { Hotel, Money, Tour }
 import ./traffic { Delay, Traffic, max_delay }
 
 pub data Column {
@@ -176,5 +176,28 @@ pub proof fn weights_change_no_time_or_price(plan: Plan, weights: Weights) {
   claim before.size == after.size
   claim every i in 0..before.size {
     after[i] == Column { ..before[i], score: after[i].score, rank: after[i].rank }
+  }
+}
+
+// Filling in or raising the driving on either side of the night never makes a hotel work, and
+// never changes a price or a total.
+pub proof fn more_unbroken_driving_never_helps(plan: Plan, raised: Tour) {
+  spec before = compare(plan)
+  spec after = compare(Plan { ..plan, tour: raised })
+
+  require has_raised_entries(plan.tour, raised)
+
+  claim before.size == after.size
+  claim every i in 0..before.size {
+    after[i].id == before[i].id
+      and after[i].hotel == before[i].hotel
+      and after[i].bill == before[i].bill
+      and after[i].score == before[i].score
+  }
+
+  claim every i in 0..before.size {
+    if after[i].trial.works() { before[i].trial.works() }
+  } by {
+    raising_an_entry_never_helps(plan.tour, raised, plan.limits, before[i].hotel, plan.traffic)
   }
 }

@@ -2,7 +2,7 @@
 // entries, and calls none of the page's code, so that a slip there can't change it too.
 import ./checks { Check }
 import ./clock { Hours, Minutes }
-import ./tour { Hotel, Limits, Tour }
+import ./tour { FirstDay, Hotel, Limits, SecondDay, Tour }
 import ./traffic { Traffic }
 
 // Each moment is in minutes from the midnight that begins day 1.
@@ -156,4 +156,32 @@ pub proof fn no_break_is_left_out(
   // The stints that those breaks don't set apart all run on into the drive.
   unbroken = left_over(driving, standing, limits) + drive
   prove unbroken > (stints - fitted) * stint
+}
+
+// The tour is the same, but that either entry about breaks may have been filled in or raised.
+pub spec fn has_raised_entries(tour: Tour, raised: Tour) -> Bool {
+  (first, second) = (raised.first_day, raised.second_day)
+  is_no_lower(first.since_break, tour.first_day.since_break)
+    and is_no_lower(second.before_break, tour.second_day.before_break)
+    and tour == Tour {
+      ..raised,
+      first_day: FirstDay { ..first, since_break: tour.first_day.since_break },
+      second_day: SecondDay { ..second, before_break: tour.second_day.before_break },
+    }
+}
+
+spec fn is_no_lower(now: Hours?, was: Hours?) -> Bool {
+  earlier = was else return true
+  now is some(later) and later.minutes >= earlier.minutes
+}
+
+pub proof fn raising_an_entry_never_helps(
+  tour: Tour,
+  raised: Tour,
+  limits: Limits,
+  hotel: Hotel,
+  traffic: Traffic,
+) {
+  require has_raised_entries(tour, raised)
+  claim if is_workable(raised, limits, hotel, traffic) { is_workable(tour, limits, hotel, traffic) }
 }

@@ -178,3 +178,28 @@ pub fn plan_days(tour: Tour, limits: Limits, hotel: Hotel, traffic: Traffic) -> 
     duty_ends: max(on_second_day(tour.second_day.duty_ends), driving_ends),
   }
 }
+
+// The planner is told of just the days that are blank, or that count more than she entered.
+pub proof fn assumptions_are_told(tour: Tour, limits: Limits) {
+  claim is_told(
+    Sightseeing.on_first_day(tour).assumption(limits),
+    tour.first_day.since_break,
+    driven_before(tour, limits),
+    limits,
+  )
+
+  claim is_told(
+    Sightseeing.on_second_day(tour).assumption(limits),
+    tour.second_day.before_break,
+    driven_after(tour, limits),
+    limits,
+  )
+}
+
+spec fn is_told(told: Assumption?, entry: clock.Hours?, used: Minutes, limits: Limits) -> Bool {
+  match told {
+    none => limits.break_length == 0 or (entry is some(hers) and used <= hers.minutes)
+    some(:best_times) => limits.break_length > 0 and entry is none
+    some(:more_driving(figure)) => entry is some(hers) and figure == used and used > hers.minutes
+  }
+}
