@@ -6,8 +6,13 @@ import widgets/tooltips
 import ./state
 import ./views/board { Board, EmptyBoard }
 import ./views/dialogs { OpenDialog }
+import ./views/file_menu { may_go_ahead }
 import ./views/masthead { Masthead }
 import ./views/method { Method }
+
+// No control replaces the plan or clears its hotels without first seeing whether it has to ask.
+claim before state.replace_plan(_) { may_go_ahead returned true }
+claim before state.remove_all_hotels() { may_go_ahead returned true }
 
 type Shortcut = undo | redo
 

@@ -2,6 +2,7 @@
 // entries, and calls none of the page's code, so that a slip there can't change it too.
 import ./checks { Check }
 import ./clock { Hours, Minutes }
+import ./timeline { Activity, Stretch }
 import ./tour { FirstDay, Hotel, Limits, SecondDay, Tour }
 import ./traffic { Traffic }
 
@@ -184,4 +185,36 @@ pub proof fn raising_an_entry_never_helps(
 ) {
   require has_raised_entries(tour, raised)
   claim if is_workable(raised, limits, hotel, traffic) { is_workable(tour, limits, hotel, traffic) }
+}
+
+// How long the driver has driven since a break or a rest, once these stretches are over. `start` is
+// that figure as they begin.
+pub spec fn unbroken_after(stretches: [Stretch], start: Int) -> Int {
+  last = stretches.last() else return start
+  so_far = unbroken_after(stretches[..stretches.size - 1], start)
+  after_spending(last.activity, last.to - last.from, so_far)
+}
+
+pub spec fn after_spending(activity: Activity, minutes: Int, unbroken: Int) -> Int {
+  match activity {
+    :pause | :rest if minutes > 0 => 0
+    :driving | :traffic => unbroken + minutes
+    else => unbroken
+  }
+}
+
+// The most that it comes to on the way.
+pub spec fn longest_unbroken(stretches: [Stretch], start: Int) -> Int {
+  claim result >= unbroken_after(stretches, start)
+
+  if stretches.is_empty() { return start }
+  max(longest_unbroken(stretches[..stretches.size - 1], start), unbroken_after(stretches, start))
+}
+
+// The driver never goes beyond a stint, and ends having used at most `used` minutes of one. There's
+// no such limit if breaks take no time.
+pub spec fn keeps_to_stints(stretches: [Stretch], start: Int, used: Int, limits: Limits) -> Bool {
+  if limits.break_length == 0 { return true }
+  longest_unbroken(stretches, start) <= limits.stint.minutes
+    and unbroken_after(stretches, start) <= used
 }

@@ -80,7 +80,7 @@ action restore_sample() {
 }
 
 // The choices that lose the planner's work.
-type Loss = open(Plan) | restore | remove_hotels
+pub type Loss = open(Plan) | restore | remove_hotels
 
 fn Loss.changes(self, plan: Plan) -> Bool {
   match self {
@@ -92,7 +92,7 @@ fn Loss.changes(self, plan: Plan) -> Bool {
 
 // Asks, unless there's nothing to lose. A yes covers only the plan that the question was about, so
 // it's asked again if another tab has changed that meanwhile.
-fn may_go_ahead(loss: Loss) -> Bool {
+pub fn may_go_ahead(loss: Loss) -> Bool {
   state.catch_up()
   loop {
     at_stake = copy state.plan
