@@ -1,7 +1,7 @@
 import json
 import test_tabs { css, open_tab }
 import ./rules/sample
-import ./rules/tour { Hotel, Limits }
+import ./rules/tour { FirstDay, Hotel, Limits, SecondDay }
 
 with test_tabs
 
@@ -131,6 +131,33 @@ test "the largest and smallest entries still draw, and rank as they should" {
   expect tab.texts(css("[data-measure=cost] .fact"))
     == ["£0 each · £0", "£99,999 each · £99,899,001"]
   expect tab.texts(css(".night div:first-child dd")) == ["16:45", "16:45 (day 98)"]
+}
+
+test "a whole day of unbroken driving on each side of the night still draws" {
+  var plan = sample.plan()
+  (start, end, driving) = (sample.at(0, 0), sample.at(23, 59), sample.hours(23, minutes: 59))
+  plan.tour.first_day = FirstDay {
+    place: "Wick",
+    duty_starts: start,
+    leaves: end,
+    driving,
+    since_break: driving,
+  }
+
+  plan.tour.second_day = SecondDay {
+    ..plan.tour.second_day,
+    booked_for: start,
+    duty_ends: end,
+    driving,
+    before_break: driving,
+  }
+
+  plan.limits.stint = sample.hours(0, minutes: 15)
+
+  tab = open_tab("/")
+  tab.store(:unsent, "plan", json.encode(plan))
+  expect tab.count(css(".breach", showing: "unbroken driving over by 1424 min")) == 12
+  expect tab.count(css(".night")) == 6
 }
 
 test "random clicking and typing never breaks the page" {

@@ -43,6 +43,7 @@ test "changing the weights alters no time and no price" {
 
 test "each label fits in the room that the layout's proof allows it" {
   tab = open_tab("/")
+  tab.resize(each(390, 1280), 800)
   strip = tab.bounding_box(css("td:nth-of-type(1) .strip"))
 
   // Here dinner is at 19:45, the rest ends at 05:25 and the ferry goes at 09:20.
@@ -128,6 +129,7 @@ fn awkward_plan() -> Plan {
 test "every label can be read, however early, late, long or short the days and the night" {
   set_time_limit(3m)
   tab = open_tab("/")
+  tab.resize(each(390, 1280), 800)
   var plan = awkward_plan()
   days = [
     (at(0, 0), at(0, 0)), (at(0, 0), at(23, 59)), (at(9, 0), at(15, 0)), (at(23, 59), at(23, 59)),
