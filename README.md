@@ -48,11 +48,14 @@ These are proved for every plan. What counts as breaking a limit, and by how muc
 | Each hotel has one column, in road order. Its times, reasons, breaking point, bill and score are that hotel's, under this plan. | rules/comparison.stet |
 | A column's hotel works at every delay below its breaking point, and at none from there up. | rules/comparison.stet |
 | Changing the weights changes nothing in a column but its score and rank, so no time or price. | rules/comparison.stet |
+| Filling in or raising either entry about breaks never makes a hotel work that was out, and never changes a price or a total. | rules/comparison.stet |
 | Each broken limit and missed booking is a reason once, with its exact minutes, and nothing else is. The figures for those that are kept are exact too. | rules/checks.stet |
 | Each day's duty is long enough for its driving and the bags. If the hotel works, it's also long enough for every break that the whole day's driving needs. | rules/checks.stet |
 | A hotel isn't ruled out if leaving it at some other time would have worked. | rules/checks.stet |
-| Every time in the two days is exact. The rest is given in full, each drive gets just the number of breaks that it needs (see Breaks, below), and the delay falls on just the chosen drives. | rules/schedule.stet |
+| Every time in the two days is exact. The rest is given in full, each drive gets just the number of breaks that it needs (see The driver's breaks, above), and the delay falls on just the chosen drives. | rules/schedule.stet |
 | The coach is never early for the morning booking, and never late if it could have left sooner. | rules/schedule.stet |
+| Unless a break's length is 0, the days that are picked for a notice are just those whose entry is blank, or less than the figure that's used, and that figure is exact. | rules/schedule.stet |
+| In a working hotel's timetable, the driver never drives for more than a stint without a break or the night's rest, counting the driving that was entered on each side of the night. This leaves out plans whose break or rest has a length of 0. | rules/timeline.stet |
 | Each total is the sum of mark × weight for its four measures, and each mark comes from its own measure's scale. | rules/scoring.stet |
 | A hotel that's no better on any measure never scores more. | rules/scoring.stet |
 | The hotels that are picked as winning, tying or taking over are just the best that work at that delay. "No hotel works" is picked only when none does. | rules/advice.stet |
@@ -67,7 +70,8 @@ No claim says what the page draws, and a claim covers only a call that doesn't p
 - **The words.** It's proved that a reason's text ends with its minutes, but not which words come before them. The rest of the verdict, including its lists of several names, is compared with the model word for word.
 - **The scores' ingredients:** the marks for each kind of parking and luggage.
 - **The labels.** Their claim shares the page's own scale from times to heights, which is checked against figures worked out by hand. That each label fits its place, and that none is covered or cut off, is measured in Chromium: for extreme days and nights, at three widths, and in the print layout.
-- **Everything else,** such as the strips' coloured stretches, the timetables, where in a drive its breaks fall, reading what's typed, dragging, Undo, saving and files.
+- **Asking first.** It's proved that every call to replace the plan or clear its hotels has the go-ahead of the function that asks (app.stet), but not when that asks, or what it says.
+- **Everything else,** such as the strips' coloured stretches, that a timetable's rows add up to each drive, the notices' words, reading what's typed, dragging, Undo, saving and files.
 
 An entry's range is checked at run time, as it's typed or read from a file. Colours, dark mode and the rest of printing have only been looked at, and recovery from a killed browser has only been tried by hand.
 
@@ -78,7 +82,7 @@ An entry's range is checked at run time, as it's typed or read from a file. Colo
 - **Rest** starts when the coach is unloaded and parked, and is always given in full. So too short a night shows as a missed booking, with the time that the rest ends.
 - **The morning.** The coach leaves just in time for the booking, so a morning delay is one that the planner allows for in advance. It never leaves before the group's earliest time. If the booking is missed, day 2 still ends at its fixed time, or once all of its driving is done if that's later.
 - **Dinner** is an optional fixed booking for each hotel, on day 1's date, so it can't be at or after midnight. Meeting a booking or a limit to the minute is allowed.
-- **Traffic** adds up to 180 minutes to a drive. It counts as driving, so it can force a break.
+- **Traffic** adds up to 180 minutes to a drive. It counts as driving, so it can force a break. A typed delay that's turned down stays in its field, to be corrected, until the field is left.
 - **Not modelled** are split breaks, weekly hours and clock changes. Day 2 has to end before midnight. The page checks the planner's own limits, and not the law.
 - **A saved tour that can't be read** gets a warning until the first change. The browser keeps its text, but the page doesn't offer that as a file.
 - **Labels.** The night's figures sit at the end of the rest, and move aside for dinner. Where they don't fit within the rest, they're on a plain card. A dinner that falls among day 1's figures, or right by the booking, keeps its label but has no line. A long name for the booking is shortened, after its time.
