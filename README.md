@@ -37,6 +37,28 @@ The sample has 0:00 for both, and a tour that was saved without them opens with 
 
 The night's rest always ends a stint, even if it's set shorter than a break.
 
+## Rooms and the bill
+
+**The party** is in Edit tour. It has **Passengers sleeping alone**, from 0 up to the passengers, and **Crew**, from 0 to 9. The other passengers share twins in pairs, and an odd one out sleeps alone too. Crew sleep alone, aren't passengers, and don't affect the driver's hours.
+
+**A quote** is a hotel's price per passenger sharing, and these optional entries. Amounts are from 0 to 99,999. The forms refuse an entry that's out of range and say why, and a file with one isn't opened.
+
+| Entry | Counts | A blank means |
+|-|-|-|
+| Single supplement | for each passenger in a single | 0 |
+| Twin-for-one supplement | instead, for each passenger alone in a twin | the single supplement |
+| Crew room | for each of the crew, in either kind of room | 0 |
+| Porterage | for each passenger | 0 |
+| Parking fee | once | 0 |
+| One free place for every N paying passengers, from 1 to 999 | off the sharing price only. A free passenger isn't a paying one, so at 1 for 20 the second comes with 42 passengers | none |
+| Twins held and Singles held, from 0 to 999 | as the most that can be booked | as many as are needed |
+
+**Rooms.** Singles go to lone passengers first, and then to crew. Whoever is left takes a twin alone, and a pair is never split. A hotel with too few twins is out, even on clear roads. Its column says "Short of N rooms" after any other reasons, with the twins needed and held. It's billed and scored as though it had the missing twins.
+
+**The bill** has a line for all the passengers at the sharing price, the free places (taken off), each supplement, crew rooms, porterage and parking. A line that comes to 0 is left out. The cost per passenger is the bill divided by all the passengers, to the nearest penny, with halves going up, and Room cost takes its mark from that. Fees don't change the marks for parking or luggage. The printed page has each winner's bill.
+
+The sample has 6 alone and 1 crew, and only Harbour Lights has a full quote. A tour that was saved without these entries opens with nobody entered as alone, no crew, blank quotes and the same figures.
+
 ## The rules that it keeps
 
 These are proved for every plan. What counts as breaking a limit, and by how much, is set out in rules/definitions.stet, which uses the planner's entries and none of the page's code. The files are in site/src.
