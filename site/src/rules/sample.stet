@@ -12,6 +12,8 @@ pub fn hours(whole: Int, minutes: Int = 0) -> Hours { Hours { minutes: whole * 6
 pub const mull_tour = Tour {
   title: "Edinburgh to the Isle of Mull",
   passengers: 40,
+  alone: 6,
+  crew: 1,
   currency: :pounds,
   first_day: FirstDay {
     place: "Edinburgh Castle",

@@ -3,6 +3,8 @@ import ./clock { ClockTime, Hours, Minutes }
 
 pub type Name = Text where not it.is_blank(), "Enter a name."
 pub type Passengers = Int where 1 <= it <= 999, "Enter from 1 to 999 passengers."
+pub type Alone = Int where 0 <= it <= 999, "Enter from 0 up to the number of passengers."
+pub type Crew = Int where 0 <= it <= 9, "Enter from 0 to 9 crew."
 pub type Metres = Int where 0 <= it <= 99_999, "Enter from 0 to 99,999 metres."
 pub type Money = Decimal(2)
 pub type Price = Money where 0 <= it.units <= 9_999_900, "Enter a price from 0 to 99,999."
@@ -45,12 +47,17 @@ pub data SecondDay {
 pub data Tour {
   title: Name,
   passengers: Passengers,
+  // The passengers who don't share a room. This doesn't count an odd one out among the others.
+  alone: Alone = 0,
+  // They aren't among the passengers, and each sleeps alone.
+  crew: Crew = 0,
   currency: Currency,
   first_day: FirstDay,
   // The passengers won't leave any hotel before this, however early the driver is ready.
   earliest_departure: ClockTime,
   second_day: SecondDay,
 }
+  where alone <= passengers, "There can’t be more passengers sleeping alone than there are passengers."
 
 pub type Stint = Hours where it.minutes >= 15, "Allow at least 0:15 of driving between breaks."
 

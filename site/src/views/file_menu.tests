@@ -45,6 +45,7 @@ test "a file from before the entries about breaks opens with both blank, and the
 }
 
 test "a file that isn't a tour, or has an entry out of range, changes nothing" {
+  set_time_limit(2m)
   saved = json.encode(sample.plan())
   texts = [
     "hello",
@@ -52,6 +53,8 @@ test "a file that isn't a tour, or has an entry out of range, changes nothing" {
     saved.replace(`"cost":5`, `"cost":11`),
     saved.replace(`"since_break":"0:00"`, `"since_break":"3:31"`),
     saved.replace(`"before_break":"0:00"`, `"before_break":"3:01"`),
+    saved.replace(`"alone":6`, `"alone":41`),
+    saved.replace(`"crew":1`, `"crew":10`),
   ]
 
   for text in texts {

@@ -17,16 +17,22 @@ pub view TourForm(on.close) {
   <FormDialog form_id="tour-form" label="The two fixed days" on.close={on.close()}>
     <form id="tour-form" edits={edit @draft} key="tour" on.submit={save(form)}>
       <h2>"The two fixed days"</h2>
-      <div class="fields thirds">
+      <div class="fields">
         <Field label="Tour"><input value={edit @draft.title} maxlength="60"/></Field>
-        <Field label="Passengers">
-          <input inputmode="numeric" value={edit @draft.passengers}/>
-        </Field>
         <Field label="Prices are in">
           <select value={edit @draft.currency}>
             for choice in Currency.all { <option value={choice.name}>{choice.label}</option> }
           </select>
         </Field>
+      </div>
+      <div class="fields thirds">
+        <Field label="Passengers">
+          <input inputmode="numeric" value={edit @draft.passengers}/>
+        </Field>
+        <Field label="Passengers sleeping alone">
+          <input inputmode="numeric" value={edit @draft.alone}/>
+        </Field>
+        <Field label="Crew"><input inputmode="numeric" value={edit @draft.crew}/></Field>
       </div>
       <h3>"Day 1"</h3>
       <div class="fields">

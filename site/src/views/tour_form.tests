@@ -146,3 +146,48 @@ test "an entry above the limit on a stint rules out every hotel, and counts as o
     == ["Day 1 unbroken driving 3h30 3h 30 min over"]
   expect tab.texts(css(".entries tr", showing: "Break")) == ["Day 1, 16:30 Break 45 min"]
 }
+
+test "the party is kept, from nobody alone and no crew to everybody alone and nine" {
+  tab = open_tab("/")
+  tab.click("Edit tour")
+  expect (tab.value("Passengers sleeping alone"), tab.value("Crew")) == ("6", "1")
+  for (alone, crew) in [("40", "9"), ("0", "0")] {
+    tab.type("Passengers sleeping alone", alone)
+    tab.type("Crew", crew)
+    tab.click("Save")
+    tab.reload()
+    tab.click("Edit tour")
+    expect tab.value("Passengers sleeping alone") == alone and tab.value("Crew") == crew
+  }
+}
+
+const too_many_alone = "There can’t be more passengers sleeping alone than there are passengers."
+
+test "a party that's out of range is refused, with the reason" {
+  set_time_limit(2m)
+  mistakes = [
+    ("Passengers sleeping alone", "41", too_many_alone),
+    ("Passengers", "5", too_many_alone),
+    ("Passengers sleeping alone", "-1", "Enter from 0 up to the number of passengers."),
+    ("Crew", "10", "Enter from 0 to 9 crew."),
+  ]
+
+  tab = open_tab("/")
+  for (field, text, reason) in mistakes {
+    edit_tour(tab, [(field, text)])
+    expect tab.is_visible(reason) and tab.stored(:unsent, "plan") is none
+    tab.click("Cancel")
+  }
+}
+
+test "two tabs can't between them leave more sleeping alone than there are passengers" {
+  (first, second) = (open_tab("/"), open_tab("/"))
+  first.click("Edit tour")
+  first.type("Passengers sleeping alone", "30")
+  edit_tour(second, [("Passengers", "20")])
+  saved = second.stored(:unsent, "plan")
+
+  // The first press only points out the other tab's change.
+  for _ in 0..2 { first.click("Save") }
+  expect first.is_visible(too_many_alone) and first.stored(:unsent, "plan") == saved
+}
