@@ -84,6 +84,27 @@ pub table Luggage | label: Str {
   stairs          | "Carry own, stairs"
 }
 
+pub type PayingPlaces = Int where 1 <= it <= 999, "Enter from 1 to 999, or leave it blank for none."
+pub type RoomsHeld = Int where 0 <= it <= 999, "Enter from 0 to 999 rooms."
+
+// What a hotel quotes besides its price. An amount that's blank is 0, unless it says otherwise.
+pub data Quote {
+  // For each passenger in a single.
+  single_supplement: Price? = none,
+  // Instead, for each passenger alone in a twin. If it's blank, it's the single supplement.
+  twin_supplement: Price? = none,
+  // For each of the crew, in either kind of room.
+  crew_room: Price? = none,
+  // For each passenger.
+  porterage: Price? = none,
+  parking_fee: Price? = none,
+  // How many paying passengers earn one free place. If it's blank, there are none.
+  one_free_per: PayingPlaces? = none,
+  // If one of these is blank, the hotel has as many as are needed.
+  twins_held: RoomsHeld? = none,
+  singles_held: RoomsHeld? = none,
+}
+
 pub data Hotel {
   name: Name,
   place: Text = "",
@@ -94,8 +115,9 @@ pub data Hotel {
   // The driver's work to unload and park. Fetching and loading the coach takes as long again.
   handling: Minutes = 20,
   dinner: ClockTime? = none,
-  // For one passenger.
+  // For one passenger who shares a twin.
   price: Price,
+  quote: Quote = Quote {},
   parking: Parking = :on_site,
   luggage: Luggage = :lift,
   // From where the coach stops to the hotel's door.

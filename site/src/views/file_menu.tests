@@ -124,7 +124,7 @@ test "nothing is lost until the planner agrees, and then one Undo brings it back
   agreement = each(agreements)
   tab = open_tab("/")
   tab.click("Edit Heron Lodge")
-  tab.type("Room cost per passenger (£)", "70")
+  tab.type("Price per passenger sharing (£)", "70")
   tab.click("Save")
   saved = tab.stored(:unsent, "plan")
 

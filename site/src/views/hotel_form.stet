@@ -2,7 +2,7 @@ import calls
 import editing { Draft }
 import form_state
 import widgets/toasts
-import ../rules/tour { Hotel, Luggage, Parking }
+import ../rules/tour { Hotel, Luggage, Parking, Quote }
 import ../state
 import ./field { Field }
 import ./form_dialog { FormDialog }
@@ -49,7 +49,7 @@ pub view HotelForm(id: Str, on.close) {
       </div>
       <h3>"What it’s scored on"</h3>
       <div class="fields">
-        <Field label="Room cost per passenger ({state.plan.tour.currency.symbol})">
+        <Field label="Price per passenger sharing ({state.plan.tour.currency.symbol})">
           <input inputmode="decimal" value={edit @draft.price}/>
         </Field>
         <Field label="Walk from coach to door (m)">
@@ -66,6 +66,11 @@ pub view HotelForm(id: Str, on.close) {
           </select>
         </Field>
       </div>
+      // It's folded away unless it has entries, so that a hotel with just a price is quick to add.
+      <details open={@as_opened is some(hotel) and hotel.quote != Quote {}}>
+        <summary>"Supplements, fees and rooms held (optional)"</summary>
+        <QuoteFields quote={edit @draft.quote}/>
+      </details>
       <footer>
         if @saved is some(hotel) {
           <button
@@ -84,6 +89,49 @@ pub view HotelForm(id: Str, on.close) {
       </footer>
     </form>
   </FormDialog>
+}
+
+view QuoteFields(edit quote: Draft<Quote>) {
+  symbol = state.plan.tour.currency.symbol
+
+  <div class="fields">
+    <Field label="Single supplement ({symbol})">
+      <input inputmode="decimal" value={edit @quote.single_supplement}/>
+    </Field>
+    <Field label="Twin-for-one supplement ({symbol})">
+      <input
+        inputmode="decimal"
+        placeholder="Same as the single supplement"
+        value={edit @quote.twin_supplement}
+      />
+    </Field>
+    <Field label="Crew room, each ({symbol})">
+      <input inputmode="decimal" value={edit @quote.crew_room}/>
+    </Field>
+    <Field label="Porterage per passenger ({symbol})">
+      <input inputmode="decimal" value={edit @quote.porterage}/>
+    </Field>
+    <Field label="Parking fee ({symbol})">
+      <input inputmode="decimal" value={edit @quote.parking_fee}/>
+    </Field>
+    <Field label="One free place for every (paying passengers)">
+      <input inputmode="numeric" placeholder="No free places" value={edit @quote.one_free_per}/>
+    </Field>
+    <Field label="Twins held">
+      <input
+        inputmode="numeric"
+        placeholder="As many as are needed"
+        value={edit @quote.twins_held}
+      />
+    </Field>
+    <Field label="Singles held">
+      <input
+        inputmode="numeric"
+        placeholder="As many as are needed"
+        value={edit @quote.singles_held}
+      />
+    </Field>
+  </div>
 }
 
 action remove(id: Text, hotel: Hotel) {

@@ -1,4 +1,6 @@
+import json
 import test_tabs { BrowserTab, css, open_tab }
+import ../rules/plan { Plan }
 
 with test_tabs
 
@@ -7,7 +9,7 @@ fn fill_in(tab: BrowserTab, name: Str) {
   tab.type("Name", name)
   tab.type("Drive from Edinburgh Castle", "100")
   tab.type("Drive to Oban ferry", "90")
-  tab.type("Room cost per passenger (£)", "60.50")
+  tab.type("Price per passenger sharing (£)", "60.50")
   tab.type("Walk from coach to door (m)", "100")
 }
 
@@ -45,7 +47,7 @@ test "a form with mistakes says what they are, and saves nothing" {
   tab.click("Cancel")
 
   fill_in(tab, " ")
-  tab.type("Room cost per passenger (£)", "-5")
+  tab.type("Price per passenger sharing (£)", "-5")
   tab.click("Save")
   expect tab.texts(css(".field-error")) == ["Enter a name.", "Enter a price from 0 to 99,999."]
   tab.press("escape")
@@ -90,5 +92,79 @@ test "a stray Escape doesn't throw away a hotel that has just been typed in" {
   tab = open_tab("/")
   fill_in(tab, "Falls Inn")
   tab.press("escape")
-  expect tab.count(css("form .fields")) == 3
+  expect tab.count(css("form .fields")) == 4
+}
+
+// Each field of a quote, and a different entry for each.
+const quote_entries = [
+  ("Single supplement (£)", "45.00"),
+  ("Twin-for-one supplement (£)", "0.00"),
+  ("Crew room, each (£)", "60.00"),
+  ("Porterage per passenger (£)", "3.25"),
+  ("Parking fee (£)", "99999.00"),
+  ("One free place for every (paying passengers)", "1"),
+  ("Twins held", "999"),
+  ("Singles held", "0"),
+]
+
+test "a quote is folded away until it has entries, and each is kept or cleared" {
+  set_time_limit(2m)
+  tab = open_tab("/")
+  tab.click("Edit Heron Lodge")
+  expect not tab.is_visible("Twins held")
+  tab.click(css("summary"))
+  for (field, text) in quote_entries { tab.type(field, text) }
+  tab.click("Save")
+  expect saved_quote(tab) == Quote {
+    single_supplement: 45.00,
+    twin_supplement: 0.00,
+    crew_room: 60.00,
+    porterage: 3.25,
+    parking_fee: 99_999.00,
+    one_free_per: 1,
+    twins_held: 999,
+    singles_held: 0,
+  }
+
+  tab.reload()
+  tab.click("Edit Heron Lodge")
+  for (field, text) in quote_entries {
+    expect tab.is_visible(field) and tab.value(field) == text
+    tab.type(field, "")
+  }
+
+  tab.click("Save")
+  expect saved_quote(tab) == Quote {}
+}
+
+fn saved_quote(tab: BrowserTab) -> Quote? {
+  plan = try json.try_decode<Plan>(try tab.stored(:unsent, "plan"))
+  plan.hotels.get("loch awe")?.quote
+}
+
+test "a quote that's out of range is refused with the reason, even if it has been folded away" {
+  set_time_limit(2m)
+  mistakes = [
+    (
+      "One free place for every (paying passengers)",
+      "0",
+      "Enter from 1 to 999, or leave it blank for none.",
+    ),
+    ("Twins held", "1000", "Enter from 0 to 999 rooms."),
+    ("Parking fee (£)", "-1", "Enter a price from 0 to 99,999."),
+    ("Twins held", "1,000", "Enter from 0 to 999 rooms."),
+  ]
+
+  tab = open_tab("/")
+  for (field, text, reason) in mistakes {
+    tab.click("Edit Heron Lodge")
+    tab.click(css("summary"))
+    tab.type(field, text)
+    tab.click("Save")
+    expect tab.texts(css(".field-error")) == [reason] and tab.is_focused(field)
+    tab.click(css("summary"))
+    tab.click("Save")
+    expect tab.is_visible("{field}: {reason}") and tab.stored(:unsent, "plan") is none
+    tab.click("Cancel")
+  }
 }
