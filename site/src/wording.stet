@@ -3,6 +3,7 @@ import ./rules/checks { Check, Reading, try_hotel }
 import ./rules/clock { length_text, minutes_a_day, time_text }
 import ./rules/comparison { Column }
 import ./rules/plan { Plan }
+import ./rules/rooms { Rooms }
 import ./rules/schedule { Schedule, Sightseeing, on_second_day }
 import ./rules/tour { Currency, Limits, Money, Tour }
 import ./rules/traffic { Traffic, max_delay }
@@ -54,6 +55,16 @@ pub fn cause_text(breach: Reading, days: Schedule, tour: Tour) -> Text {
     else => "{length_text(breach.actual)} against a limit of {length_text(breach.allowed)}."
   }
 }
+
+pub fn shortage_text(rooms: Rooms) -> Text {
+  "Short of {count_text(rooms.missing_twins, "room")}"
+}
+
+pub fn shortage_cause_text(rooms: Rooms) -> Text {
+  "Needs {count_text(rooms.twins, "twin")}, and holds {rooms.twins - rooms.missing_twins}."
+}
+
+fn count_text(count: Int, noun: Str) -> Text { count.with_noun(noun, "{noun}s") }
 
 // Says what has been assumed about each day's breaks, if anything has.
 pub fn break_notices(tour: Tour, limits: Limits) -> List<Text> {

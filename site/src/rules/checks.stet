@@ -1,9 +1,10 @@
-// Holds a schedule to the driver's limits and the fixed bookings.
+// Holds a schedule to the driver's limits and the fixed bookings, and the party to the rooms held.
 import ./clock { minutes_a_day }
 import ./definitions {
   allowance, evening_driving, evening_length, is_workable, morning_driving, morning_length, needed,
   no_break_is_left_out, overrun,
 }
+import ./rooms { Rooms, allot_rooms }
 import ./schedule { Schedule, Sightseeing, on_second_day, plan_days }
 import ./tour { Hotel, Limits, Tour }
 import ./traffic { Delay, Period, Traffic, max_delay }
@@ -32,9 +33,11 @@ pub fn Reading.minutes_over(self) -> Int { @actual - @allowed }
 pub fn Reading.is_breach(self) -> Bool { @actual > @allowed }
 
 // How the two days go if the group sleeps at one hotel.
-pub data Trial { days: Schedule, readings: List<Reading> }
+pub data Trial { days: Schedule, readings: List<Reading>, rooms: Rooms }
 
-pub fn Trial.works(self) -> Bool { @readings.all(reading => not reading.is_breach()) }
+pub fn Trial.works(self) -> Bool {
+  @rooms.missing_twins == 0 and @readings.all(reading => not reading.is_breach())
+}
 
 // This is none for dinner at a hotel where none is booked.
 pub fn Trial.reading(self, check: Check) -> Reading? {
@@ -42,8 +45,8 @@ pub fn Trial.reading(self, check: Check) -> Reading? {
 }
 
 pub fn Trial.breaches(self) -> List<Reading> {
-  // A hotel is never ruled out without a reason of at least a minute.
-  claim result.is_empty() == @works()
+  // A hotel is never ruled out without a reason of at least a minute, unless it's short of rooms.
+  claim (result.is_empty() and @rooms.missing_twins == 0) == @works()
   claim every breach in result { breach.actual - breach.allowed >= 1 }
 
   @readings.filter(reading => reading.is_breach())
@@ -100,7 +103,7 @@ pub fn try_hotel(tour: Tour, limits: Limits, hotel: Hotel, traffic: Traffic) -> 
       and allowance(reading.check, tour, limits, hotel) == reading.allowed
   }
 
-  Trial { days, readings }
+  Trial { days, readings, rooms: allot_rooms(tour, hotel.quote) }
 }
 
 fn Reading.new(check: Check, actual: Int, allowed: Int) -> Reading {

@@ -5,7 +5,7 @@ import ./clock { ClockTime, Hours }
 import ./plan { Plan }
 import ./sample
 import ./scoring { Measure }
-import ./tour { FirstDay, Hotel, Limits, Luggage, Money, Parking, SecondDay, Tour }
+import ./tour { FirstDay, Hotel, Limits, Luggage, Money, Parking, Quote, SecondDay, Tour }
 import ./traffic { Period, Traffic }
 
 pub fn likely_plan(seed: Int) -> Plan {
@@ -23,8 +23,29 @@ pub fn likely_plan(seed: Int) -> Plan {
   if dice.below(3) == 0 { hurry_a_day(edit plan.tour, edit dice) }
   plan.tour.first_day.since_break = some_part_of(plan.tour.first_day.driving, edit dice)
   plan.tour.second_day.before_break = some_part_of(plan.tour.second_day.driving, edit dice)
+  plan.tour.alone = dice.below(11)
+  plan.tour.crew = dice.below(4)
+  for _, edit hotel in plan.hotels {
+    if dice.below(2) == 0 { hotel.quote = likely_quote(edit dice) }
+  }
+
   plan
 }
+
+fn likely_quote(edit dice: random.Rng) -> Quote {
+  var quote = Quote {}
+  if is_filled(edit dice) { quote.single_supplement = Money.units(1250 * dice.below(4)) }
+  if is_filled(edit dice) { quote.twin_supplement = Money.units(1999 * dice.below(4)) }
+  if is_filled(edit dice) { quote.crew_room = Money.units(dice.below(7000)) }
+  if is_filled(edit dice) { quote.porterage = Money.units(dice.below(400)) }
+  if is_filled(edit dice) { quote.parking_fee = Money.units(dice.below(4000)) }
+  if is_filled(edit dice) { quote.one_free_per = 5 + dice.below(21) }
+  if is_filled(edit dice) { quote.twins_held = 10 + dice.below(25) }
+  if is_filled(edit dice) { quote.singles_held = dice.below(12) }
+  quote
+}
+
+fn is_filled(edit dice: random.Rng) -> Bool { dice.below(3) > 0 }
 
 // Half of these are blank.
 fn some_part_of(driving: Hours, edit dice: random.Rng) -> Hours? {

@@ -113,7 +113,33 @@ fn beyond_a_stint(entry: Hours?, limits: Limits) -> Int {
   if limits.break_length == 0 { 0 } else { unbroken.minutes - limits.stint.minutes }
 }
 
+pub type Guest = passenger | crew
+pub data Room { is_twin: Bool, guests: List<Guest> }
+
+// Checks the party in one at a time, passengers first, as though there were no end of twins.
+pub fn check_in(tour: Tour, hotel: Hotel) -> List<Room> {
+  var rooms = List<Room>(), waiting: Int = tour.passengers, singles = 0
+  while waiting - 2 >= tour.alone {
+    rooms.push(Room { is_twin: true, guests: [:passenger, :passenger] })
+    waiting -= 2
+  }
+
+  for guest in List.filled(waiting, Guest.passenger) + List.filled(tour.crew, Guest.crew) {
+    is_twin = hotel.quote.singles_held == singles
+    if not is_twin { singles += 1 }
+    rooms.push(Room { is_twin, guests: [guest] })
+  }
+
+  rooms
+}
+
+pub fn rooms_short(tour: Tour, hotel: Hotel) -> Int {
+  held = hotel.quote.twins_held else return 0
+  max(check_in(tour, hotel).count(room => room.is_twin) - held, 0)
+}
+
 pub fn works_with(delay: Int, hotel: Hotel, plan: Plan) -> Bool {
+  if rooms_short(plan.tour, hotel) > 0 { return false }
   travel(plan.tour, plan.limits, hotel, Traffic { ..plan.traffic, delay }).overruns.is_empty()
 }
 

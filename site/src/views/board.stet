@@ -3,7 +3,7 @@ import icons { Icon }
 import ../rules/clock { length_text }
 import ../rules/comparison { Column }
 import ../state
-import ../wording { breach_text, cause_text, margin_text }
+import ../wording { breach_text, cause_text, margin_text, shortage_cause_text, shortage_text }
 import ./dialogs
 import ./limits { LimitFields }
 import ./row { Row }
@@ -112,6 +112,12 @@ view Outcome(column: Column) {
       <p class="breach">
         <strong>{breach_text(breach, tour)}</strong>
         <small>{cause_text(breach, column.trial.days, tour)}</small>
+      </p>
+    }
+    if column.trial.rooms.missing_twins > 0 {
+      <p class="breach">
+        <strong>{shortage_text(column.trial.rooms)}</strong>
+        <small>{shortage_cause_text(column.trial.rooms)}</small>
       </p>
     }
   </div>

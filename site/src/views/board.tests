@@ -47,10 +47,14 @@ fn modelled_figures(hotel: Hotel, plan: Plan) -> List<Text> {
     most => "{most} min"
   })
 
-  if journey.overruns.is_empty() { figures.push("Works") }
+  short = model.rooms_short(plan.tour, hotel)
+  if journey.overruns.is_empty() and short == 0 { figures.push("Works") }
   for (check, minutes) in journey.overruns {
     figures.push("{reason_words(check)} by {minutes} min")
   }
+
+  if short == 1 { figures.push("Short of 1 room") }
+  if short > 1 { figures.push("Short of {short} rooms") }
 
   points = model.points(hotel, plan)
   figures + [points_text(points.sum())] + points.map(points_text)
@@ -89,6 +93,7 @@ test "as one plan follows another, the board shows what the slow model does" {
   }
 
   for check in Check.all { expect reasons.contains(reason_words(check)) }
+  expect reasons.contains("Short of")
 }
 
 test "the weights' and the delay's controls each change their own entry, and no other" {

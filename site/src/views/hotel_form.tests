@@ -168,3 +168,42 @@ test "a quote that's out of range is refused with the reason, even if it has bee
     tab.click("Cancel")
   }
 }
+
+pub fn enter_quote(tab: BrowserTab, hotel: Str, entries: [(Str, Str)]) {
+  tab.click("Edit {hotel}")
+  if not tab.is_visible("Twins held") { tab.click(css("summary")) }
+  for (field, text) in entries { tab.type(field, text) }
+  tab.click("Save")
+}
+
+test "a hotel that's one twin short is out, though it arrives at the same time" {
+  set_time_limit(2m)
+  out = "19:25, Out even on clear roads, Short of 1 room"
+  cases = [
+    ("19", "5", "19:25, 50 min", "Heron Lodge"),
+    ("19", "4", "{out} Needs 20 twins, and holds 19.", "Seal Point"),
+    ("16", "30", "{out} Needs 17 twins, and holds 16.", "Seal Point"),
+  ]
+
+  tab = open_tab("/")
+  figures = css("td:nth-of-type(3) :is(.night :first-child > dd, .pillar, .breach)")
+  for (twins, singles, shown, winner) in cases {
+    enter_quote(tab, "Heron Lodge", [("Twins held", twins), ("Singles held", singles)])
+    expect tab.texts(figures).join(", ") == shown and tab.is_visible("Stay at {winner}")
+  }
+}
+
+test "a shortage comes after other reasons, and a hotel that's short never takes over" {
+  set_time_limit(2m)
+  tab = open_tab("/")
+  enter_quote(tab, "Seal Point", [("Twins held", "15"), ("Singles held", "0")])
+  enter_quote(tab, "Canal House", [("Twins held", "16")])
+  expect tab.texts(css("td:nth-of-type(5) .outcome strong")) == ["Short of 9 rooms"]
+  expect tab.texts(css("td:nth-of-type(6) .outcome strong"))
+    == ["Misses Oban ferry by 25 min", "Short of 1 room"]
+  expect tab.is_visible("Stay at Heron Lodge")
+  expect tab.has_text(
+    css(".verdict"),
+    "up to 50 min of delay, and after that Drovers’ Halt takes over.",
+  )
+}
