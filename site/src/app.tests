@@ -20,7 +20,7 @@ test "the verdict names the winner, and the hotel that really does take over" {
   tab = open_tab("/")
   expect tab.texts(css(".verdict > *")) == [
     "Stay at Heron Lodge",
-    "The rooms come to £3,120. It works with up to 50 min of delay, and after that Seal Point takes over.",
+    "The bill comes to £3,120. It works with up to 50 min of delay, and after that Seal Point takes over.",
   ]
 
   tab.type("Traffic delay", "51")

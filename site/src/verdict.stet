@@ -44,10 +44,10 @@ pub fn verdict(compared: Comparison) -> Verdict {
       detail: "{names(sturdiest, "and")} would work with up to {breaks_at - 1} min of delay.",
     }
     :stay(winner, handover) => {
-      bill = money_text(winner.bill, plan.tour.currency)
+      bill = money_text(winner.bill.total, plan.tour.currency)
       Verdict {
         headline: "Stay at {winner.hotel.name}",
-        detail: "The rooms come to {bill}. {outlook(handover)}",
+        detail: "The bill comes to {bill}. {outlook(handover)}",
       }
     }
     :tie(winners) => {

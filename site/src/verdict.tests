@@ -18,7 +18,7 @@ fn delayed(delay: traffic.Delay) -> Plan {
 
 test "the last hotel standing has none to take over from it" {
   expect said(delayed(135))
-    == "Stay at Drovers’ Halt. The rooms come to £2,320. It works with up to 135 min of delay, and after that no hotel does."
+    == "Stay at Drovers’ Halt. The bill comes to £2,320. It works with up to 135 min of delay, and after that no hotel does."
   expect said(delayed(136))
     == "No hotel works. Drovers’ Halt would work with up to 135 min of delay."
 }
@@ -65,9 +65,9 @@ fn modelled(plan: Plan) -> (Situation, Text) {
   match model.winners(plan.traffic.delay, plan) {
     [] => modelled_without_winner(plan)
     [winner] => {
-      bill = money_text(winner.price * plan.tour.passengers, plan.tour.currency)
+      bill = money_text(model.bill(plan.tour, winner), plan.tour.currency)
       (situation, ending) = modelled_outlook(winner, plan)
-      (situation, "Stay at {winner.name}. The rooms come to {bill}. {ending}")
+      (situation, "Stay at {winner.name}. The bill comes to {bill}. {ending}")
     }
     tied if plan.weights == Weights { cost: 0, parking: 0, luggage: 0, walk: 0 } =>
       (:tie, "{tied.size} hotels tie. Every weight is 0. Raise one to tell the hotels apart.")
@@ -139,5 +139,5 @@ fn opened(file: Str) -> Text? {
 test "a file that the page once saved still opens" {
   file = `{"tour":{"title":"Mull","passengers":40,"currency":"pounds","first_day":{"place":"Edinburgh Castle","duty_starts":"09:00","leaves":"16:30","driving":"3:30"},"earliest_departure":"07:00","second_day":{"place":"Iona","booking":"Oban ferry","booked_for":"09:20","duty_ends":"18:00","driving":"3:00"}},"limits":{"daily_driving":"9:00","daily_duty":"13:00","stint":"4:30","break_length":45,"night_rest":"11:00"},"hotels":{"a":{"name":"Heron Lodge","place":"Loch Awe","evening_drive":160,"morning_drive":35,"handling":15,"dinner":"20:00","price":78.00,"parking":"reserved_bay","luggage":"to_rooms","walk":60}},"scales":{"good_price":50.00,"worst_price":100.00,"worst_walk":400},"weights":{"cost":5,"parking":5,"luggage":5,"walk":5},"traffic":{"delay":15,"period":"evening"}}`
   expect opened(file)
-    == "Stay at Heron Lodge. The rooms come to £3,120. It works with up to 50 min of delay, and after that no hotel does."
+    == "Stay at Heron Lodge. The bill comes to £3,120. It works with up to 50 min of delay, and after that no hotel does."
 }

@@ -1,4 +1,5 @@
 // Decides which hotels the top of the page names. verdict.stet puts that into words.
+import ./billing { bill_for }
 import ./comparison { Column, Comparison, works_with }
 import ./plan { Plan }
 import ./scoring { score }
@@ -16,11 +17,14 @@ pub type Advice =
 // The delay at which the winner stops working, and the hotels that win then, if any do.
 pub data Handover { breaks_at: Delay, heirs: List<Column> }
 
+spec fn total_of(hotel: Hotel, plan: Plan) -> Int {
+  score(hotel, bill_for(plan.tour, hotel).per_passenger, plan.scales, plan.weights).total
+}
+
 // With this delay the hotel works, and no hotel that works has a higher total.
 pub spec fn is_best(delay: Delay, hotel: Hotel, plan: Plan) -> Bool {
-  total = score(hotel, plan.scales, plan.weights).total
   works_with(delay, hotel, plan) and every _, other in plan.hotels {
-    if works_with(delay, other, plan) { score(other, plan.scales, plan.weights).total <= total }
+    if works_with(delay, other, plan) { total_of(other, plan) <= total_of(hotel, plan) }
   }
 }
 
@@ -121,7 +125,7 @@ proof fn wins_if_best(compared: Comparison, column: Column) {
   }
 
   prove every other in compared.columns {
-    other.score.total == score(other.hotel, plan.scales, plan.weights).total
+    other.score.total == total_of(other.hotel, plan)
   }
 
   prove every _, hotel in plan.hotels {

@@ -1,18 +1,18 @@
 // Puts the hotels side by side, and ranks those that work.
 must only panic explicitly
 
+import ./billing { Bill, bill_for }
 import ./checks { Trial, breaking_point, try_hotel }
 import ./definitions { has_raised_entries, is_workable, raising_an_entry_never_helps }
 import ./plan { Plan }
 import ./scoring { Score, Weights, score }
-import ./tour { Hotel, Money, Tour }
+import ./tour { Hotel, Tour }
 import ./traffic { Delay, Traffic, max_delay }
 
 pub data Column {
   key id: Text,
   hotel: Hotel,
-  // The rooms for the whole group.
-  bill: Money,
+  bill: Bill,
   trial: Trial,
   breaking_point: Delay?,
   score: Score,
@@ -49,16 +49,14 @@ pub fn compare(plan: Plan) -> List<Column> {
   // All that's in a column is its own hotel's, under this plan.
   claim every column in result { plan.hotels.get(column.id) == column.hotel }
   claim every column in result {
-    column.score == score(column.hotel, plan.scales, plan.weights)
+    column.score == score(column.hotel, column.bill.per_passenger, plan.scales, plan.weights)
   }
 
   claim every column in result {
     column.trial == try_hotel(plan.tour, plan.limits, column.hotel, plan.traffic)
   }
 
-  claim every column in result {
-    column.bill.units == column.hotel.price.units * plan.tour.passengers
-  }
+  claim every column in result { column.bill == bill_for(plan.tour, column.hotel) }
 
   claim every column in result {
     column.breaking_point
@@ -113,13 +111,14 @@ fn along_the_road(hotels: Map<Text, Hotel>) -> List<(Text, Hotel)> {
 }
 
 fn assess(plan: Plan, id: Str, hotel: Hotel) -> Column {
+  bill = bill_for(plan.tour, hotel)
   Column {
     id,
     hotel,
-    bill: Money.units(hotel.price.units * plan.tour.passengers),
+    bill,
     trial: try_hotel(plan.tour, plan.limits, hotel, plan.traffic),
     breaking_point: breaking_point(plan.tour, plan.limits, hotel, plan.traffic.period),
-    score: score(hotel, plan.scales, plan.weights),
+    score: score(hotel, bill.per_passenger, plan.scales, plan.weights),
   }
 }
 

@@ -7,7 +7,7 @@ test "the highest total doesn't win if it misses the ferry" {
   columns = compare(sample.plan())
   expect columns.map(column => column.score.total) == [1055, 1220, 1645, 810, 1540, 1935]
   expect ranks(sample.plan()) == [4, 3, 1, 5, 2, none]
-  expect columns[2].bill == 3120.00
+  expect columns[2].bill.total == 3120.00
 }
 
 test "equal totals share a rank, and a new hotel takes its place along the road" {

@@ -2,7 +2,7 @@
 import ./checks { Check }
 import ./clock { Hours }
 import ./plan { Plan }
-import ./tour { Hotel, Limits, Tour }
+import ./tour { Hotel, Limits, Money, Tour }
 import ./traffic { Traffic }
 
 pub data Journey {
@@ -150,13 +150,47 @@ pub fn most_delay(hotel: Hotel, plan: Plan) -> Int {
   most
 }
 
+// Charges the passengers one at a time, and then goes round the rooms.
+pub fn bill(tour: Tour, hotel: Hotel) -> Money {
+  quote = hotel.quote
+  var owed: Money = quote.parking_fee else 0.00, paid_since_free = 0
+  for _ in 0..tour.passengers {
+    owed += quote.porterage else 0.00
+    if quote.one_free_per == paid_since_free {
+      paid_since_free = 0
+    } else {
+      owed += hotel.price
+      paid_since_free += 1
+    }
+  }
+
+  for room in check_in(tour, hotel) {
+    if room.guests is [:crew] { owed += quote.crew_room else 0.00 }
+    if room.guests is not [:passenger] { continue }
+    if room.is_twin and quote.twin_supplement is some(supplement) {
+      owed += supplement
+    } else {
+      owed += quote.single_supplement else 0.00
+    }
+  }
+
+  owed
+}
+
+pub fn cost_each(tour: Tour, hotel: Hotel) -> Money {
+  pennies = bill(tour, hotel).units
+  (share, left_over) = (pennies / tour.passengers, pennies % tour.passengers)
+  Money.units(if 2 * left_over >= tour.passengers { share + 1 } else { share })
+}
+
 // In tenths, for cost, parking, luggage and the walk.
 pub fn points(hotel: Hotel, plan: Plan) -> List<Int> {
   (scales, weights) = (plan.scales, plan.weights)
+  cost = cost_each(plan.tour, hotel)
   best_first = [100, 70, 40, 0]
   [
     weights.cost
-      * nearest_mark(hotel.price.units, scales.good_price.units, scales.worst_price.units),
+      * nearest_mark(cost.units, scales.good_price.units, scales.worst_price.units),
     weights.parking * best_first[Int(hotel.parking)],
     weights.luggage * best_first[Int(hotel.luggage)],
     weights.walk * nearest_mark(hotel.walk, 0, scales.worst_walk),

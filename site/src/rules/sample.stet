@@ -2,7 +2,7 @@
 import ./clock { ClockTime, Hours }
 import ./plan { Plan }
 import ./scoring { Group, Scales }
-import ./tour { FirstDay, Hotel, Limits, SecondDay, Tour }
+import ./tour { FirstDay, Hotel, Limits, Quote, SecondDay, Tour }
 import ./traffic { Traffic }
 
 pub fn at(hour: Int, minute: Int) -> ClockTime { ClockTime { minutes: hour * 60 + minute } }
@@ -85,7 +85,17 @@ pub const harbour_lights = Hotel {
   evening_drive: 195,
   morning_drive: 5,
   handling: 35,
-  price: 89.00,
+  price: 84.00,
+  quote: Quote {
+    single_supplement: 25.00,
+    twin_supplement: 35.00,
+    crew_room: 45.00,
+    porterage: 1.50,
+    parking_fee: 9.00,
+    one_free_per: 20,
+    twins_held: 20,
+    singles_held: 4,
+  },
   parking: :street,
   luggage: :to_lobby,
   walk: 120,

@@ -3,7 +3,7 @@
 // A mark comes from a fixed scale and not from the other candidates, so adding or ruling out one
 // hotel can't reorder the rest. Marks and points are counted in whole tenths, so nothing is rounded
 // after a mark is given, and the figures on the page add up exactly.
-import ./tour { Hotel, Luggage, Metres, Parking, Price }
+import ./tour { Hotel, Luggage, Metres, Money, Parking, Price }
 
 pub const full_marks = 100
 pub const max_weight = 10
@@ -67,7 +67,7 @@ pub table luggage_mark(luggage: Luggage) -> Mark {
 type Amount = Int where 0 <= it <= 9_999_900
 
 // Falls in a straight line from `good` to `worst`, to the nearest tenth of a mark.
-fn sliding_mark(amount: Amount, good: Amount, worst: Amount) -> Mark {
+fn sliding_mark(amount: Int, good: Amount, worst: Amount) -> Mark {
   claim is_on_the_line(result, amount, good, worst)
 
   if amount <= good { return full_marks }
@@ -83,9 +83,9 @@ spec fn is_on_the_line(given: Int, amount: Int, good: Int, worst: Int) -> Bool {
   2 * (given * (worst - good) - 100 * (worst - amount)).abs() <= worst - good
 }
 
-fn mark(hotel: Hotel, measure: Measure, scales: Scales) -> Mark {
+fn mark(hotel: Hotel, cost: Money, measure: Measure, scales: Scales) -> Mark {
   match measure {
-    :cost => sliding_mark(hotel.price.units, scales.good_price.units, scales.worst_price.units)
+    :cost => sliding_mark(cost.units, scales.good_price.units, scales.worst_price.units)
     :parking => parking_mark(hotel.parking)
     :luggage => luggage_mark(hotel.luggage)
     :walk => sliding_mark(hotel.walk, 0, scales.worst_walk)
@@ -100,7 +100,8 @@ pub type Score { pub readonly contributions: List<Contribution>, pub readonly to
   claim @total == @contributions.sum(part => part.points())
   claim @total == @contributions.sum(part => part.mark * part.weight)
 
-pub fn score(hotel: Hotel, scales: Scales, weights: Weights) -> Score {
+// `cost` is the hotel's bill for each passenger.
+pub fn score(hotel: Hotel, cost: Money, scales: Scales, weights: Weights) -> Score {
   claim result.contributions.map(part => part.measure) == Measure.all
   claim every part in result.contributions { part.weight == weights.get(part.measure) }
   claim 0 <= result.total <= weights.best_total()
@@ -110,7 +111,7 @@ pub fn score(hotel: Hotel, scales: Scales, weights: Weights) -> Score {
   spec worst_price = scales.worst_price.units
   claim every part in result.contributions {
     match part.measure {
-      :cost => is_on_the_line(part.mark, hotel.price.units, good_price, worst_price)
+      :cost => is_on_the_line(part.mark, cost.units, good_price, worst_price)
       :parking => part.mark == parking_mark(hotel.parking)
       :luggage => part.mark == luggage_mark(hotel.luggage)
       :walk => is_on_the_line(part.mark, hotel.walk, 0, scales.worst_walk)
@@ -119,7 +120,7 @@ pub fn score(hotel: Hotel, scales: Scales, weights: Weights) -> Score {
 
   contributions = Measure.all.map(measure => Contribution {
     measure,
-    mark: mark(hotel, measure, scales),
+    mark: mark(hotel, cost, measure, scales),
     weight: weights.get(measure),
   })
 
@@ -129,30 +130,34 @@ pub fn score(hotel: Hotel, scales: Scales, weights: Weights) -> Score {
 // No choice of weights can favour a hotel that's no better in any way.
 pub proof fn worse_never_scores_more(
   better: Hotel,
+  lower_cost: Money,
   worse: Hotel,
+  higher_cost: Money,
   scales: Scales,
   weights: Weights,
 ) {
-  require better.price.units <= worse.price.units and better.walk <= worse.walk
+  require lower_cost <= higher_cost and better.walk <= worse.walk
 
   // Both variants list their best case first.
   require Int(better.parking) <= Int(worse.parking) and Int(better.luggage) <= Int(worse.luggage)
-  claim score(better, scales, weights).total >= score(worse, scales, weights).total
+  claim score(better, lower_cost, scales, weights).total
+    >= score(worse, higher_cost, scales, weights).total
 
   (good_price, worst_price) = (scales.good_price.units, scales.worst_price.units)
 
-  // A lower price never gets a lower mark.
-  marks_slide_down(better.price.units, worse.price.units, good_price, worst_price)
+  // A lower cost never gets a lower mark.
+  marks_slide_down(lower_cost.units, higher_cost.units, good_price, worst_price)
 
-  // The walk is marked in the same way as the price.
+  // The walk is marked in the same way as the cost.
   marks_slide_down(better.walk, worse.walk, 0, scales.worst_walk)
   prove every measure: Measure {
     weight = weights.get(measure)
-    mark(better, measure, scales) * weight >= mark(worse, measure, scales) * weight
+    mark(better, lower_cost, measure, scales) * weight
+      >= mark(worse, higher_cost, measure, scales) * weight
   }
 }
 
-proof fn marks_slide_down(less: Amount, more: Amount, good: Amount, worst: Amount) {
+proof fn marks_slide_down(less: Int, more: Int, good: Amount, worst: Amount) {
   require less <= more
   claim sliding_mark(less, good, worst) >= sliding_mark(more, good, worst)
 }

@@ -3,7 +3,8 @@ import ./sample
 const scales = Scales { good_price: 50.00, worst_price: 100.00, worst_walk: 400 }
 
 test "a total is the sum of each mark times its weight" {
-  result = score(sample.seal_point, scales, Weights { cost: 7, parking: 1, luggage: 3, walk: 2 })
+  result =
+    score(sample.seal_point, 71.00, scales, Weights { cost: 7, parking: 1, luggage: 3, walk: 2 })
   expect result.contributions.map(part => part.mark) == [58, 100, 70, 80]
   expect result.total == 406 + 100 + 210 + 160
 }

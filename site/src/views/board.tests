@@ -65,8 +65,8 @@ fn expect_as_modelled(tab: BrowserTab, plan: Plan) {
   expect tab.texts(css(".hotel h3")) == hotels.map(hotel => "{hotel.name}")
   expect tab.texts(css(".rank")) == hotels.map(hotel => modelled_rank(hotel, plan))
   expect tab.texts(css("[data-measure=cost] .fact")) == hotels.map(hotel => {
-    bill = hotel.price * plan.tour.passengers
-    "{money_text(hotel.price, :pounds)} each · {money_text(bill, :pounds)}"
+    (cost, bill) = (model.cost_each(plan.tour, hotel), model.bill(plan.tour, hotel))
+    "{money_text(cost, :pounds)} each · {money_text(bill, :pounds)}"
   })
 
   figures = ":is(.night dd, .pillar, .outcome strong, .total, .points)"

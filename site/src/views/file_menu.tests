@@ -26,11 +26,13 @@ test "a tour that's saved to a file opens as it was" {
   expect tab.texts(css(".board")) == board
 }
 
+// The sample, as the first version saved it.
+const first_sample = `{"tour":{"title":"Edinburgh to the Isle of Mull","passengers":40,"currency":"pounds","first_day":{"place":"Edinburgh Castle","duty_starts":"09:00","leaves":"16:30","driving":"3:30"},"earliest_departure":"07:00","second_day":{"place":"Mull and Iona","booking":"Oban ferry","booked_for":"09:20","duty_ends":"18:00","driving":"3:00"}},"limits":{"daily_driving":"9:00","daily_duty":"13:00","stint":"4:30","break_length":45,"night_rest":"11:00"},"hotels":{"callander":{"name":"Trossachs Gate","place":"Callander","evening_drive":80,"morning_drive":120,"handling":20,"dinner":"19:45","price":62.00,"parking":"coach_park","luggage":"lift","walk":180},"tyndrum":{"name":"Drovers’ Halt","place":"Tyndrum","evening_drive":135,"morning_drive":60,"handling":10,"price":58.00,"parking":"on_site","luggage":"stairs","walk":40},"loch awe":{"name":"Heron Lodge","place":"Loch Awe","evening_drive":160,"morning_drive":35,"handling":15,"dinner":"20:00","price":78.00,"parking":"reserved_bay","luggage":"to_rooms","walk":60},"oban":{"name":"Harbour Lights","place":"Oban","evening_drive":195,"morning_drive":5,"handling":35,"price":89.00,"parking":"street","luggage":"to_lobby","walk":120},"benderloch":{"name":"Seal Point","place":"Benderloch","evening_drive":205,"morning_drive":25,"handling":15,"price":71.00,"parking":"reserved_bay","luggage":"to_lobby","walk":80},"crinan":{"name":"Canal House","place":"Crinan","evening_drive":250,"morning_drive":80,"handling":15,"price":54.00,"parking":"reserved_bay","luggage":"to_rooms","walk":20}},"scales":{"good_price":50.00,"worst_price":100.00,"worst_walk":400},"weights":{"cost":5,"parking":5,"luggage":5,"walk":5},"traffic":{"delay":15,"period":"evening"}}`
+
 test "a file from before the entries about breaks opens with both blank, and the same answers" {
-  file = `{"tour":{"title":"Edinburgh to the Isle of Mull","passengers":40,"currency":"pounds","first_day":{"place":"Edinburgh Castle","duty_starts":"09:00","leaves":"16:30","driving":"3:30"},"earliest_departure":"07:00","second_day":{"place":"Mull and Iona","booking":"Oban ferry","booked_for":"09:20","duty_ends":"18:00","driving":"3:00"}},"limits":{"daily_driving":"9:00","daily_duty":"13:00","stint":"4:30","break_length":45,"night_rest":"11:00"},"hotels":{"callander":{"name":"Trossachs Gate","place":"Callander","evening_drive":80,"morning_drive":120,"handling":20,"dinner":"19:45","price":62.00,"parking":"coach_park","luggage":"lift","walk":180},"tyndrum":{"name":"Drovers’ Halt","place":"Tyndrum","evening_drive":135,"morning_drive":60,"handling":10,"price":58.00,"parking":"on_site","luggage":"stairs","walk":40},"loch awe":{"name":"Heron Lodge","place":"Loch Awe","evening_drive":160,"morning_drive":35,"handling":15,"dinner":"20:00","price":78.00,"parking":"reserved_bay","luggage":"to_rooms","walk":60},"oban":{"name":"Harbour Lights","place":"Oban","evening_drive":195,"morning_drive":5,"handling":35,"price":89.00,"parking":"street","luggage":"to_lobby","walk":120},"benderloch":{"name":"Seal Point","place":"Benderloch","evening_drive":205,"morning_drive":25,"handling":15,"price":71.00,"parking":"reserved_bay","luggage":"to_lobby","walk":80},"crinan":{"name":"Canal House","place":"Crinan","evening_drive":250,"morning_drive":80,"handling":15,"price":54.00,"parking":"reserved_bay","luggage":"to_rooms","walk":20}},"scales":{"good_price":50.00,"worst_price":100.00,"worst_walk":400},"weights":{"cost":5,"parking":5,"luggage":5,"walk":5},"traffic":{"delay":15,"period":"evening"}}`
   tab = open_tab("/")
   cells = tab.texts(css(".board td"))
-  open_text(tab, file)
+  open_text(tab, first_sample)
   expect tab.count(css("dialog")) == 0
   expect tab.texts(css(".assumed p")) == [
     "Day 1’s breaks are assumed to fall at the best times. Say when in Edit tour.",
@@ -44,6 +46,21 @@ test "a file from before the entries about breaks opens with both blank, and the
   expect tab.value("Driving before the next break") == ""
 }
 
+test "a file from before quotes opens with nobody alone, no crew and the same figures" {
+  file = first_sample
+    .replace(`"passengers":40`, `"passengers":41`)
+    .replace(`"driving":"3:30"`, `"driving":"3:30","since_break":"0:00"`)
+    .replace(`"driving":"3:00"`, `"driving":"3:00","before_break":"0:00"`)
+
+  tab = open_tab("/")
+  open_text(tab, file)
+  expect tab.texts(css(".rank"))[2..4] == ["Best", "No. 5"]
+  expect tab.texts(css("[data-measure=cost] .fact"))[2..4]
+    == ["£78 each · £3,198", "£89 each · £3,649"]
+  tab.click("Edit tour")
+  expect (tab.value("Passengers sleeping alone"), tab.value("Crew")) == ("0", "0")
+}
+
 test "a file that isn't a tour, or has an entry out of range, changes nothing" {
   set_time_limit(2m)
   saved = json.encode(sample.plan())
@@ -55,6 +72,9 @@ test "a file that isn't a tour, or has an entry out of range, changes nothing" {
     saved.replace(`"before_break":"0:00"`, `"before_break":"3:01"`),
     saved.replace(`"alone":6`, `"alone":41`),
     saved.replace(`"crew":1`, `"crew":10`),
+    saved.replace(`"one_free_per":20`, `"one_free_per":0`),
+    saved.replace(`"twins_held":20`, `"twins_held":1000`),
+    saved.replace(`"parking_fee":9.00`, `"parking_fee":-1.00`),
   ]
 
   for text in texts {

@@ -84,10 +84,10 @@ view Part(column: Column, measure: Measure) {
 }
 
 fn fact_text(column: Column, measure: Measure) -> Text {
-  hotel = column.hotel
+  (hotel, bill) = (column.hotel, column.bill)
   currency = state.plan.tour.currency
   match measure {
-    :cost => "{money_text(hotel.price, currency)} each · {money_text(column.bill, currency)}"
+    :cost => "{money_text(bill.per_passenger, currency)} each · {money_text(bill.total, currency)}"
     :parking => hotel.parking.label
     :luggage => hotel.luggage.label
     :walk => "{hotel.walk.with_commas()} m to the door"
