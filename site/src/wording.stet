@@ -9,6 +9,7 @@ import ./rules/tour { Currency, Limits, Money, Tour }
 import ./rules/traffic { Traffic, max_delay }
 
 pub fn money_text(amount: Money, currency: Currency) -> Text {
+  if amount.units < 0 { return "−{money_text(-amount, currency)}" }
   whole = "{currency.symbol}{(amount.units / 100).with_commas()}"
   if amount.units % 100 == 0 { whole } else { "{whole}.{(amount.units % 100).zero_pad(2)}" }
 }
@@ -56,9 +57,11 @@ pub fn cause_text(breach: Reading, days: Schedule, tour: Tour) -> Text {
   }
 }
 
-pub fn shortage_text(rooms: Rooms) -> Text {
-  "Short of {count_text(rooms.missing_twins, "room")}"
+pub fn rooms_text(rooms: Rooms) -> Text {
+  "{count_text(rooms.twins, "twin")} and {count_text(rooms.singles, "single")}"
 }
+
+pub fn shortage_text(rooms: Rooms) -> Text { "Short of {count_text(rooms.missing_twins, "room")}" }
 
 pub fn shortage_cause_text(rooms: Rooms) -> Text {
   "Needs {count_text(rooms.twins, "twin")}, and holds {rooms.twins - rooms.missing_twins}."

@@ -124,9 +124,7 @@ proof fn wins_if_best(compared: Comparison, column: Column) {
     other.trial.works() == works_with(plan.traffic.delay, other.hotel, plan)
   }
 
-  prove every other in compared.columns {
-    other.score.total == total_of(other.hotel, plan)
-  }
+  prove every other in compared.columns { other.score.total == total_of(other.hotel, plan) }
 
   prove every _, hotel in plan.hotels {
     any other in compared.columns { identical(other.hotel, hotel) }

@@ -189,8 +189,7 @@ pub fn points(hotel: Hotel, plan: Plan) -> List<Int> {
   cost = cost_each(plan.tour, hotel)
   best_first = [100, 70, 40, 0]
   [
-    weights.cost
-      * nearest_mark(cost.units, scales.good_price.units, scales.worst_price.units),
+    weights.cost * nearest_mark(cost.units, scales.good_price.units, scales.worst_price.units),
     weights.parking * best_first[Int(hotel.parking)],
     weights.luggage * best_first[Int(hotel.luggage)],
     weights.walk * nearest_mark(hotel.walk, 0, scales.worst_walk),

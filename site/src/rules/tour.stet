@@ -57,7 +57,8 @@ pub data Tour {
   earliest_departure: ClockTime,
   second_day: SecondDay,
 }
-  where alone <= passengers, "There can’t be more passengers sleeping alone than there are passengers."
+  where alone <= passengers,
+    "There can’t be more passengers sleeping alone than there are passengers."
 
 pub type Stint = Hours where it.minutes >= 15, "Allow at least 0:15 of driving between breaks."
 

@@ -1,13 +1,14 @@
 import test_tabs { BrowserTab, css, open_tab, wait }
+import ./bill { read_bill }
 
 with test_tabs
 
-fn choose(tab: BrowserTab, choice: Str) {
+pub fn choose(tab: BrowserTab, choice: Str) {
   tab.click("File")
   tab.click(choice)
 }
 
-fn open_text(tab: BrowserTab, text: [u8]) {
+pub fn open_text(tab: BrowserTab, text: [u8]) {
   tab.add_file("tour.json", "application/json", text)
   tab.click("File")
   tab.type("Open a file", "tour.json")
@@ -57,6 +58,7 @@ test "a file from before quotes opens with nobody alone, no crew and the same fi
   expect tab.texts(css(".rank"))[2..4] == ["Best", "No. 5"]
   expect tab.texts(css("[data-measure=cost] .fact"))[2..4]
     == ["£78 each · £3,198", "£89 each · £3,649"]
+  expect read_bill(tab, 3).last() == "Rooms to book: 20 twins and 1 single."
   tab.click("Edit tour")
   expect (tab.value("Passengers sleeping alone"), tab.value("Crew")) == ("0", "0")
 }

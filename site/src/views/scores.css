@@ -48,5 +48,21 @@
   transition: width 150ms;
 }
 
-.part { display: grid; grid-template-columns: 1fr auto; align-items: baseline; line-height: 1.25; }
+/* The points sit at the foot of the cell, so they stay in line if one column's fact wraps. */
+.part {
+  display: grid;
+  grid-template: 1fr auto / 1fr auto;
+  align-items: baseline;
+  height: 100%;
+  line-height: 1.25;
+}
+
 .fact { grid-column: 1 / -1; font-size: 0.8rem; }
+
+.fact button {
+  font: inherit;
+  text-align: left;
+  text-decoration: underline dotted 1px;
+  white-space: normal;
+  scroll-margin-left: calc(var(--controls-width) + 0.65rem);
+}

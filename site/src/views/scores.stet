@@ -3,6 +3,7 @@ import ../rules/comparison { Column }
 import ../rules/scoring { Group, Measure, max_weight }
 import ../state
 import ../wording { money_text, points_text }
+import ./dialogs
 import ./row { Row }
 
 live best_total = state.plan.weights.best_total()
@@ -77,10 +78,33 @@ view Part(column: Column, measure: Measure) {
   part = column.score.contributions[Int(measure)]
 
   <div class="part">
-    <span class="fact">{fact_text(column, measure)}</span>
+    <span class="fact">
+      if measure == :cost { <BillButton column={column}/> } else { {fact_text(column, measure)} }
+    </span>
     <small class="working">"{points_text(part.mark)} × {part.weight}"</small>
     <b class="points">{points_text(part.points())}</b>
   </div>
+}
+
+// Like a group's button, this mustn't move in the middle of a click. Like a hotel's heading, it has
+// to be brought out from behind the controls when Tab reaches it.
+view BillButton(column: Column) {
+  figures = fact_text(column, :cost)
+
+  <button
+    id="bill-{column.id}"
+    class="link"
+    aria-label="Bill for {column.hotel.name}: {figures}"
+    data-tip="See the bill"
+    on.mousedown.prevent={}
+    on.click={
+      Window.focus("bill-{column.id}")
+      dialogs.open(:bill(column.id))
+    }
+    on.keyup={if event.key == "Tab" { Window.scroll_into_view("bill-{column.id}") }}
+  >
+    {figures}
+  </button>
 }
 
 fn fact_text(column: Column, measure: Measure) -> Text {

@@ -1,0 +1,193 @@
+import json
+import test_tabs { BrowserTab, css, open_tab }
+import ../rules/sample
+import ../rules/tour { Hotel, Price, Quote, Tour }
+import ./file_menu { choose, open_text }
+import ./hotel_form { enter_quote }
+
+with test_tabs
+
+fn bill_button(nth: Int) -> Text { css("td:nth-of-type({nth}) .fact button") }
+
+fn shown_bill(tab: BrowserTab) -> List<Text> { tab.texts(css("dialog .bill :is(tbody tr, p)")) }
+
+pub fn read_bill(tab: BrowserTab, nth: Int) -> List<Text> {
+  tab.click(bill_button(nth))
+  bill = shown_bill(tab)
+  tab.click("Close")
+  bill
+}
+
+// The total, the cost and its mark, for the nth hotel.
+fn cost_figures(tab: BrowserTab, nth: Int) -> List<Text> {
+  tab.texts(css("td:nth-of-type({nth}) :is(.total, [data-measure=cost] :is(.fact, .working))"))
+}
+
+test "a bill gives each line, the total and the rooms to book" {
+  tab = open_tab("/")
+  expect read_bill(tab, 4) == [
+    "Passengers at the sharing price 40 £84 £3,360",
+    "Less free places 1 £84 −£84",
+    "Single supplement 4 £25 £100",
+    "Twin-for-one supplement 2 £35 £70",
+    "Crew rooms 1 £45 £45",
+    "Porterage 40 £1.50 £60",
+    "Parking fee 1 £9 £9",
+    "Total £3,560",
+    "That’s £89 for each passenger.",
+    "Rooms to book: 20 twins and 4 singles.",
+  ]
+
+  expect cost_figures(tab, 4) == ["81.0", "£89 each · £3,560", "2.2 × 5"]
+  expect read_bill(tab, 3) == [
+    "Passengers at the sharing price 40 £78 £3,120",
+    "Total £3,120",
+    "That’s £78 for each passenger.",
+    "Rooms to book: 17 twins and 7 singles.",
+  ]
+}
+
+test "a blank twin-for-one supplement is the single supplement, but 0 is 0" {
+  set_time_limit(2m)
+  tab = open_tab("/")
+  enter_quote(tab, "Heron Lodge", [
+    ("Single supplement (£)", "45"),
+    ("Crew room, each (£)", "60"),
+    ("Porterage per passenger (£)", "3"),
+    ("Parking fee (£)", "25"),
+  ])
+
+  for singles in ["", "2"] {
+    enter_quote(tab, "Heron Lodge", [("Singles held", singles)])
+    expect cost_figures(tab, 3) == ["152.5", "£89.88 each · £3,595", "2.0 × 5"]
+    expect tab.is_visible("Stay at Seal Point")
+  }
+
+  enter_quote(tab, "Heron Lodge", [("Twin-for-one supplement (£)", "0")])
+  expect_cheaper_bill(tab)
+  tab.reload()
+  expect_cheaper_bill(tab)
+
+  choose(tab, "Save to a file")
+  colleague = open_tab("/", browser: "colleague")
+  open_text(colleague, tab.downloads()[0].body)
+  expect_cheaper_bill(colleague)
+}
+
+fn expect_cheaper_bill(tab: BrowserTab) {
+  expect cost_figures(tab, 3) == ["157.0", "£85.38 each · £3,415", "2.9 × 5"]
+  expect tab.is_visible("Stay at Heron Lodge")
+  expect tab.has_text(css(".verdict"), "The bill comes to £3,415. ")
+  bill = read_bill(tab, 3)
+  expect bill == [
+    "Passengers at the sharing price 40 £78 £3,120",
+    "Single supplement 2 £45 £90",
+    "Crew rooms 1 £60 £60",
+    "Porterage 40 £3 £120",
+    "Parking fee 1 £25 £25",
+    "Total £3,415",
+    "That’s £85.38 for each passenger.",
+    "Rooms to book: 22 twins and 2 singles.",
+  ]
+}
+
+test "an open bill follows another tab, and says if its hotel is short or gone" {
+  set_time_limit(2m)
+  (first, second) = (open_tab("/"), open_tab("/"))
+  first.click(bill_button(4))
+  second.click("Edit tour")
+  second.type("Passengers", "41")
+  second.click("Save")
+  expect shown_bill(first)[7..] == [
+    "Total £3,680.50",
+    "That’s £89.77 for each passenger.",
+    "Rooms to book: 21 twins and 4 singles.",
+    "Short of 1 room. Needs 21 twins, and holds 20. It’s billed as though it had enough.",
+  ]
+
+  second.click("Edit Harbour Lights")
+  second.click("Remove")
+  expect first.is_visible("This hotel has been removed in another tab.")
+}
+
+test "the keyboard brings each bill's button into view, opens it, and gets the focus back" {
+  set_time_limit(2m)
+  tab = open_tab("/")
+  tab.resize(740, 700)
+  names = tab.texts(css(".hotel h3"))
+  tab.focus("Coach parking weight")
+  for i, name in reverse names {
+    tab.press("shift+tab")
+    controls = tab.bounding_box(css(".corner"))
+    expect tab.bounding_box(bill_button(i + 1)).x >= controls.x + controls.width
+    tab.press("enter")
+    expect tab.texts(css("dialog h2")) == ["The bill at {name}"]
+    tab.press("escape")
+  }
+}
+
+test "a click on a bill lands, even though the limit that was just typed makes the board grow" {
+  tab = open_tab("/")
+  tab.resize(1440, 1400)
+  tab.type("Most duty a day h", "9")
+  expect read_bill(tab, 3).has("Total £3,120") and tab.is_visible("No hotel works")
+}
+
+// The largest party, with all six of Heron Lodge's amounts at this price.
+fn dearest_plan(price: Price) -> Text {
+  var plan = sample.plan()
+  plan.tour = Tour { ..plan.tour, passengers: 999, alone: 999, crew: 9 }
+  quote = Quote {
+    single_supplement: price,
+    twin_supplement: price,
+    crew_room: price,
+    porterage: price,
+    parking_fee: price,
+  }
+
+  plan.hotels["loch awe"] = Hotel { ..sample.heron_lodge, price, quote }
+  json.encode(plan)
+}
+
+fn expect_to_fit(tab: BrowserTab, inner: Str, outer: Str) {
+  (room, boxes) = (tab.bounding_box(outer), tab.bounding_boxes(inner))
+  expect not boxes.is_empty()
+  for box in boxes {
+    expect room.x <= box.x and box.x + box.width <= room.x + room.width
+  }
+}
+
+fn expect_nothing_cut_off(tab: BrowserTab) {
+  expect_to_fit(tab, bill_button(3), css("[data-measure=cost] td:nth-of-type(3)"))
+  expect not tab.overflows_horizontally(bill_button(3))
+  points = tab.bounding_boxes(css("[data-measure=cost] .points"))
+  expect points.count(box => box.y == points[0].y) == 6
+
+  tab.click(bill_button(3))
+  expect_to_fit(tab, css("dialog"), css("html"))
+  expect_to_fit(tab, css("dialog td"), css("dialog .bill > div"))
+  for row in [1, 6] {
+    for cell in 2..=4 {
+      expect not tab.overflows_horizontally(
+        css("dialog tr:nth-of-type({row}) td:nth-of-type({cell})")
+      )
+    }
+  }
+
+  expect not tab.overflows_horizontally(css("dialog"))
+  tab.click("Close")
+}
+
+test "the largest bill isn't cut off, and its points stay in line with the others" {
+  set_time_limit(2m)
+  tab = open_tab("/")
+  tab.resize(each(320, 390, 561, 1280), 800)
+  tab.store(:unsent, "plan", dearest_plan(99_999.00))
+  expect cost_figures(tab, 3) == ["142.5", "£300,997.99 each · £300,696,993", "0.0 × 5"]
+  expect read_bill(tab, 3)[5] == "Total £300,696,993"
+  expect_nothing_cut_off(tab)
+
+  // A penny less makes the figures longer.
+  tab.store(:unsent, "plan", dearest_plan(99_998.99))
+  expect_nothing_cut_off(tab)
+}
