@@ -4,6 +4,7 @@ import widgets/shortcuts { Command }
 import widgets/toasts
 import widgets/tooltips
 import ./state
+import ./views/bill { WinnersBills }
 import ./views/board { Board, EmptyBoard }
 import ./views/dialogs { OpenDialog }
 import ./views/file_menu { may_go_ahead }
@@ -42,6 +43,7 @@ view Page() {
     <Masthead/>
     <main>
       if state.columns.is_empty() { <EmptyBoard/> } else { <Board/> }
+      <WinnersBills/>
       <Method/>
     </main>
     <OpenDialog/>

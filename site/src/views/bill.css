@@ -16,3 +16,10 @@ h2 { outline: none; }
   .bill :global(:is(th, td)) { padding: 0; border: 0; box-shadow: none; }
   .bill :global(tr > :first-child) { grid-column: 1 / -1; }
 }
+
+.printed { margin: 1.5rem var(--gutter) 0; break-inside: avoid; }
+.printed h2 { margin: 0; font: 700 1.15rem var(--font-heading); }
+
+@media screen {
+  .printed { display: none; }
+}

@@ -31,6 +31,17 @@ pub view BillDialog(column: Column, on.close) {
   </dialog.Dialog>
 }
 
+// These show only on paper, where a bill can't be opened.
+pub view WinnersBills() {
+  for column in state.columns {
+    if not column.wins() { continue }
+    <section class="printed">
+      <h2>"The bill at {column.hotel.name}"</h2>
+      <Itemised bill={column.bill} rooms={column.trial.rooms}/>
+    </section>
+  }
+}
+
 view Itemised(bill: Bill, rooms: Rooms) {
   live entry_table = data_table.table(entries(bill, @currency), row => row.item, entry_columns)
 

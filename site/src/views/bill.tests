@@ -1,7 +1,9 @@
 import json
 import test_tabs { BrowserTab, css, open_tab }
+import ../rules/likely_plans { likely_plan }
+import ../rules/model
 import ../rules/sample
-import ../rules/tour { Hotel, Price, Quote, Tour }
+import ../rules/tour { Hotel, Money, Price, Quote, Tour }
 import ./file_menu { choose, open_text }
 import ./hotel_form { enter_quote }
 
@@ -89,6 +91,65 @@ fn expect_cheaper_bill(tab: BrowserTab) {
     "That’s £85.38 for each passenger.",
     "Rooms to book: 22 twins and 2 singles.",
   ]
+
+  tab.set_printing(true)
+  expect tab.texts(css(".printed :is(tbody tr, p)")) == bill
+  tab.set_printing(false)
+}
+
+test "the printed page has each winner's bill, and no other" {
+  var plan = sample.plan()
+  plan.hotels["annexe"] = Hotel { ..sample.heron_lodge, name: "Annexe", price: 78.01 }
+  tab = open_tab("/")
+  tab.store(:unsent, "plan", json.encode(plan))
+  expect not tab.is_visible("The bill at Annexe")
+  tab.set_printing(true)
+  expect tab.is_visible("The bill at Annexe")
+  expect tab.texts(css(".printed :is(h2, tbody tr:last-child)"))
+    == ["The bill at Heron Lodge", "Total £3,120", "The bill at Annexe", "Total £3,120.40"]
+
+  plan.traffic.delay = 180
+  tab.store(:unsent, "plan", json.encode(plan))
+  expect tab.is_visible("No hotel works") and tab.count(css(".printed")) == 0
+}
+
+fn pennies(text: Str) -> Int {
+  amount = Money.read(text.replace("£", "").replace(",", "").replace("−", "-"))
+  amount?.units else panic("not an amount")
+}
+
+test "each bill that's shown adds up, and is the same in the column, the verdict and print" {
+  set_time_limit(3m)
+  tab = open_tab("/")
+  var most_lines = 0
+  for seed in 0..12 {
+    plan = likely_plan(seed)
+    tab.store(:unsent, "plan", json.encode(plan))
+    winners = model.winners(plan.traffic.delay, plan)
+    var to_print = List<Text>()
+    for i, hotel in model.along_the_road(plan) {
+      tab.click(bill_button(i + 1))
+      var amounts = tab.texts(css("dialog td:last-child"))
+      if winners.has(hotel) { to_print += shown_bill(tab) }
+      tab.click("Close")
+
+      total = amounts.pop() else panic("the bill has no total")
+      expect pennies(total) == amounts.sum(it => pennies(it))
+      expect pennies(total) == model.bill(plan.tour, hotel).units
+      expect tab.texts(bill_button(i + 1))[0].ends_with(" · {total}")
+      if winners == [hotel] {
+        expect tab.has_text(css(".verdict"), "The bill comes to {total}. ")
+      }
+
+      most_lines = max(most_lines, amounts.size)
+    }
+
+    tab.set_printing(true)
+    expect tab.texts(css(".printed :is(tbody tr, p)")) == to_print
+    tab.set_printing(false)
+  }
+
+  expect most_lines >= 5
 }
 
 test "an open bill follows another tab, and says if its hotel is short or gone" {
