@@ -1,6 +1,6 @@
 .method {
   display: grid;
-  grid-template-columns: repeat(auto-fit, minmax(min(24rem, 100%), 1fr));
+  grid-template-columns: repeat(auto-fit, minmax(clamp(40%, 24rem, 100%), 1fr));
   gap: 1.5rem 3rem;
   padding: 1.5rem var(--gutter) 2.5rem;
   color: var(--muted-foreground);

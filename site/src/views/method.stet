@@ -11,7 +11,8 @@ pub view Method() {
       <h2>"How the marks are given"</h2>
       <p>
         "Each measure gets a mark out of 10. Mark × weight gives its points, and the points add up "
-        "to the total. The scales don’t depend on which other hotels you list."
+        "to the total. The scales don’t depend on which other hotels you list. Room cost is the whole "
+        "bill divided by all the passengers, to the nearest penny. Fees change no other mark."
       </p>
       <ul class="scales">
         for measure in Measure.all {
@@ -44,6 +45,39 @@ pub view Method() {
         <li>
           "Only the limits that you enter are checked. Weekly hours, and when the sightseeing’s "
           "other breaks really fall, are yours to check."
+        </li>
+      </ul>
+    </section>
+    <section>
+      <h2>"How the rooms are given out"</h2>
+      <ul>
+        <li>
+          "Passengers share twins in pairs, apart from those who sleep alone and an odd one out. Crew "
+          "sleep alone, and aren’t passengers."
+        </li>
+        <li>
+          "Singles go to lone passengers first, and then to crew. Whoever is left takes a twin alone, "
+          "and a pair is never split."
+        </li>
+        <li>
+          "A hotel with too few twins is out. It’s billed and scored as though it had them. If you "
+          "leave its twins or singles blank, it has as many as are needed."
+        </li>
+      </ul>
+    </section>
+    <section>
+      <h2>"How the bill is worked out"</h2>
+      <ul>
+        <li>
+          "Every passenger is charged the sharing price and porterage. A free place takes off only the "
+          "sharing price, and a free passenger doesn’t count as a paying one."
+        </li>
+        <li>
+          "A lone passenger adds the single supplement in a single, or the twin-for-one supplement in "
+          "a twin. If that’s blank, it’s the same as the single supplement."
+        </li>
+        <li>
+          "Each of the crew adds a crew room, in either kind of room. Parking is charged once."
         </li>
       </ul>
     </section>

@@ -26,3 +26,10 @@ test "a price scale that doesn't rise is refused" {
   tab.click("Save")
   expect tab.is_visible("The price that gets 0 has to be higher than the price that gets 10.")
 }
+
+test "the explanation covers the rooms and the bill" {
+  tab = open_tab("/")
+  expect tab.texts(css(".method h2"))[2..]
+    == ["How the rooms are given out", "How the bill is worked out"]
+  expect tab.has_text(css(".method"), "Room cost is the whole bill divided by all the passengers")
+}
