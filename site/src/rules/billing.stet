@@ -14,9 +14,13 @@ pub table Charge    | label: Str {
   parking_fee       | "Parking fee"
 }
 
-pub data Line { charge: Charge, quantity: Int, rate: Price, amount: Money }
+// No line is for more than all the passengers, at the highest price.
+pub type Quantity = Int where 0 <= it <= 999
+pub type Amount = Money where -999 * 9_999_900 <= it.units <= 999 * 9_999_900
 
-fn Line.new(charge: Charge, quantity: Int, quoted: Price?) -> Line {
+pub data Line { charge: Charge, quantity: Quantity, rate: Price, amount: Amount }
+
+fn Line.new(charge: Charge, quantity: Quantity, quoted: Price?) -> Line {
   rate = quoted else 0.00
   amount = if charge == :free_places { -(rate * quantity) } else { rate * quantity }
   Line { charge, quantity, rate, amount }

@@ -1,8 +1,8 @@
 // Holds a schedule to the driver's limits and the fixed bookings, and the party to the rooms held.
 import ./clock { minutes_a_day }
 import ./definitions {
-  allowance, evening_driving, evening_length, is_workable, morning_driving, morning_length, needed,
-  no_break_is_left_out, overrun,
+  allowance, evening_driving, evening_length, has_beds, is_workable, morning_driving,
+  morning_length, needed, no_break_is_left_out, overrun,
 }
 import ./rooms { Rooms, allot_rooms }
 import ./schedule { Schedule, Sightseeing, on_second_day, plan_days }
@@ -55,6 +55,7 @@ pub fn Trial.breaches(self) -> List<Reading> {
 pub fn try_hotel(tour: Tour, limits: Limits, hotel: Hotel, traffic: Traffic) -> Trial {
   claim result.works() == is_workable(tour, limits, hotel, traffic)
   claim result.days == plan_days(tour, limits, hotel, traffic)
+  claim result.rooms == allot_rooms(tour, hotel.quote)
 
   // Each limit and booking has its own figures, whether it's kept or not.
   claim every check: Check {
@@ -212,6 +213,7 @@ pub proof fn no_other_departure_would_do(
   spec off_duty = arrives + hotel.handling
   spec on_duty = leaves - hotel.handling
 
+  require has_beds(tour, hotel.quote)
   require if hotel.dinner is some(dinner) { arrives <= dinner.minutes }
   require tour.first_day.driving.minutes + evening <= limits.daily_driving.minutes
   require off_duty - tour.first_day.duty_starts.minutes <= limits.daily_duty.minutes

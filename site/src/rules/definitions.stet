@@ -3,7 +3,7 @@
 import ./checks { Check }
 import ./clock { Hours, Minutes }
 import ./timeline { Activity, Stretch }
-import ./tour { FirstDay, Hotel, Limits, SecondDay, Tour }
+import ./tour { FirstDay, Hotel, Limits, Quote, SecondDay, Tour }
 import ./traffic { Traffic }
 
 // Each moment is in minutes from the midnight that begins day 1.
@@ -127,10 +127,24 @@ pub spec fn overrun(
   max(needed(check, tour, limits, hotel, traffic) - allowed, 0)
 }
 
+// An odd one out among those who would share sleeps alone too.
+pub spec fn lone_passengers(tour: Tour) -> Int { tour.alone + (tour.passengers - tour.alone) % 2 }
+
+pub spec fn sharing_pairs(tour: Tour) -> Int { (tour.passengers - lone_passengers(tour)) / 2 }
+
+// Each pair needs a twin, and everyone else needs a room of either kind.
+pub spec fn has_beds(tour: Tour, quote: Quote) -> Bool {
+  twins = quote.twins_held else return true
+  if twins < sharing_pairs(tour) { return false }
+  singles = quote.singles_held else return true
+  twins + singles >= sharing_pairs(tour) + lone_passengers(tour) + tour.crew
+}
+
 pub spec fn is_workable(tour: Tour, limits: Limits, hotel: Hotel, traffic: Traffic) -> Bool {
   opaque
 
-  every check: Check { overrun(check, tour, limits, hotel, traffic) == 0 }
+  has_beds(tour, hotel.quote)
+    and every check: Check { overrun(check, tour, limits, hotel, traffic) == 0 }
 }
 
 // Each break that a day needs is either among those that fit in the sightseeing, or on the drive.
