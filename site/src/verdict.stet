@@ -29,6 +29,13 @@ pub fn verdict(compared: Comparison) -> Verdict {
     result.detail.ends_with("after that {heir.hotel.name} takes over.")
   }
 
+  // The bill that it gives is the one in the winner's column.
+  claim if advised is :stay(winner, _) {
+    result.detail.starts_with(
+      "The bill comes to {money_text(winner.bill.total, compared.plan.tour.currency)}. "
+    )
+  }
+
   plan = compared.plan
   match advise(compared) {
     :no_hotels => Verdict {

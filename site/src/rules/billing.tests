@@ -1,7 +1,6 @@
 import ./likely_plans { likely_plan }
 import ./model
 import ./sample { harbour_lights, mull_tour }
-import ./tour { Quote }
 
 test "a full quote has a line for each charge" {
   bill = bill_for(mull_tour, harbour_lights)

@@ -1,5 +1,6 @@
-// What the planner means by a hotel that works, for claims to use. It's all worked out from her
-// entries, and calls none of the page's code, so that a slip there can't change it too.
+// What the planner means by a hotel that works, and by its bill, for claims to use. It's all worked
+// out from her entries, and calls none of the page's code, so a slip there can't change it too.
+import ./billing { Charge }
 import ./checks { Check }
 import ./clock { Hours, Minutes }
 import ./timeline { Activity, Stretch }
@@ -231,4 +232,43 @@ pub spec fn keeps_to_stints(stretches: [Stretch], start: Int, used: Int, limits:
   if limits.break_length == 0 { return true }
   longest_unbroken(stretches, start) <= limits.stint.minutes
     and unbroken_after(stretches, start) <= used
+}
+
+// How many of each thing the hotel charges for, or takes off.
+pub spec fn quantity_of(charge: Charge, tour: Tour, quote: Quote) -> Int {
+  lone = lone_passengers(tour)
+  without_single = if quote.singles_held is some(held) { max(lone - held, 0) } else { 0 }
+  match charge {
+    :sharing | :porterage => tour.passengers
+    :free_places => if quote.one_free_per is some(paying) {
+      tour.passengers / (paying + 1)
+    } else {
+      0
+    }
+    :single_supplement => lone - without_single
+    :twin_supplement => without_single
+    :crew_rooms => tour.crew
+    :parking_fee => 1
+  }
+}
+
+// In pennies.
+pub spec fn rate_of(charge: Charge, hotel: Hotel) -> Int {
+  quote = hotel.quote
+  match charge {
+    :sharing | :free_places => hotel.price.units
+    :twin_supplement if quote.twin_supplement is some(own) => own.units
+    :single_supplement | :twin_supplement => quote.single_supplement?.units else 0
+    :crew_rooms => quote.crew_room?.units else 0
+    :porterage => quote.porterage?.units else 0
+    :parking_fee => quote.parking_fee?.units else 0
+  }
+}
+
+// Those who still pay are enough to earn the free places, and wouldn't be enough for one more.
+pub proof fn free_places_are_earned(tour: Tour, quote: Quote) {
+  spec free = quantity_of(:free_places, tour, quote)
+  claim if quote.one_free_per is some(paying) {
+    tour.passengers - free >= free * paying and tour.passengers - (free + 1) < (free + 1) * paying
+  }
 }
