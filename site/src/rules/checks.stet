@@ -6,7 +6,7 @@ import ./definitions {
 }
 import ./rooms { Rooms, allot_rooms }
 import ./schedule { Schedule, Sightseeing, on_second_day, plan_days }
-import ./tour { Hotel, Limits, Tour }
+import ./tour { Hotel, Limits, Price, Quote, Tour }
 import ./traffic { Delay, Period, Traffic, max_delay }
 
 // The rest isn't among these, since a schedule always gives it in full. A late rest shows up as a
@@ -160,6 +160,28 @@ pub proof fn a_working_day_has_room_for_its_breaks(
 }
 
 spec fn used(trial: Trial, check: Check) -> Int { trial.reading(check)?.actual else 0 }
+
+pub proof fn party_and_quote_change_no_time(
+  tour: Tour,
+  other: Tour,
+  limits: Limits,
+  hotel: Hotel,
+  price: Price,
+  quote: Quote,
+  traffic: Traffic,
+) {
+  spec regrouped = Tour {
+    ..tour,
+    passengers: other.passengers,
+    alone: other.alone,
+    crew: other.crew,
+  }
+
+  spec before = try_hotel(tour, limits, hotel, traffic)
+  spec after = try_hotel(regrouped, limits, Hotel { ..hotel, price, quote }, traffic)
+  claim after.days == before.days
+  claim every check: Check { after.reading(check) == before.reading(check) }
+}
 
 // The least delay at which a hotel stops working, or none if it outlasts them all.
 pub fn breaking_point(tour: Tour, limits: Limits, hotel: Hotel, period: Period) -> Delay? {

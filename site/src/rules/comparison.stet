@@ -3,7 +3,9 @@ must only panic explicitly
 
 import ./billing { Bill, bill_for }
 import ./checks { Trial, breaking_point, try_hotel }
-import ./definitions { has_raised_entries, is_workable, raising_an_entry_never_helps }
+import ./definitions {
+  has_raised_entries, is_workable, raising_an_entry_never_helps, sharing_pairs,
+}
 import ./plan { Plan }
 import ./scoring { Score, Weights, score }
 import ./tour { Hotel, Tour }
@@ -175,6 +177,38 @@ pub proof fn weights_change_no_time_or_price(plan: Plan, weights: Weights) {
   claim before.size == after.size
   claim every i in 0..before.size {
     after[i] == Column { ..before[i], score: after[i].score, rank: after[i].rank }
+  }
+}
+
+pub proof fn weights_and_delays_change_no_bill_or_room(
+  plan: Plan,
+  weights: Weights,
+  traffic: Traffic,
+) {
+  spec before = compare(plan)
+  spec after = compare(Plan { ..plan, weights, traffic })
+  claim before.size == after.size
+  claim every i in 0..before.size {
+    after[i].id == before[i].id
+      and after[i].bill == before[i].bill
+      and after[i].trial.rooms == before[i].trial.rooms
+  } by {
+    prove before[i].id == along_the_road(plan.hotels)[i].0
+    prove after[i].id == along_the_road(plan.hotels)[i].0
+    prove after[i].hotel == before[i].hotel
+  }
+}
+
+// Nobody is left without a bed at a hotel that has a rank, and it holds every room that's booked.
+pub proof fn a_ranked_hotel_sleeps_everyone(plan: Plan) {
+  claim every column in compare(plan) {
+    (rooms, quote) = (column.trial.rooms, column.hotel.quote)
+    if column.rank is not none {
+      rooms.twins + rooms.singles + sharing_pairs(plan.tour)
+          == plan.tour.passengers + plan.tour.crew
+        and sharing_pairs(plan.tour) <= rooms.twins <= (quote.twins_held else rooms.twins)
+        and rooms.singles <= (quote.singles_held else rooms.singles)
+    }
   }
 }
 
