@@ -2,8 +2,8 @@
 import ./billing { bill_for }
 import ./comparison { Column, Comparison, works_with }
 import ./plan { Plan }
-import ./scoring { score }
-import ./tour { Hotel }
+import ./scoring { Scales, Weights, score }
+import ./tour { Hotel, Tour }
 import ./traffic { Delay, Traffic }
 
 pub type Advice =
@@ -17,14 +17,19 @@ pub type Advice =
 // The delay at which the winner stops working, and the hotels that win then, if any do.
 pub data Handover { breaks_at: Delay, heirs: List<Column> }
 
-spec fn total_of(hotel: Hotel, plan: Plan) -> Int {
-  score(hotel, bill_for(plan.tour, hotel).per_passenger, plan.scales, plan.weights).total
+spec fn total_of(hotel: Hotel, tour: Tour, scales: Scales, weights: Weights) -> Int {
+  opaque
+
+  score(hotel, bill_for(tour, hotel).per_passenger, scales, weights).total
 }
 
 // With this delay the hotel works, and no hotel that works has a higher total.
 pub spec fn is_best(delay: Delay, hotel: Hotel, plan: Plan) -> Bool {
+  total = total_of(hotel, plan.tour, plan.scales, plan.weights)
   works_with(delay, hotel, plan) and every _, other in plan.hotels {
-    if works_with(delay, other, plan) { total_of(other, plan) <= total_of(hotel, plan) }
+    if works_with(delay, other, plan) {
+      total_of(other, plan.tour, plan.scales, plan.weights) <= total
+    }
   }
 }
 
@@ -124,10 +129,18 @@ proof fn wins_if_best(compared: Comparison, column: Column) {
     other.trial.works() == works_with(plan.traffic.delay, other.hotel, plan)
   }
 
-  prove every other in compared.columns { other.score.total == total_of(other.hotel, plan) }
+  prove every other in compared.columns {
+    other.score.total == total_of(other.hotel, plan.tour, plan.scales, plan.weights)
+  }
 
   prove every _, hotel in plan.hotels {
     any other in compared.columns { identical(other.hotel, hotel) }
+  }
+
+  prove if is_best(plan.traffic.delay, column.hotel, plan) {
+    every other in compared.columns {
+      if other.trial.works() { other.score.total <= column.score.total }
+    }
   }
 }
 

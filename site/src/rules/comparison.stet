@@ -177,6 +177,10 @@ pub proof fn weights_change_no_time_or_price(plan: Plan, weights: Weights) {
   claim before.size == after.size
   claim every i in 0..before.size {
     after[i] == Column { ..before[i], score: after[i].score, rank: after[i].rank }
+  } by {
+    prove before[i].id == along_the_road(plan.hotels)[i].0
+    prove after[i].id == along_the_road(plan.hotels)[i].0
+    prove after[i].hotel == before[i].hotel
   }
 }
 
