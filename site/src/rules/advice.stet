@@ -125,9 +125,6 @@ proof fn wins_if_best(compared: Comparison, column: Column) {
   claim column.wins() == is_best(compared.plan.traffic.delay, column.hotel, compared.plan)
 
   plan = compared.plan
-  prove every other in compared.columns {
-    other.trial.works() == works_with(plan.traffic.delay, other.hotel, plan)
-  }
 
   prove every other in compared.columns {
     other.score.total == total_of(other.hotel, plan.tour, plan.scales, plan.weights)

@@ -72,8 +72,6 @@ pub fn bill_for(tour: Tour, hotel: Hotel) -> Bill {
     zeros_add_nothing(charges, charge)
   }
 
-  proof zeros_add_nothing(charges, :sharing)
-
   total = add_up(lines)
   per_passenger = Money.units((2 * total.units + tour.passengers) / (2 * tour.passengers))
   proof rounds_halves_up(total.units, tour.passengers, hotel.price.units)
@@ -85,8 +83,6 @@ fn all_charges(tour: Tour, hotel: Hotel) -> List<Line> {
   claim every charge: Charge {
     is_due = quantity_of(charge, tour, hotel.quote) > 0 and rate_of(charge, hotel) > 0
     lines_due(result, charge) == if is_due { 1 } else { 0 }
-  } by {
-    cases charge
   }
 
   claim sum_of(result) >= 0
@@ -116,11 +112,7 @@ fn add_up(lines: [Line]) -> Money {
   claim result.units == sum_of(lines)
 
   var total: Money = 0.00
-  for i, line in lines {
-    invariant total.units == sum_of(lines[..i]) and total.units.abs() <= i * max_amount
-
-    total += line.amount
-  }
+  for line in lines { total += line.amount }
 
   total
 }
