@@ -13,6 +13,7 @@ A web page for choosing where a coach party sleeps between two fixed sightseeing
 2. **Drag the orange line upward** to add a traffic delay, in the evening, the morning or both. Each hotel is a pillar as tall as the delay that it can take, so the shortest goes under first.
 3. **Set the weights,** or pick a kind of group. The top of the page names the winner, and the hotel to fall back on.
 4. **Click a hotel's name** for its timetable, or its pencil to edit or remove it.
+5. **Click a hotel's Room cost** for its bill and the rooms to book.
 
 The sample runs from Edinburgh to the Oban ferry, and its hotels and times are invented. For your own tour, use Edit tour and Add hotel. File saves, opens, prints and clears. Undo takes back the last 200 changes, until the page is reloaded or another tab changes the tour. Escape or a reload asks before it discards an edited form.
 
@@ -61,19 +62,26 @@ The sample has 6 alone and 1 crew, and only Harbour Lights has a full quote. A t
 
 ## The rules that it keeps
 
-These are proved for every plan. What counts as breaking a limit, and by how much, is set out in rules/definitions.stet, which uses the planner's entries and none of the page's code. The files are in site/src.
+These are proved for every plan. What counts as breaking a limit, and by how much, what counts as having enough beds, and what each line of a bill charges, is set out in rules/definitions.stet, which uses the planner's entries and none of the page's code. The files are in site/src.
 
 | Rule | File |
 |-|-|
-| A hotel that breaks a limit or misses a booking has no rank, so it can't win, whatever the weights. Every other hotel is ranked. | rules/comparison.stet |
+| A hotel that breaks a limit, misses a booking or is short of rooms has no rank, so it can't win, whatever the weights or the delay. Every other hotel is ranked. | rules/comparison.stet |
 | A rank is one more than the number of working hotels with a higher total. There's a winner whenever some hotel works. | rules/comparison.stet |
-| Each hotel has one column, in road order. Its times, reasons, breaking point, bill and score are that hotel's, under this plan. | rules/comparison.stet |
+| Each hotel has one column, in road order. Its times, reasons, breaking point, rooms, bill and score are that hotel's, under this plan. | rules/comparison.stet |
 | A column's hotel works at every delay below its breaking point, and at none from there up. | rules/comparison.stet |
 | Changing the weights changes nothing in a column but its score and rank, so no time or price. | rules/comparison.stet |
+| Changing the weights or the delay never changes a bill or a count of rooms. | rules/comparison.stet |
+| A ranked hotel has a bed for every passenger and all the crew, within the rooms that it holds. | rules/comparison.stet |
+| Singles go to lone passengers and then to crew, no pair is split, and no room is booked to stand empty. A hotel is short only if there's no way to fit the party in, and the twins that it lacks are exact. | rules/rooms.stet |
+| A bill's total is the sum of its lines, and is never below 0. Each charge that isn't 0 has one line, with its exact quantity, rate and amount, and there are no others. | rules/billing.stet |
+| The cost per passenger is the bill's share to the nearest penny, with halves going up. With a blank quote it's just the price, and the bill is the price times the passengers. | rules/billing.stet |
+| The free places are the most that the paying passengers earn. | rules/definitions.stet |
+| Changing the party, a price or a quote never changes a time in the driver's two days, or a figure that's held to a limit or a booking. | rules/checks.stet |
 | Filling in or raising either entry about breaks never makes a hotel work that was out, and never changes a price or a total. | rules/comparison.stet |
 | Each broken limit and missed booking is a reason once, with its exact minutes, and nothing else is. The figures for those that are kept are exact too. | rules/checks.stet |
 | Each day's duty is long enough for its driving and the bags. If the hotel works, it's also long enough for every break that the whole day's driving needs. | rules/checks.stet |
-| A hotel isn't ruled out if leaving it at some other time would have worked. | rules/checks.stet |
+| A hotel with enough beds isn't ruled out if leaving it at some other time would have worked. | rules/checks.stet |
 | Every time in the two days is exact. The rest is given in full, each drive gets just the number of breaks that it needs (see The driver's breaks, above), and the delay falls on just the chosen drives. | rules/schedule.stet |
 | The coach is never early for the morning booking, and never late if it could have left sooner. | rules/schedule.stet |
 | Unless a break's length is 0, the days that are picked for a notice are just those whose entry is blank, or less than the figure that's used, and that figure is exact. | rules/schedule.stet |
@@ -81,7 +89,7 @@ These are proved for every plan. What counts as breaking a limit, and by how muc
 | Each total is the sum of mark × weight for its four measures, and each mark comes from its own measure's scale. | rules/scoring.stet |
 | A hotel that's no better on any measure never scores more. | rules/scoring.stet |
 | The hotels that are picked as winning, tying or taking over are just the best that work at that delay. "No hotel works" is picked only when none does. | rules/advice.stet |
-| A headline that says "Stay at" names a hotel that works, and that no working hotel outscores. A lone winner is always named, and so is a lone hotel that takes over. It says "No hotel works" only when none does. | verdict.stet |
+| A headline that says "Stay at" names a hotel that works, and that no working hotel outscores. A lone winner is always named, and so is a lone hotel that takes over. The bill that it gives is the winner's. It says "No hotel works" only when none does. | verdict.stet |
 | The places that are set aside for a strip's labels are inside it, and don't overlap. | rules/strip_layout.stet |
 
 ### Where the proofs stop
@@ -89,7 +97,8 @@ These are proved for every plan. What counts as breaking a limit, and by how muc
 No claim says what the page draws, and a claim covers only a call that doesn't panic. These are only tested:
 
 - **The board.** Ranks, the night's times, pillars, reasons, bills, points and totals are read back for 40 varied plans, and compared with a slow model (rules/model.tests). Other page tests use answers that were worked out by hand.
-- **The words.** It's proved that a reason's text ends with its minutes, but not which words come before them. The rest of the verdict, including its lists of several names, is compared with the model word for word.
+- **The bills that are shown.** For 12 varied plans, each bill is opened and added up, and its total is compared with the model, the column, the verdict and the printed page. How an amount is written is only tested. That the largest bill isn't cut off is measured in Chromium, from 320 to 1,280 pixels wide.
+- **The words.** It's proved that a reason about time ends with its minutes, but not which words come before them, or the words for a shortage of rooms. The rest of the verdict, including its lists of several names, is compared with the model word for word.
 - **The scores' ingredients:** the marks for each kind of parking and luggage.
 - **The labels.** Their claim shares the page's own scale from times to heights, which is checked against figures worked out by hand. That each label fits its place, and that none is covered or cut off, is measured in Chromium: for extreme days and nights, at three widths, and in the print layout.
 - **Asking first.** It's proved that every call to replace the plan or clear its hotels has the go-ahead of the function that asks (app.stet), but not when that asks, or what it says.
@@ -101,6 +110,7 @@ An entry's range is checked at run time, as it's typed or read from a file. Colo
 
 - **Scores.** Each measure gets a mark out of 10, to one decimal, from a fixed scale that the page explains. Points are mark × weight, with no more rounding. Since a mark doesn't depend on the other hotels, adding one can't reorder the rest. Equal totals share a rank. A hotel that's out still shows its total, struck through.
 - **Room cost** is per passenger. Changing the currency changes only the symbol.
+- **A quote's fields** are folded away in a hotel's form, unless it has some entered. A shortage of rooms shows in the column and the bill, and not in the driver's timetable.
 - **Rest** starts when the coach is unloaded and parked, and is always given in full. So too short a night shows as a missed booking, with the time that the rest ends.
 - **The morning.** The coach leaves just in time for the booking, so a morning delay is one that the planner allows for in advance. It never leaves before the group's earliest time. If the booking is missed, day 2 still ends at its fixed time, or once all of its driving is done if that's later.
 - **Dinner** is an optional fixed booking for each hotel, on day 1's date, so it can't be at or after midnight. Meeting a booking or a limit to the minute is allowed.
@@ -113,7 +123,7 @@ An entry's range is checked at run time, as it's typed or read from a file. Colo
 
 site/src/rules has no vars or views. state.stet holds the plan and its history, wording.stet and verdict.stet put figures into words, and views/ draws them. Tests and styles sit beside the files that they're for.
 
-It uses Stet's look, icons, dialog, menus, toasts, tooltips, shortcuts, uploads, extra/undo, and extra/data_table for the timetable. Two parts that might have fitted were left:
+It uses Stet's look, icons, dialog, menus, toasts, tooltips, shortcuts, uploads, extra/undo, and extra/data_table for the timetable and the bill. Two parts that might have fitted were left:
 
 - The board isn't an extra/data_table. That shows a record in each row, to sort and filter, but here each hotel is a column and each row is a different drawing with its own controls.
 - The columns aren't extra/sortable, since their order along the road is what makes the strips comparable.
