@@ -14,6 +14,7 @@ A web page for choosing where a coach party sleeps between two fixed sightseeing
 3. **Set the weights,** or pick a kind of group. The top of the page names the winner, and the hotel to fall back on.
 4. **Click a hotel's name** for its timetable, or its pencil to edit or remove it.
 5. **Click a hotel's Room cost** for its bill and the rooms to book.
+6. **Tick Already booked** in a hotel's form, to keep it unless another is clearly better.
 
 The sample runs from Edinburgh to the Oban ferry, and its hotels and times are invented. For your own tour, use Edit tour and Add hotel. File saves, opens, prints and clears. Undo takes back the last 200 changes, until the page is reloaded or another tab changes the tour. Escape or a reload asks before it discards an edited form.
 
@@ -59,6 +60,18 @@ The night's rest always ends a stint, even if it's set shorter than a break.
 **The bill** has a line for all the passengers at the sharing price, the free places (taken off), each supplement, crew rooms, porterage and parking. A line that comes to 0 is left out. The cost per passenger is the bill divided by all the passengers, to the nearest penny, with halves going up, and Room cost takes its mark from that. Fees don't change the marks for parking or luggage. The printed page has each winner's bill.
 
 The sample has 6 alone and 1 crew, and only Harbour Lights has a full quote. A tour that was saved without these entries opens with nobody entered as alone, no crew, blank quotes and the same figures.
+
+## A hotel that's already booked
+
+At most one hotel is booked. Saving a hotel's form with **Already booked** ticked unbooks any other, in the same step of Undo. Its heading says "Booked" as well as its rank, on screen and in print. Booking a hotel never changes a time, a bill, a total or a rank.
+
+**The booked hotel wins,** alone, unless the hotel ranked Best beats its total by more than 5% of the possible total, which is 10 points out of 200. The hotel that takes over as the delay rises is chosen in the same way. **A booked hotel that's out never wins,** whatever its total, since the brief says that of every hotel.
+
+The badges go by totals, so Best keeps its gold badge. The gold column and the printed bill go to the winner. When that's the booked hotel, the headline is "Keep" and its name, and if it trails, the exact gap follows the bill. When it isn't, the verdict doesn't mention the booking.
+
+Removing the booked hotel leaves none booked. "Put it back" restores its booking, unless another hotel has been booked since. That counts one that has since been unticked or removed, but not a booking that Undo took back.
+
+The booking is saved with the tour, and in its file. The sample has none booked, and nor does a tour that was saved before there were bookings.
 
 ## The rules that it keeps
 
