@@ -76,9 +76,13 @@ pub fn set_period(period: Period) { change(it => it.traffic.period = period) }
 
 pub fn set_limits(limits: Limits) { change(it => it.limits = limits) }
 
-pub fn set_hotel(id: Str, hotel: Hotel) { change(it => it.hotels[id] = hotel) }
+pub fn save_hotel(id: Str, hotel: Hotel, is_booked: Bool) {
+  change(it => it.save_hotel(id, hotel, is_booked))
+}
 
-pub fn remove_hotel(id: Str) { change(it => it.hotels.retain((other, _) => other != id)) }
+pub fn remove_hotel(id: Str) { change(it => it.remove_hotel(id)) }
+
+pub fn put_back(id: Str, hotel: Hotel) { change(it => it.put_back(id, hotel)) }
 
 pub fn set_tour(tour: Tour) { change(it => it.tour = tour) }
 

@@ -60,7 +60,7 @@ thead { position: sticky; top: 0; z-index: 4; }
 
 .hotel {
   display: grid;
-  grid-template: "rank edit" auto "name name" auto "place place" 1fr / 1fr auto;
+  grid-template: "badges edit" auto "name name" auto "place place" 1fr / 1fr auto;
   justify-items: start;
   align-items: start;
   scroll-margin-left: var(--controls-width);
@@ -85,8 +85,10 @@ h3 button {
   white-space: normal;
 }
 
-.rank {
-  grid-area: rank;
+/* These never wrap, or a change of rank could move the board under the pointer. */
+.badges { grid-area: badges; display: flex; gap: 0.2rem; }
+
+.rank, .booked {
   padding: 0 0.4rem;
   border-radius: 3px;
   background: var(--accent);
@@ -95,6 +97,7 @@ h3 button {
   white-space: nowrap;
 }
 
+.booked { background: var(--night); color: white; }
 .wins .rank { background: var(--gold); color: var(--navy); }
 .out .rank { background: var(--alarm); color: white; }
 

@@ -87,13 +87,16 @@ view Heading(column: Column, position: Int) {
     >
       <Icon name={icons.pencil}/>
     </button>
-    <span class="rank">
-      match column.rank {
-        none => "Out"
-        some(1) => "Best"
-        some(rank) => "No. {rank}"
-      }
-    </span>
+    <div class="badges">
+      <span class="rank">
+        match column.rank {
+          none => "Out"
+          some(1) => "Best"
+          some(rank) => "No. {rank}"
+        }
+      </span>
+      if state.plan.is_booked(column.id) { <span class="booked">"Booked"</span> }
+    </div>
     <small>
       if hotel.place.is_blank() { {drive} } else { "{hotel.place} · {drive}" }
     </small>

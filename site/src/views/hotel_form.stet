@@ -7,77 +7,84 @@ import ../state
 import ./field { Field }
 import ./form_dialog { FormDialog }
 
+data Entry { hotel: Hotel, is_booked: Bool = false }
+
 // Edits the hotel that has this id, or adds one if there's none.
 pub view HotelForm(id: Str, on.close) {
-  live saved: Hotel? = state.plan.hotels.get(id)
+  live saved: Entry? =
+    state.plan.hotels.get(id).map(hotel => Entry { hotel, is_booked: state.plan.is_booked(id) })
 
   // If another tab removes the hotel, the form keeps what it had, and saving brings it back.
-  var as_opened: Hotel? = @saved
+  var as_opened: Entry? = @saved
   live edited = if @saved is none { @as_opened } else { @saved }
 
   // A new hotel's draft is switched on, so that saving it untouched shows what's missing.
   var draft = Draft.of(@edited).preset((edit new) => new.switch(true))
 
-  fn save(hotel: calls.Edit<Hotel?>) {
-    state.set_hotel(id, form_state.typed(hotel) else return)
+  fn save(change: calls.Edit<Entry?>) {
+    entry = form_state.typed(change) else return
+    state.save_hotel(id, entry.hotel, entry.is_booked)
     on.close()
   }
 
-  title = if @saved is some(hotel) { "Edit {hotel.name}" } else { "Add a hotel" }
+  title = if @saved is some(entry) { "Edit {entry.hotel.name}" } else { "Add a hotel" }
 
   <FormDialog form_id="hotel-form" label={title} on.close={on.close()}>
     <form id="hotel-form" edits={edit @draft} key={id} on.submit={save(form)}>
       <h2>{title}</h2>
       <div class="fields">
-        <Field label="Name"><input value={edit @draft.name} maxlength="60"/></Field>
-        <Field label="Town or village"><input value={edit @draft.place} maxlength="60"/></Field>
+        <Field label="Name"><input value={edit @draft.hotel.name} maxlength="60"/></Field>
+        <Field label="Town or village">
+          <input value={edit @draft.hotel.place} maxlength="60"/>
+        </Field>
       </div>
+      <label><input type="checkbox" checked={edit @draft.is_booked}/>"Already booked"</label>
       <h3>"Times, in minutes on clear roads"</h3>
       <div class="fields">
         <Field label="Drive from {state.plan.tour.first_day.place}">
-          <input inputmode="numeric" value={edit @draft.evening_drive}/>
+          <input inputmode="numeric" value={edit @draft.hotel.evening_drive}/>
         </Field>
         <Field label="Drive to {state.plan.tour.second_day.booking}">
-          <input inputmode="numeric" value={edit @draft.morning_drive}/>
+          <input inputmode="numeric" value={edit @draft.hotel.morning_drive}/>
         </Field>
         <Field label="Bags and parking, each way">
-          <input inputmode="numeric" value={edit @draft.handling}/>
+          <input inputmode="numeric" value={edit @draft.hotel.handling}/>
         </Field>
         <Field label="Dinner time, if it’s booked">
-          <input type="time" value={edit @draft.dinner}/>
+          <input type="time" value={edit @draft.hotel.dinner}/>
         </Field>
       </div>
       <h3>"What it’s scored on"</h3>
       <div class="fields">
         <Field label="Price per passenger sharing ({state.plan.tour.currency.symbol})">
-          <input inputmode="decimal" value={edit @draft.price}/>
+          <input inputmode="decimal" value={edit @draft.hotel.price}/>
         </Field>
         <Field label="Walk from coach to door (m)">
-          <input inputmode="numeric" value={edit @draft.walk}/>
+          <input inputmode="numeric" value={edit @draft.hotel.walk}/>
         </Field>
         <Field label="Coach parking">
-          <select value={edit @draft.parking}>
+          <select value={edit @draft.hotel.parking}>
             for choice in Parking.all { <option value={choice.name}>{choice.label}</option> }
           </select>
         </Field>
         <Field label="Luggage handling">
-          <select value={edit @draft.luggage}>
+          <select value={edit @draft.hotel.luggage}>
             for choice in Luggage.all { <option value={choice.name}>{choice.label}</option> }
           </select>
         </Field>
       </div>
       // It's folded away unless it has entries, so that a hotel with just a price is quick to add.
-      <details open={@as_opened is some(hotel) and hotel.quote != Quote {}}>
+      <details open={@as_opened is some(entry) and entry.hotel.quote != Quote {}}>
         <summary>"Supplements, fees and rooms held (optional)"</summary>
-        <QuoteFields quote={edit @draft.quote}/>
+        <QuoteFields quote={edit @draft.hotel.quote}/>
       </details>
       <footer>
-        if @saved is some(hotel) {
+        if @saved is some(entry) {
           <button
             type="button"
             class="ghost danger"
             on.click={
-              remove(id, hotel)
+              remove(id, entry.hotel)
               on.close()
             }
           >
@@ -139,9 +146,7 @@ action remove(id: Text, hotel: Hotel) {
 
   state.remove_hotel(id)
   is_wanted = await toasts.show_with_button("Removed {hotel.name}.", "Put it back")
-
-  // Undo may have brought it back already, and it may have been edited since.
-  if is_wanted and not state.plan.hotels.has(id) { state.set_hotel(id, hotel) }
+  if is_wanted { state.put_back(id, hotel) }
 }
 
 // A hotel's times belong to its own tour, so the offer to put it back ends if that changes.

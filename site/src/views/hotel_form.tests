@@ -207,3 +207,117 @@ test "a shortage comes after other reasons, and a hotel that's short never takes
     "up to 50 min of delay, and after that Drovers’ Halt takes over.",
   )
 }
+
+fn save_tick(tab: BrowserTab, hotel: Str, is_ticked: Bool) {
+  tab.click("Edit {hotel}")
+  expect tab.is_checked("Already booked") != is_ticked
+  tab.click("Already booked")
+  tab.click("Save")
+}
+
+pub fn book(tab: BrowserTab, hotel: Str) { save_tick(tab, hotel, true) }
+
+pub fn unbook(tab: BrowserTab, hotel: Str) { save_tick(tab, hotel, false) }
+
+// The hotels whose headings say that they're booked.
+pub fn booked(tab: BrowserTab) -> List<Text> { tab.texts(css(".hotel:has(.booked) h3")) }
+
+pub fn remove_hotel(tab: BrowserTab, hotel: Str) {
+  tab.click("Edit {hotel}")
+  tab.click("Remove")
+}
+
+test "booking a hotel unbooks any other in one step of Undo, and changes no figure" {
+  set_time_limit(2m)
+  tab = open_tab("/")
+  figures = tab.texts(css(".rank, .board td"))
+  expect booked(tab).is_empty()
+  book(tab, "Heron Lodge")
+  book(tab, "Seal Point")
+  expect booked(tab) == ["Seal Point"] and tab.texts(css(".rank, .board td")) == figures
+  for is_printing in [true, false] {
+    tab.set_printing(is_printing)
+    expect tab.is_visible("Booked")
+    expect tab.texts(css(".hotel:has(.booked) span")) == ["No. 2", "Booked"]
+  }
+
+  tab.click("Undo")
+  expect booked(tab) == ["Heron Lodge"]
+  tab.click("Redo")
+  tab.reload()
+  expect booked(tab) == ["Seal Point"]
+  unbook(tab, "Seal Point")
+  expect booked(tab).is_empty()
+}
+
+test "a new hotel can be booked, and edits that leave the tick box alone don't move the booking" {
+  set_time_limit(2m)
+  tab = open_tab("/")
+  book(tab, "Heron Lodge")
+  fill_in(tab, "Falls Inn")
+  tab.click("Already booked")
+  tab.click("Save")
+  expect booked(tab) == ["Falls Inn"]
+  for hotel in ["Falls Inn", "Heron Lodge"] {
+    tab.click("Edit {hotel}")
+    tab.type("Name", "Old {hotel}")
+    tab.click("Save")
+  }
+
+  fill_in(tab, "Old Falls Inn")
+  tab.click("Save")
+  remove_hotel(tab, "Seal Point")
+  expect booked(tab) == ["Old Falls Inn"]
+}
+
+test "a tick counts as an edit, and is forgotten if the form is discarded" {
+  tab = open_tab("/")
+  tab.click("Edit Heron Lodge")
+  tab.click("Already booked")
+  tab.press("escape")
+  tab.click("Discard")
+  expect booked(tab).is_empty() and tab.is_disabled("Undo")
+}
+
+type Meanwhile = nothing | booking | unticked_booking | undone_booking
+
+test "a hotel is put back booked, unless another has been booked since" {
+  set_time_limit(2m)
+  meanwhile = each(Meanwhile.all)
+  tab = open_tab("/")
+  book(tab, "Heron Lodge")
+  remove_hotel(tab, "Heron Lodge")
+  expect booked(tab).is_empty()
+  if meanwhile != :nothing { book(tab, "Seal Point") }
+  if meanwhile == :unticked_booking { unbook(tab, "Seal Point") }
+  if meanwhile == :undone_booking { tab.click("Undo") }
+  tab.click("Put it back")
+  expect tab.count(css(".hotel")) == 6
+  expect booked(tab).join(", ") == match meanwhile {
+    :nothing | :undone_booking => "Heron Lodge"
+    :booking => "Seal Point"
+    :unticked_booking => ""
+  }
+}
+
+test "an open form follows a booking that another tab makes, and doesn't take it back" {
+  set_time_limit(2m)
+  (first, second) = (open_tab("/"), open_tab("/"))
+  book(first, "Heron Lodge")
+  first.click("Edit Heron Lodge")
+  book(second, "Seal Point")
+  expect not first.is_checked("Already booked")
+  first.type("Name", "Egret Lodge")
+  first.click("Save")
+  expect second.is_visible("Egret Lodge") and booked(second) == ["Seal Point"]
+}
+
+test "when two tabs book at the same time, the later save has the only booking" {
+  set_time_limit(2m)
+  (first, second) = (open_tab("/"), open_tab("/"))
+  first.click("Edit Heron Lodge")
+  second.click("Edit Seal Point")
+  for tab in [first, second] { tab.click("Already booked") }
+  for tab in [first, second] { tab.click("Save") }
+  expect booked(first) == ["Seal Point"] and booked(second) == ["Seal Point"]
+}
