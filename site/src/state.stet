@@ -2,6 +2,7 @@
 // the functions here.
 import storage
 import extra/undo { History }
+import ./rules/advice { winners }
 import ./rules/comparison { Comparison }
 import ./rules/plan { Plan }
 import ./rules/sample
@@ -24,6 +25,7 @@ var last_slider: Slider? = none
 pub live plan = @store.value
 pub live compared = Comparison(@plan)
 pub live columns = @compared.columns
+pub live winner_ids = Set.of(winners(@compared).map(column => column.id))
 
 pub live is_unreadable =
   @store.is_unreadable or (@store.found is none and @earlier_store.is_unreadable)

@@ -2,7 +2,7 @@
 import ./rules/advice { Handover, advise, is_best }
 import ./rules/comparison { Column, Comparison, works_with }
 import ./rules/traffic { max_delay }
-import ./wording { money_text }
+import ./wording { money_text, points_text }
 
 pub data Verdict { headline: Text, detail: Text }
 
@@ -55,6 +55,14 @@ pub fn verdict(compared: Comparison) -> Verdict {
       Verdict {
         headline: "Stay at {winner.hotel.name}",
         detail: "The bill comes to {bill}. {outlook(handover)}",
+      }
+    }
+    :keep(winner, behind, handover) => {
+      bill = money_text(winner.bill.total, plan.tour.currency)
+      gap = if behind > 0 { "It’s only {points_text(behind)} points behind the best. " } else { "" }
+      Verdict {
+        headline: "Keep {winner.hotel.name}",
+        detail: "The bill comes to {bill}. {gap}{outlook(handover)}",
       }
     }
     :tie(winners) => {

@@ -1,5 +1,5 @@
 import json
-import ./rules/likely_plans { likely_plan }
+import ./rules/likely_plans { booked_plan, likely_plan }
 import ./rules/model
 import ./rules/plan { Plan }
 import ./rules/sample { hours }
@@ -58,6 +58,28 @@ test "the runner-up doesn't take over if it stops working in the same minute" {
   expect said(plan).ends_with("after that Seal Point takes over.")
 }
 
+test "a booked hotel that's out neither wins nor takes over, even with the highest total" {
+  for delay in [0, 15, 51, 136] {
+    expect said(Plan { ..delayed(delay), booked_id: "crinan" }) == said(delayed(delay))
+  }
+
+  expect said(Plan { ..delayed(50), booked_id: "loch awe" }).starts_with("Keep Heron Lodge.")
+  expect said(Plan { ..delayed(51), booked_id: "loch awe" }) == said(delayed(51))
+
+  var short = Plan { ..sample.plan(), booked_id: "loch awe" }
+  short.hotels["loch awe"].quote.twins_held = 16
+  expect said(short).starts_with("Stay at Seal Point.")
+}
+
+test "a tie goes to the booked hotel alone, but stays a tie if that's far behind" {
+  var plan = Plan { ..sample.plan(), booked_id: "twin" }
+  plan.hotels["twin"] = Hotel { ..sample.heron_lodge, name: "Twin" }
+  expect said(plan)
+    == "Keep Twin. The bill comes to £3,120. It works with up to 50 min of delay, and after that Seal Point takes over."
+  plan.booked_id = "benderloch"
+  expect said(plan) == "2 hotels tie. Heron Lodge and Twin have the same total."
+}
+
 type Situation = hopeless | held_up | outlasts | last_one | handover | tie
 
 // What the top of the page should say, by the slow model.
@@ -67,7 +89,17 @@ fn modelled(plan: Plan) -> (Situation, Text) {
     [winner] => {
       bill = money_text(model.bill(plan.tour, winner), plan.tour.currency)
       (situation, ending) = modelled_outlook(winner, plan)
-      (situation, "Stay at {winner.name}. The bill comes to {bill}. {ending}")
+      if model.kept(plan.traffic.delay, plan) is none {
+        return (situation, "Stay at {winner.name}. The bill comes to {bill}. {ending}")
+      }
+
+      var words = "Keep {winner.name}. The bill comes to {bill}."
+      behind = model.behind(plan.traffic.delay, winner, plan)
+      if behind > 0 {
+        words += " It’s only {behind / 10}.{behind % 10} points behind the best."
+      }
+
+      (situation, "{words} {ending}")
     }
     tied if plan.weights == Weights { cost: 0, parking: 0, luggage: 0, walk: 0 } =>
       (:tie, "{tied.size} hotels tie. Every weight is 0. Raise one to tell the hotels apart.")
@@ -125,8 +157,29 @@ test "in every kind of situation, the verdict is the slow model's, word for word
   expect seen.size == Situation.all.size
 }
 
+test "it's the slow model's with a hotel booked too" {
+  var all_said = "", changed_heirs = 0
+  for seed in 0..400 {
+    plan = booked_plan(seed)
+    words = said(plan)
+    expect words == modelled(plan).1
+    all_said += words
+    if words.starts_with("Stay at") and words != said(Plan { ..plan, booked_id: none }) {
+      changed_heirs += 1
+    }
+  }
+
+  for words in ["Keep ", "behind the best", "hotels tie", "No hotel works"] {
+    expect all_said.contains(words)
+  }
+
+  expect changed_heirs > 0
+}
+
 test "it's the slow model's for unlikely plans too" (plan: Plan) {
   expect said(plan) == modelled(plan).1
+  booked = Plan { ..plan, booked_id: plan.hotels.keys().last() }
+  expect said(booked) == modelled(booked).1
 }
 
 // Whatever opens as a tour gets the slow model's verdict.

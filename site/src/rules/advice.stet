@@ -6,12 +6,17 @@ import ./scoring { Scales, Weights, score }
 import ./tour { Hotel, Tour }
 import ./traffic { Delay, Traffic }
 
+// The booked hotel may trail the best by this much of the possible total, and still win.
+pub const margin_percent = 5
+
 pub type Advice =
   | no_hotels
   | none_ever_works
   // No hotel works now, but these would with less delay, and they're the last to stop.
   | too_much_delay(sturdiest: List<Column>, breaks_at: Delay)
   | stay(winner: Column, handover: Handover?)
+  // The booked hotel wins, though its total is this many tenths of a point behind the best.
+  | keep(winner: Column, behind: Int, handover: Handover?)
   | tie(winners: List<Column>)
 
 // The delay at which the winner stops working, and the hotels that win then, if any do.
@@ -61,7 +66,7 @@ pub fn advise(compared: Comparison) -> Advice {
 
   claim if result is :tie(tied) {
     are_the_best(plan.traffic.delay, tied, plan)
-      and 2 <= tied.size == compared.columns.count(column => column.wins())
+      and 2 <= tied.size == compared.columns.count(column => column.ranks_best())
   }
 
   claim if result is :stay(winner, some(handover)) {
@@ -102,27 +107,48 @@ pub fn advise(compared: Comparison) -> Advice {
 
   match best {
     [] => last_standing(compared.columns)
-    [winner] => :stay(winner, winner.breaking_point.map(delay => hand_over(compared.plan, delay)))
+    [winner] => {
+      handover = winner.breaking_point.map(delay => hand_over(compared.plan, delay))
+      if not compared.plan.is_booked(winner.id) { return :stay(winner, handover) }
+      :keep(winner, behind_the_best(compared.columns, winner), handover)
+    }
     else => :tie(best)
   }
 }
 
-fn winners(compared: Comparison) -> List<Column> {
+pub fn winners(compared: Comparison) -> List<Column> {
+  if kept(compared) is some(booked) { [booked] } else { best_ranked(compared) }
+}
+
+// The booked hotel, unless it's out or the best is clearly better.
+fn kept(compared: Comparison) -> Column? {
+  booked = try compared.columns.first_where(column => compared.plan.is_booked(column.id))
+  if not booked.trial.works() { return none }
+  behind = behind_the_best(compared.columns, booked)
+  if 100 * behind <= margin_percent * compared.plan.weights.best_total() { booked } else { none }
+}
+
+fn behind_the_best(columns: [Column], working: Column) -> Int {
+  best = columns.first_where(column => column.ranks_best()) else panic("a hotel works")
+  best.score.total - working.score.total
+}
+
+fn best_ranked(compared: Comparison) -> List<Column> {
   claim are_the_best(compared.plan.traffic.delay, result, compared.plan)
 
   prove every column in compared.columns {
-    column.wins() == is_best(compared.plan.traffic.delay, column.hotel, compared.plan)
+    column.ranks_best() == is_best(compared.plan.traffic.delay, column.hotel, compared.plan)
   } by {
     wins_if_best(compared, column)
   }
 
-  compared.columns.filter(column => column.wins())
+  compared.columns.filter(column => column.ranks_best())
 }
 
 // Winning is settled among the columns, and they stand for just the plan's hotels.
 proof fn wins_if_best(compared: Comparison, column: Column) {
   require any other in compared.columns { identical(other, column) }
-  claim column.wins() == is_best(compared.plan.traffic.delay, column.hotel, compared.plan)
+  claim column.ranks_best() == is_best(compared.plan.traffic.delay, column.hotel, compared.plan)
 
   plan = compared.plan
 

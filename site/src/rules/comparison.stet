@@ -22,7 +22,7 @@ pub data Column {
   rank: Int? = none,
 }
 
-pub fn Column.wins(self) -> Bool { @rank == 1 }
+pub fn Column.ranks_best(self) -> Bool { @rank == 1 }
 
 // A plan with its columns, so that they can't be taken for another plan's.
 pub type Comparison { pub readonly plan: Plan, pub readonly columns: List<Column> }
@@ -79,13 +79,14 @@ pub fn compare(plan: Plan) -> List<Column> {
 
   claim every column in result { (column.rank is not none) == column.trial.works() }
 
-  // The winners are just the working hotels that no other working hotel outscores.
+  // The best are just the working hotels that no other working hotel outscores.
   claim every column in result {
-    column.wins() == (column.trial.works() and not result.any(other => outranks(other, column)))
+    column.ranks_best()
+      == (column.trial.works() and not result.any(other => outranks(other, column)))
   }
 
-  // There's a winner whenever some hotel works.
-  claim result.any(column => column.wins()) == result.any(column => column.trial.works())
+  // Some hotel ranks best whenever some hotel works.
+  claim result.any(column => column.ranks_best()) == result.any(column => column.trial.works())
 
   // Each rank is one more than the number of working hotels with a higher total.
   claim every column in result {
@@ -132,13 +133,14 @@ fn with_ranks(columns: [Column]) -> List<Column> {
   }
 
   claim every column in result { (column.rank is not none) == column.trial.works() }
-  claim result.any(column => column.wins()) == result.any(column => column.trial.works())
+  claim result.any(column => column.ranks_best()) == result.any(column => column.trial.works())
   claim every column in result {
     if column.rank is some(rank) { rank == 1 + result.count(other => outranks(other, column)) }
   }
 
   claim every column in result {
-    column.wins() == (column.trial.works() and not result.any(other => outranks(other, column)))
+    column.ranks_best()
+      == (column.trial.works() and not result.any(other => outranks(other, column)))
   }
 
   ranked = columns.map(column => Column { ..column, rank: rank_among(columns, column) })
@@ -149,7 +151,7 @@ fn with_ranks(columns: [Column]) -> List<Column> {
     same_standing(columns, ranked, column, ranked[i])
   }
 
-  // The best of the working hotels is a winner.
+  // The working hotel with the highest total ranks best.
   spec best = columns.filter(column => column.trial.works()).max_by(column => column.score.total)
   prove if best is some(column) { rank_among(columns, column) == 1 }
   ranked

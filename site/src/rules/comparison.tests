@@ -23,7 +23,7 @@ test "with no weight on anything, a hotel that's out still doesn't share the win
 
 test "there's a winner whenever some hotel works" (weights: Weights, traffic: traffic.Traffic) {
   columns = compare(Plan { ..sample.plan(), weights, traffic })
-  expect columns.any(column => column.wins()) == columns.any(column => column.trial.works())
+  expect columns.any(column => column.ranks_best()) == columns.any(column => column.trial.works())
 }
 
 test "any plan can be compared, and each hotel keeps its id" (plan: Plan) {

@@ -32,6 +32,21 @@ pub fn likely_plan(seed: Int) -> Plan {
   plan
 }
 
+// The same plan with one hotel booked, beside a copy whose longer or shorter walk makes a near tie.
+pub fn booked_plan(seed: Int) -> Plan {
+  var dice = random.new(seed + 1), plan = likely_plan(seed)
+  rival = plan.hotels.values()[dice.below(plan.hotels.size)]
+  plan.hotels["R"] = Hotel {
+    ..rival,
+    name: "Rival",
+    evening_drive: max(rival.evening_drive + 20 - 10 * dice.below(5), 0),
+    walk: max(rival.walk + 120 - 40 * dice.below(7), 0),
+  }
+
+  plan.booked_id = plan.hotels.keys()[dice.below(plan.hotels.size)]
+  plan
+}
+
 fn likely_quote(edit dice: random.Rng) -> Quote {
   var quote = Quote {}
   if is_filled(edit dice) { quote.single_supplement = Money.units(1250 * dice.below(4)) }

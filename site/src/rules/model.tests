@@ -207,8 +207,25 @@ pub fn along_the_road(plan: Plan) -> List<Hotel> {
   plan.hotels.values().sorted_by(hotel => hotel.evening_drive)
 }
 
-pub fn winners(delay: Int, plan: Plan) -> List<Hotel> {
+fn best(delay: Int, plan: Plan) -> List<Hotel> {
   working = along_the_road(plan).filter(hotel => works_with(delay, hotel, plan))
   highest = working.map(hotel => points(hotel, plan).sum()).max()
   working.filter(hotel => points(hotel, plan).sum() == highest)
+}
+
+// The booked hotel, if it wins. A weight of 1 is worth 10 points, and 5% of that is 5 tenths.
+pub fn kept(delay: Int, plan: Plan) -> Hotel? {
+  booked = try plan.hotels.get(try plan.booked_id)
+  if not works_with(delay, booked, plan) { return none }
+  weights = plan.weights
+  allowed = 5 * (weights.cost + weights.parking + weights.luggage + weights.walk)
+  if behind(delay, booked, plan) > allowed { none } else { booked }
+}
+
+pub fn behind(delay: Int, hotel: Hotel, plan: Plan) -> Int {
+  points(best(delay, plan)[0], plan).sum() - points(hotel, plan).sum()
+}
+
+pub fn winners(delay: Int, plan: Plan) -> List<Hotel> {
+  if kept(delay, plan) is some(booked) { [booked] } else { best(delay, plan) }
 }

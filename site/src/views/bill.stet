@@ -34,7 +34,7 @@ pub view BillDialog(column: Column, on.close) {
 // These show only on paper, where a bill can't be opened.
 pub view WinnersBills() {
   for column in state.columns {
-    if not column.wins() { continue }
+    if not state.winner_ids.has(column.id) { continue }
     <section class="printed">
       <h2>"The bill at {column.hotel.name}"</h2>
       <Itemised bill={column.bill} rooms={column.trial.rooms}/>

@@ -98,7 +98,7 @@ h3 button {
 }
 
 .booked { background: var(--night); color: white; }
-.wins .rank { background: var(--gold); color: var(--navy); }
+.rank.best { background: var(--gold); color: var(--navy); }
 .out .rank { background: var(--alarm); color: white; }
 
 /* There's room for both notices about breaks, or leaving a limit's field could move the controls

@@ -65,7 +65,7 @@ view Heading(column: Column, position: Int) {
     id="hotel-{position}"
     scope="col"
     class="hotel"
-    class.wins={column.wins()}
+    class.wins={state.winner_ids.has(column.id)}
     class.out={not column.trial.works()}
     on.keyup={if event.key == "Tab" { Window.scroll_into_view("hotel-{position}") }}
   >
@@ -88,7 +88,7 @@ view Heading(column: Column, position: Int) {
       <Icon name={icons.pencil}/>
     </button>
     <div class="badges">
-      <span class="rank">
+      <span class="rank" class.best={column.ranks_best()}>
         match column.rank {
           none => "Out"
           some(1) => "Best"

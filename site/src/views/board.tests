@@ -2,7 +2,7 @@
 import json
 import test_tabs { BrowserTab, css, open_tab }
 import ../rules/checks { Check }
-import ../rules/likely_plans { likely_plan }
+import ../rules/likely_plans { booked_plan, likely_plan }
 import ../rules/model
 import ../rules/plan { Plan }
 import ../rules/scoring { Group }
@@ -74,8 +74,11 @@ fn expect_as_modelled(tab: BrowserTab, plan: Plan) {
     expect tab.texts(css("td:nth-of-type({i + 1}) {figures}")) == modelled_figures(hotel, plan)
   }
 
-  expect tab.texts(css(".verdict h2"))[0] == match model.winners(plan.traffic.delay, plan) {
+  winners = model.winners(plan.traffic.delay, plan)
+  expect tab.texts(css(".wins h3")) == winners.map(hotel => "{hotel.name}")
+  expect tab.texts(css(".verdict h2"))[0] == match winners {
     [] => "No hotel works"
+    [winner] if model.kept(plan.traffic.delay, plan) is not none => "Keep {winner.name}"
     [winner] => "Stay at {winner.name}"
     tied => "{tied.size} hotels tie"
   }
@@ -94,6 +97,20 @@ test "as one plan follows another, the board shows what the slow model does" {
 
   for check in Check.all { expect reasons.contains(reason_words(check)) }
   expect reasons.contains("Short of")
+}
+
+test "it does with a hotel booked too" {
+  set_time_limit(3m)
+  tab = open_tab("/")
+  var kept = 0
+  for seed in 0..20 {
+    plan = booked_plan(seed)
+    tab.store(:unsent, "plan", json.encode(plan))
+    expect_as_modelled(tab, plan)
+    if tab.has_text(css(".verdict h2"), "Keep") { kept += 1 }
+  }
+
+  expect kept > 0
 }
 
 test "the weights' and the delay's controls each change their own entry, and no other" {

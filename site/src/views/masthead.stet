@@ -16,7 +16,7 @@ pub view Masthead() {
         "{tour.passengers.with_noun("passenger", "passengers")} · {tour.first_day.place} → {tour.second_day.place}"
       </p>
     </div>
-    <div class="verdict" class.stuck={not state.columns.any(column => column.wins())} role="status">
+    <div class="verdict" class.stuck={state.winner_ids.is_empty()} role="status">
       <h2>{@summary.headline}</h2>
       <p>{@summary.detail}</p>
     </div>
