@@ -1,4 +1,5 @@
 // Explains where the marks and the times come from.
+import ../rules/advice { margin_percent }
 import ../rules/scoring { Measure, luggage_mark, parking_mark }
 import ../rules/tour { Luggage, Parking }
 import ../state
@@ -23,6 +24,13 @@ pub view Method() {
       <button class="small screen-only" on.mousedown.prevent={} on.click={dialogs.open(:scales)}>
         "Change the price and walk scales"
       </button>
+      <p class="booking">
+        <b>"A hotel that’s already booked "</b>
+        "wins unless it’s out, or the hotel ranked Best beats its total by more than "
+        "{margin_percent}% of the possible total, which is {2 * margin_percent} points out of 200. So "
+        "it wins a tie, alone. The hotel that takes over as the delay rises is chosen by the same "
+        "rule. The badges still go by totals."
+      </p>
     </section>
     <section>
       <h2>"How the times are worked out"</h2>
