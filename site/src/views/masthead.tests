@@ -1,5 +1,8 @@
+import json
 import test_tabs { BrowserTab, css, open_tab }
-import ../rules/scoring { Measure }
+import ../rules/plan { Plan }
+import ../rules/sample
+import ../rules/scoring { Group, Measure }
 import ./file_menu { choose, open_text }
 import ./hotel_form { book, booked, remove_hotel, unbook }
 
@@ -143,4 +146,33 @@ test "a booked hotel that's out gets neither the gold column nor the printed bil
   expect tab.texts(css(".hotel:has(.booked) span")) == ["Out", "Booked"]
   expect headline(tab) == "Stay at Heron Lodge" and tab.texts(css(".wins h3")) == ["Heron Lodge"]
   expect printed_bills(tab) == ["The bill at Heron Lodge", "Total £3,120"]
+}
+
+test "the verdict has room for the sentence about the gap" {
+  set_time_limit(2m)
+  var plan = Plan { ..sample.plan(), weights: Group.families.weights, booked_id: "benderloch" }
+  plan.hotels["benderloch"].price = 76.01
+  plan.hotels["benderloch"].name = "Seal Point Hotel"
+  tab = open_tab("/")
+  tab.store(:unsent, "plan", json.encode(plan))
+  expect_kept(tab, "Seal Point Hotel", "7.9")
+  expect sentences(tab).ends_with("Drovers’ Halt takes over.")
+  for width in [320, 360, 390, 721, 1181, 1280] {
+    tab.resize(width, 800)
+    (room, words) = (tab.bounding_box(css(".verdict")), tab.bounding_box(css(".verdict p")))
+    expect words.y + words.height <= room.y + room.height
+  }
+}
+
+test "a booked hotel's badges and pencil fit its heading, even at No. 106" {
+  set_time_limit(2m)
+  var plan = Plan { ..sample.plan(), booked_id: "oban" }
+  for i in 0..101 { plan.hotels["{i}"] = sample.seal_point }
+  tab = open_tab("/")
+  tab.store(:unsent, "plan", json.encode(plan))
+  expect tab.texts(css(".hotel:has(.booked) span")) == ["No. 106", "Booked"]
+  (heading, badge) =
+    (tab.bounding_box(css(".hotel:has(.booked)")), tab.bounding_box(css(".booked")))
+  pencil = tab.bounding_box("Edit Harbour Lights")
+  expect badge.x + badge.width <= pencil.x and pencil.x + pencil.width <= heading.x + heading.width
 }
