@@ -1,5 +1,5 @@
 // Sums up the comparison in a headline and a sentence or two.
-import ./rules/advice { Handover, advise, is_best }
+import ./rules/advice { Handover, advise, is_best, is_close_enough, keeps_the_booking }
 import ./rules/comparison { Column, Comparison, works_with }
 import ./rules/traffic { max_delay }
 import ./wording { money_text, points_text }
@@ -15,6 +15,17 @@ pub fn verdict(compared: Comparison) -> Verdict {
     }
   }
 
+  // It says "Keep" just when the booked hotel works and is close enough, and then names that one.
+  claim result.headline.starts_with("Keep")
+    == keeps_the_booking(compared.plan.traffic.delay, compared.plan)
+  claim if result.headline.starts_with("Keep") {
+    any id, hotel in compared.plan.hotels {
+      result.headline == "Keep {hotel.name}"
+        and compared.plan.booked_id == id
+        and is_close_enough(compared.plan.traffic.delay, hotel, compared.plan)
+    }
+  }
+
   // It says that no hotel works only when none does.
   claim if result.headline == "No hotel works" {
     every _, hotel in compared.plan.hotels {
@@ -25,15 +36,27 @@ pub fn verdict(compared: Comparison) -> Verdict {
   // A lone winner is named, and so is a lone hotel that takes over.
   spec advised = advise(compared)
   claim if advised is :stay(winner, _) { result.headline == "Stay at {winner.hotel.name}" }
-  claim if advised is :stay(_, some(handover)) and handover.heirs is [heir] {
+  claim if advised is :stay(_, some(handover)) | :keep(_, _, some(handover))
+      and handover.heirs is [heir] {
     result.detail.ends_with("after that {heir.hotel.name} takes over.")
   }
 
   // The bill that it gives is the one in the winner's column.
-  claim if advised is :stay(winner, _) {
+  claim if advised is :stay(winner, _) | :keep(winner, _, _) {
     result.detail.starts_with(
       "The bill comes to {money_text(winner.bill.total, compared.plan.tour.currency)}. "
     )
+  }
+
+  // The gap follows the bill if the booked hotel trails, and is left out if it doesn't.
+  claim if advised is :keep(winner, behind, handover) {
+    bill = "The bill comes to {money_text(winner.bill.total, compared.plan.tour.currency)}."
+    result.detail
+      == if behind > 0 {
+        "{bill} It’s only {points_text(behind)} points behind the best. {outlook(handover)}"
+      } else {
+        "{bill} {outlook(handover)}"
+      }
   }
 
   plan = compared.plan

@@ -51,6 +51,37 @@ spec fn are_the_best(delay: Delay, named: [Column], plan: Plan) -> Bool {
   none_wrong and none_missing
 }
 
+// With this delay the hotel works, and none that works beats it by over 5% of the possible total.
+pub spec fn is_close_enough(delay: Delay, hotel: Hotel, plan: Plan) -> Bool {
+  total = total_of(hotel, plan.tour, plan.scales, plan.weights)
+  weights = plan.weights
+  possible = 100 * (weights.cost + weights.parking + weights.luggage + weights.walk)
+  works_with(delay, hotel, plan) and every _, other in plan.hotels {
+    if works_with(delay, other, plan) {
+      20 * (total_of(other, plan.tour, plan.scales, plan.weights) - total) <= possible
+    }
+  }
+}
+
+pub spec fn keeps_the_booking(delay: Delay, plan: Plan) -> Bool {
+  any id, hotel in plan.hotels { plan.booked_id == id and is_close_enough(delay, hotel, plan) }
+}
+
+// The booked hotel wins alone if it's close enough. Otherwise all the best do.
+spec fn are_the_winners(delay: Delay, named: [Column], plan: Plan) -> Bool {
+  if not keeps_the_booking(delay, plan) { return are_the_best(delay, named, plan) }
+  named is [column] and plan.booked_id == column.id and plan.hotels.get(column.id) == column.hotel
+}
+
+// The hotel's total is this far below the highest among those that work.
+spec fn trails_by(gap: Int, hotel: Hotel, plan: Plan) -> Bool {
+  total = total_of(hotel, plan.tour, plan.scales, plan.weights)
+  any _, best in plan.hotels {
+    is_best(plan.traffic.delay, best, plan)
+      and total_of(best, plan.tour, plan.scales, plan.weights) == total + gap
+  }
+}
+
 spec fn stops_at(breaks_at: Delay, hotel: Hotel, plan: Plan) -> Bool {
   every delay: Delay { works_with(delay, hotel, plan) == (delay < breaks_at) }
 }
@@ -59,7 +90,15 @@ pub fn advise(compared: Comparison) -> Advice {
   spec plan = compared.plan
   claim (result is :no_hotels) == plan.hotels.is_empty()
 
-  // Whichever hotels are named as winning, or as taking over, are the best that work at that delay.
+  // The booked hotel is kept just when it's close enough, and the gap that's given is exact.
+  claim (result is :keep(_, _, _)) == keeps_the_booking(plan.traffic.delay, plan)
+  claim if result is :keep(winner, behind, _) {
+    are_the_winners(plan.traffic.delay, [winner], plan)
+      and compared.columns.has(winner)
+      and trails_by(behind, winner.hotel, plan)
+  }
+
+  // Any other hotels that are named as winning are the best that work at this delay.
   claim if result is :stay(winner, _) {
     are_the_best(plan.traffic.delay, [winner], plan) and compared.columns.has(winner)
   }
@@ -69,12 +108,13 @@ pub fn advise(compared: Comparison) -> Advice {
       and 2 <= tied.size == compared.columns.count(column => column.ranks_best())
   }
 
-  claim if result is :stay(winner, some(handover)) {
+  // Those that are named as taking over are the winners at that delay.
+  claim if result is :stay(winner, some(handover)) | :keep(winner, _, some(handover)) {
     stops_at(handover.breaks_at, winner.hotel, plan)
-      and are_the_best(handover.breaks_at, handover.heirs, plan)
+      and are_the_winners(handover.breaks_at, handover.heirs, plan)
   }
 
-  claim if result is :stay(winner, none) {
+  claim if result is :stay(winner, none) | :keep(winner, _, none) {
     every delay: Delay { works_with(delay, winner.hotel, plan) }
   }
 
@@ -110,26 +150,51 @@ pub fn advise(compared: Comparison) -> Advice {
     [winner] => {
       handover = winner.breaking_point.map(delay => hand_over(compared.plan, delay))
       if not compared.plan.is_booked(winner.id) { return :stay(winner, handover) }
-      :keep(winner, behind_the_best(compared.columns, winner), handover)
+      :keep(winner, behind_the_best(compared, winner), handover)
     }
     else => :tie(best)
   }
 }
 
 pub fn winners(compared: Comparison) -> List<Column> {
+  spec plan = compared.plan
+  claim are_the_winners(plan.traffic.delay, result, plan)
+
+  // Booked or not, a hotel that's out never wins, and a booking never leaves the party with
+  // nowhere.
+  claim every column in result { works_with(plan.traffic.delay, column.hotel, plan) }
+  claim result.is_empty() == not compared.columns.any(column => column.trial.works())
+
   if kept(compared) is some(booked) { [booked] } else { best_ranked(compared) }
 }
 
 // The booked hotel, unless it's out or the best is clearly better.
 fn kept(compared: Comparison) -> Column? {
+  spec plan = compared.plan
+  claim (result is not none) == keeps_the_booking(plan.traffic.delay, plan)
+  claim if result is some(booked) {
+    plan.is_booked(booked.id)
+      and booked.trial.works()
+      and any column in compared.columns { identical(column, booked) }
+  }
+
   booked = try compared.columns.first_where(column => compared.plan.is_booked(column.id))
   if not booked.trial.works() { return none }
-  behind = behind_the_best(compared.columns, booked)
+  proof has_its_hotels_total(compared, booked)
+  behind = behind_the_best(compared, booked)
   if 100 * behind <= margin_percent * compared.plan.weights.best_total() { booked } else { none }
 }
 
-fn behind_the_best(columns: [Column], working: Column) -> Int {
-  best = columns.first_where(column => column.ranks_best()) else panic("a hotel works")
+fn behind_the_best(compared: Comparison, working: Column) -> Int {
+  proved require working.trial.works()
+  proved require any column in compared.columns { identical(column, working) }
+  claim trails_by(result, working.hotel, compared.plan)
+
+  prove compared.columns.any(column => column.ranks_best())
+  best = compared.columns.first_where(column => column.ranks_best()) else panic("a hotel works")
+  proof ranks_best_if_best(compared, best)
+  proof has_its_hotels_total(compared, best)
+  proof has_its_hotels_total(compared, working)
   best.score.total - working.score.total
 }
 
@@ -139,14 +204,14 @@ fn best_ranked(compared: Comparison) -> List<Column> {
   prove every column in compared.columns {
     column.ranks_best() == is_best(compared.plan.traffic.delay, column.hotel, compared.plan)
   } by {
-    wins_if_best(compared, column)
+    ranks_best_if_best(compared, column)
   }
 
   compared.columns.filter(column => column.ranks_best())
 }
 
-// Winning is settled among the columns, and they stand for just the plan's hotels.
-proof fn wins_if_best(compared: Comparison, column: Column) {
+// Ranks are settled among the columns, and they stand for just the plan's hotels.
+proof fn ranks_best_if_best(compared: Comparison, column: Column) {
   require any other in compared.columns { identical(other, column) }
   claim column.ranks_best() == is_best(compared.plan.traffic.delay, column.hotel, compared.plan)
 
@@ -167,8 +232,17 @@ proof fn wins_if_best(compared: Comparison, column: Column) {
   }
 }
 
+proof fn has_its_hotels_total(compared: Comparison, column: Column) {
+  spec plan = compared.plan
+
+  require any other in compared.columns { identical(other, column) }
+
+  claim column.score.total == total_of(column.hotel, plan.tour, plan.scales, plan.weights)
+  claim any id, hotel in plan.hotels { id == column.id and identical(hotel, column.hotel) }
+}
+
 fn hand_over(plan: Plan, breaks_at: Delay) -> Handover {
-  claim result.breaks_at == breaks_at and are_the_best(breaks_at, result.heirs, plan)
+  claim result.breaks_at == breaks_at and are_the_winners(breaks_at, result.heirs, plan)
 
   heavier = Plan { ..plan, traffic: Traffic { ..plan.traffic, delay: breaks_at } }
   Handover { breaks_at, heirs: winners(Comparison(heavier)) }

@@ -205,6 +205,12 @@ pub proof fn weights_and_delays_change_no_bill_or_room(
   }
 }
 
+pub proof fn booking_changes_no_time_bill_total_or_rank(plan: Plan, booked_id: Text?) {
+  spec before = compare(plan)
+  spec after = compare(Plan { ..plan, booked_id })
+  claim after == before
+}
+
 // Nobody is left without a bed at a hotel that has a rank, and it holds every room that's booked.
 pub proof fn a_ranked_hotel_sleeps_everyone(plan: Plan) {
   claim every column in compare(plan) {

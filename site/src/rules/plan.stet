@@ -19,15 +19,42 @@ pub data Plan is Json {
 
 pub fn Plan.is_booked(self, id: Str) -> Bool { @booked_id == id and @hotels.has(id) }
 
-// Booking one hotel unbooks any other.
+pub proof fn at_most_one_is_booked(plan: Plan, one: Text, other: Text) {
+  claim if plan.is_booked(one) and plan.is_booked(other) { one == other }
+}
+
 pub fn Plan.save_hotel(edit self, id: Str, hotel: Hotel, is_booked: Bool) {
+  claim @hotels.get(id) == hotel and @is_booked(id) == is_booked
+
+  // Booking one hotel unbooks any other, and saving one that isn't booked leaves the others alone.
+  claim every other, _ in @hotels {
+    if other != id {
+      @is_booked(other) == (not is_booked and (old self).is_booked(other))
+    }
+  }
+
   @hotels[id] = hotel
   if is_booked { @booked_id = id } else if @booked_id == id { @booked_id = none }
 }
 
-pub fn Plan.remove_hotel(edit self, id: Str) { @hotels.retain((other, _) => other != id) }
+pub fn Plan.remove_hotel(edit self, id: Str) {
+  claim every other: Text {
+    @is_booked(other) == (other != id and (old self).is_booked(other))
+  }
+
+  claim @booked_id == old @booked_id
+
+  @hotels.retain((other, _) => other != id)
+}
 
 // Undo may have brought the hotel back already, and it may have been edited since.
 pub fn Plan.put_back(edit self, id: Str, hotel: Hotel) {
+  // It never takes the booking from another hotel.
+  claim every other: Text {
+    if other != id { @is_booked(other) == (old self).is_booked(other) }
+  }
+
+  claim @is_booked(id) == (old @booked_id == id)
+
   if not @hotels.has(id) { @hotels[id] = hotel }
 }
