@@ -190,11 +190,11 @@ fn behind_the_best(compared: Comparison, working: Column) -> Int {
   proved require any column in compared.columns { identical(column, working) }
   claim trails_by(result, working.hotel, compared.plan)
 
+  // Since this hotel works, some hotel ranks best.
   prove compared.columns.any(column => column.ranks_best())
   best = compared.columns.first_where(column => column.ranks_best()) else panic("a hotel works")
   proof ranks_best_if_best(compared, best)
   proof has_its_hotels_total(compared, best)
-  proof has_its_hotels_total(compared, working)
   best.score.total - working.score.total
 }
 
