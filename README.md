@@ -69,7 +69,7 @@ At most one hotel is booked. Saving a hotel's form with **Already booked** ticke
 
 The badges go by totals, so Best keeps its gold badge. The gold column and the printed bill go to the winner. When that's the booked hotel, the headline is "Keep" and its name, and if it trails, the exact gap follows the bill. When it isn't, the verdict doesn't mention the booking.
 
-Removing the booked hotel leaves none booked. "Put it back" restores its booking, unless another hotel has been booked since. That counts one that has since been unticked or removed, but not a booking that Undo took back.
+Removing the booked hotel leaves none booked. "Put it back" restores its booking, unless another hotel has been booked since. That counts one that has since been unticked or removed, but not a booking that Undo took back. To know this, the tour remembers the removed hotel's id, so opening another file ends that memory.
 
 The booking is saved with the tour, and in its file. The sample has none booked, and nor does a tour that was saved before there were bookings.
 
@@ -85,6 +85,8 @@ These are proved for every plan. What counts as breaking a limit, and by how muc
 | A column's hotel works at every delay below its breaking point, and at none from there up. | rules/comparison.stet |
 | Changing the weights changes nothing in a column but its score and rank, so no time or price. | rules/comparison.stet |
 | Changing the weights or the delay never changes a bill or a count of rooms. | rules/comparison.stet |
+| Booking a hotel changes nothing in any column, so no time, bill, total or rank. | rules/comparison.stet |
+| No plan has two booked hotels, however it was edited or opened. Saving a hotel ticked unbooks any other. Saving one unticked, removing one or putting one back never changes whether another is booked. A removed hotel isn't booked. | rules/plan.stet |
 | A ranked hotel has a bed for every passenger and all the crew, within the rooms that it holds. | rules/comparison.stet |
 | Singles go to lone passengers and then to crew, no pair is split, and no room is booked to stand empty. A hotel is short only if there's no way to fit the party in, and the twins that it lacks are exact. | rules/rooms.stet |
 | A bill's total is the sum of its lines, and is never below 0. Each charge that isn't 0 has one line, with its exact quantity, rate and amount, and there are no others. | rules/billing.stet |
@@ -101,16 +103,17 @@ These are proved for every plan. What counts as breaking a limit, and by how muc
 | In a working hotel's timetable, the driver never drives for more than a stint without a break or the night's rest, counting the driving that was entered on each side of the night. This leaves out plans whose break or rest has a length of 0. | rules/timeline.stet |
 | Each total is the sum of mark × weight for its four measures, and each mark comes from its own measure's scale. | rules/scoring.stet |
 | A hotel that's no better on any measure never scores more. | rules/scoring.stet |
-| The hotels that are picked as winning, tying or taking over are just the best that work at that delay. "No hotel works" is picked only when none does. | rules/advice.stet |
-| A headline that says "Stay at" names a hotel that works, and that no working hotel outscores. A lone winner is always named, and so is a lone hotel that takes over. The bill that it gives is the winner's. It says "No hotel works" only when none does. | verdict.stet |
+| The booked hotel is picked as winning or taking over, alone, just when it works at that delay and no working hotel beats it by more than 5% of the possible total. Otherwise those that are picked as winning, tying or taking over are just the best that work at that delay. A hotel that's out never wins, booked or not. The gap behind the best is exact. "No hotel works" is picked only when none does. | rules/advice.stet |
+| A headline that says "Stay at" names a hotel that works, and that no working hotel outscores. It says "Keep" just when the booked hotel wins, and names that hotel. The sentence about the gap follows the bill just when that hotel trails. A lone winner is always named, and so is a lone hotel that takes over. The bill that it gives is the winner's. It says "No hotel works" only when none does. | verdict.stet |
 | The places that are set aside for a strip's labels are inside it, and don't overlap. | rules/strip_layout.stet |
 
 ### Where the proofs stop
 
 No claim says what the page draws, and a claim covers only a call that doesn't panic. These are only tested:
 
-- **The board.** Ranks, the night's times, pillars, reasons, bills, points and totals are read back for 40 varied plans, and compared with a slow model (rules/model.tests). Other page tests use answers that were worked out by hand.
+- **The board.** Ranks, the night's times, pillars, reasons, bills, points and totals are read back for 40 varied plans and 20 more with a hotel booked, and compared with a slow model (rules/model.tests). So is which columns are gold. Other page tests use answers that were worked out by hand.
 - **The bills that are shown.** For 12 varied plans, each bill is opened and added up, and its total is compared with the model, the column, the verdict and the printed page. How an amount is written is only tested. That the largest bill isn't cut off is measured in Chromium, from 320 to 1,280 pixels wide.
+- **The booking on the page.** The tick box, the "Booked" badge, which bill is printed, and whether "Put it back" restores the booking after other changes are tested with cases that were worked out by hand, some in two tabs. How the gap is written is compared with the model.
 - **The words.** It's proved that a reason about time ends with its minutes, but not which words come before them, or the words for a shortage of rooms. The rest of the verdict, including its lists of several names, is compared with the model word for word.
 - **The scores' ingredients:** the marks for each kind of parking and luggage.
 - **The labels.** Their claim shares the page's own scale from times to heights, which is checked against figures worked out by hand. That each label fits its place, and that none is covered or cut off, is measured in Chromium: for extreme days and nights, at three widths, and in the print layout.
