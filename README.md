@@ -75,50 +75,72 @@ The booking is saved with the tour, and in its file. The sample has none booked,
 
 ## The rules that it keeps
 
-These are proved for every plan. What counts as breaking a limit, and by how much, what counts as having enough beds, and what each line of a bill charges, is set out in rules/definitions.stet, which uses the planner's entries and none of the page's code. The files are in site/src.
+These are proved for every plan. They're about the answers that the page works out. How it takes in entries and draws those answers is only tested (see Where the proofs stop).
 
-| Rule | File |
+A hotel **works** if it breaks no limit, is in time for dinner and the morning booking, and has enough beds. Otherwise it's **out**. rules/definitions.stet spells that out, along with each charge on a bill, from the planner's entries and with none of the page's code. The files are in site/src.
+
+| Who wins | File |
 |-|-|
-| A hotel that breaks a limit, misses a booking or is short of rooms has no rank, so it can't win, whatever the weights or the delay. Every other hotel is ranked. | rules/comparison.stet |
-| A rank is one more than the number of working hotels with a higher total. There's a winner whenever some hotel works. | rules/comparison.stet |
-| Each hotel has one column, in road order. Its times, reasons, breaking point, rooms, bill and score are that hotel's, under this plan. | rules/comparison.stet |
-| A column's hotel works at every delay below its breaking point, and at none from there up. | rules/comparison.stet |
-| Changing the weights changes nothing in a column but its score and rank, so no time or price. | rules/comparison.stet |
-| Changing the weights or the delay never changes a bill or a count of rooms. | rules/comparison.stet |
-| Booking a hotel changes nothing in any column, so no time, bill, total or rank. | rules/comparison.stet |
-| No plan has two booked hotels, however it was edited or opened. Saving a hotel ticked unbooks any other. Saving one unticked, removing one or putting one back never changes whether another is booked. A removed hotel isn't booked. | rules/plan.stet |
+| A hotel that's out has no rank and never wins, whatever the weights or the delay, and even if it's booked. Every other hotel is ranked. | rules/comparison.stet, rules/advice.stet |
+| A rank is one more than the number of working hotels with a higher total. | rules/comparison.stet |
+| The booked hotel wins, alone, if it works and no working hotel beats it by more than 5% of the possible total. Otherwise all the working hotels with the highest total win. | rules/advice.stet |
+| The same rule picks what takes over, at the delay where the winner stops working. | rules/advice.stet |
+| A lone winner is named in the headline, after "Keep" if it's booked and "Stay at" if it isn't. The bill beneath is that hotel's. A lone hotel that takes over is named too. | verdict.stet |
+| If a kept hotel trails the best, the exact gap follows the bill. | rules/advice.stet, verdict.stet |
+| There's a winner whenever some hotel works, and "No hotel works" is said only when none does. | rules/advice.stet, verdict.stet |
+| No plan has two booked hotels. Saving a hotel ticked unbooks any other, and a removed hotel isn't booked. | rules/plan.stet |
+| Saving a hotel unticked, removing one or putting one back never changes whether another is booked. | rules/plan.stet |
+
+| Columns and scores | File |
+|-|-|
+| Each hotel has one column, in road order, with its own times, reasons, rooms, bill and score. | rules/comparison.stet |
+| The delay at which a hotel stops working is exact. It works at every smaller delay, and at no larger one. | rules/comparison.stet |
+| Each total is the sum of mark × weight for its four measures, and each mark comes from its own measure's scale. | rules/scoring.stet |
+| A hotel that's no better than another on any measure never scores more. | rules/scoring.stet |
+| The places that are set aside for a strip's labels are inside it, and don't overlap. | rules/strip_layout.stet |
+
+| The driver's two days | File |
+|-|-|
+| Each broken limit, missed dinner and missed morning booking is a reason once, with its exact minutes. The figures for those that are kept are exact too. | rules/checks.stet |
+| The times of arriving, resting and leaving are exact. The rest is given in full, and the delay falls on just the chosen drives. | rules/schedule.stet |
+| The drives to and from the hotel get just the number of breaks that they need (see The driver's breaks). | rules/schedule.stet |
+| On those drives, a working hotel's timetable never has more than a stint of driving without a break or the night's rest. That counts the driving that was entered on each side of the night. It isn't proved if the break or the rest has a length of 0. | rules/timeline.stet |
+| Each day's duty is long enough for its driving and the bags. If the hotel works, there's also time for every break that the day needs. When the sightseeing's breaks really fall isn't checked. | rules/checks.stet |
+| The coach is never early for the morning booking, and never late if it could have left sooner. | rules/schedule.stet |
+| A hotel isn't ruled out if leaving it at some other time would have worked. | rules/checks.stet |
+| A day gets a notice about breaks just when its entry is blank, or is less than the figure that's used. That figure is exact. There's no notice if a break's length is 0. | rules/schedule.stet |
+
+| Rooms and bills | File |
+|-|-|
 | A ranked hotel has a bed for every passenger and all the crew, within the rooms that it holds. | rules/comparison.stet |
-| Singles go to lone passengers and then to crew, no pair is split, and no room is booked to stand empty. A hotel is short only if there's no way to fit the party in, and the twins that it lacks are exact. | rules/rooms.stet |
+| Singles go to lone passengers and then to crew, no pair is split, and no room is booked to stand empty. | rules/rooms.stet |
+| A hotel is short only if there's no way to fit the party in, and the number of twins that it lacks is exact. | rules/rooms.stet |
 | A bill's total is the sum of its lines, and is never below 0. Each charge that isn't 0 has one line, with its exact quantity, rate and amount, and there are no others. | rules/billing.stet |
 | The cost per passenger is the bill's share to the nearest penny, with halves going up. With a blank quote it's just the price, and the bill is the price times the passengers. | rules/billing.stet |
 | The free places are the most that the paying passengers earn. | rules/definitions.stet |
-| Changing the party, a price or a quote never changes a time in the driver's two days, or a figure that's held to a limit or a booking. | rules/checks.stet |
+
+| What a change leaves alone | File |
+|-|-|
+| The weights affect only scores and ranks, and never a time or a price. | rules/comparison.stet |
+| Neither the weights nor the delay affects a bill or a count of rooms. | rules/comparison.stet |
+| Which hotel is booked never affects a time, a bill, a total or a rank. | rules/comparison.stet |
+| The party, the prices and the quotes never affect the driver's times or hours. | rules/checks.stet |
 | Filling in or raising either entry about breaks never makes a hotel work that was out, and never changes a price or a total. | rules/comparison.stet |
-| Each broken limit and missed booking is a reason once, with its exact minutes, and nothing else is. The figures for those that are kept are exact too. | rules/checks.stet |
-| Each day's duty is long enough for its driving and the bags. If the hotel works, it's also long enough for every break that the whole day's driving needs. | rules/checks.stet |
-| A hotel with enough beds isn't ruled out if leaving it at some other time would have worked. | rules/checks.stet |
-| Every time in the two days is exact. The rest is given in full, each drive gets just the number of breaks that it needs (see The driver's breaks, above), and the delay falls on just the chosen drives. | rules/schedule.stet |
-| The coach is never early for the morning booking, and never late if it could have left sooner. | rules/schedule.stet |
-| Unless a break's length is 0, the days that are picked for a notice are just those whose entry is blank, or less than the figure that's used, and that figure is exact. | rules/schedule.stet |
-| In a working hotel's timetable, the driver never drives for more than a stint without a break or the night's rest, counting the driving that was entered on each side of the night. This leaves out plans whose break or rest has a length of 0. | rules/timeline.stet |
-| Each total is the sum of mark × weight for its four measures, and each mark comes from its own measure's scale. | rules/scoring.stet |
-| A hotel that's no better on any measure never scores more. | rules/scoring.stet |
-| The booked hotel is picked as winning or taking over, alone, just when it works at that delay and no working hotel beats it by more than 5% of the possible total. Otherwise those that are picked as winning, tying or taking over are just the best that work at that delay. A hotel that's out never wins, booked or not. The gap behind the best is exact. "No hotel works" is picked only when none does. | rules/advice.stet |
-| A headline that says "Stay at" names a hotel that works, and that no working hotel outscores. It says "Keep" just when the booked hotel wins, and names that hotel. The sentence about the gap follows the bill just when that hotel trails. A lone winner is always named, and so is a lone hotel that takes over. The bill that it gives is the winner's. It says "No hotel works" only when none does. | verdict.stet |
-| The places that are set aside for a strip's labels are inside it, and don't overlap. | rules/strip_layout.stet |
 
 ### Where the proofs stop
 
-No claim says what the page draws, and a claim covers only a call that doesn't panic. These are only tested:
+No proof says what the page draws, or covers a calculation that stops with an error. These are only tested:
 
+- **The controls and forms.** The proofs about changes compare two plans that differ in just that entry. That a click, a slider or Save changes only what the planner meant is only tested. REVIEWS.md has two cases where it doesn't.
 - **The board.** Ranks, the night's times, pillars, reasons, bills, points and totals are read back for 40 varied plans and 20 more with a hotel booked, and compared with a slow model (rules/model.tests). So is which columns are gold. Other page tests use answers that were worked out by hand.
+- **The timetable's rows.** It's proved that a break comes soon enough, but not that its row has the right time and length, or that the rows add up to each drive.
 - **The bills that are shown.** For 12 varied plans, each bill is opened and added up, and its total is compared with the model, the column, the verdict and the printed page. How an amount is written is only tested. That the largest bill isn't cut off is measured in Chromium, from 320 to 1,280 pixels wide.
 - **The booking on the page.** The tick box, the "Booked" badge, which bill is printed, and whether "Put it back" restores the booking after other changes are tested with cases that were worked out by hand, some in two tabs. How the gap is written is compared with the model.
-- **The words.** It's proved that a reason about time ends with its minutes, but not which words come before them, or the words for a shortage of rooms. The rest of the verdict, including its lists of several names, is compared with the model word for word.
+- **The words.** It's proved that a reason about time ends with its minutes, but not which words come before them, or the words for a shortage of rooms. The rest of the verdict, including the minutes of delay that it gives, a tie's headline and any list of names, is compared with the model word for word.
 - **The scores' ingredients:** the marks for each kind of parking and luggage.
-- **The labels.** Their claim shares the page's own scale from times to heights, which is checked against figures worked out by hand. That each label fits its place, and that none is covered or cut off, is measured in Chromium: for extreme days and nights, at three widths, and in the print layout.
-- **Asking first.** It's proved that every call to replace the plan or clear its hotels has the go-ahead of the function that asks (app.stet), but not when that asks, or what it says.
-- **Everything else,** such as the strips' coloured stretches, that a timetable's rows add up to each drive, the notices' words, reading what's typed, dragging, Undo, saving and files.
+- **The labels.** Their proof relies on the page's own scale from times to heights, which is checked against figures worked out by hand. That each label fits its place, and that none is covered or cut off, is measured in Chromium: for extreme days and nights, at three widths, and in the print layout.
+- **Asking first.** It's proved that Open a file, Restore the sample and Remove all hotels always go through the step that may ask first (app.stet). When that asks, and what it says, are only tested.
+- **Everything else,** such as the strips' coloured stretches, the notices' words, reading what's typed, dragging, Undo, saving and files.
 
 An entry's range is checked at run time, as it's typed or read from a file. Colours, dark mode and the rest of printing have only been looked at, and recovery from a killed browser has only been tried by hand.
 
