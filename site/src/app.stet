@@ -7,6 +7,7 @@ import ./state
 import ./views/bill { WinnersBills }
 import ./views/board { Board, EmptyBoard }
 import ./views/dialogs { OpenDialog }
+import ./views/double_clicks
 import ./views/file_menu { may_go_ahead }
 import ./views/masthead { Masthead }
 import ./views/method { Method }
@@ -30,6 +31,7 @@ view Page() {
     class="app"
     tabindex="-1"
     autofocus
+    on.mount={double_clicks.guard()}
     on.keydown={match @listener.press(event, commands) else return {
       :undo => state.undo()
       :redo => state.redo()

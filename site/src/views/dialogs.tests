@@ -116,8 +116,8 @@ fn bring_level(tab: BrowserTab, width: Int, button: Str, target: Str) {
 }
 
 // All that a click may have changed.
-fn outcome(tab: BrowserTab) -> (Text, Text?, List<Text>) {
-  (tab.screen(), tab.stored(:unsent, "plan"), tab.texts(css(":focus")))
+fn outcome(tab: BrowserTab) -> (Text, Text?, List<BoundingBox>) {
+  (tab.screen(), tab.stored(:unsent, "plan"), tab.bounding_boxes(css(":focus")))
 }
 
 test "a double click on any button that closes a dialog does what one click does, over any control" {

@@ -83,23 +83,34 @@ view DelayField() {
 }
 
 pub view Tide(column: Column) {
+  var is_pressed = false
   var is_dragging = false
 
+  fn let_go() {
+    @is_pressed = false
+    @is_dragging = false
+  }
+
+  // A finger has to use the grip, since anywhere else it may be scrolling the page. A mouse starts
+  // at mousedown, since a pointerdown doesn't say whether it's the end of a double click.
   <div
     class="tide"
-    on.pointerdown={
-      // A finger has to use the grip, since anywhere else it may be scrolling the page.
-      if event.button != 0 or event.touch { return }
+    on.pointerdown={@is_pressed = event.button == 0 and not event.touch}
+    on.mousedown={
+      if not @is_pressed { return }
       @is_dragging = true
       drag_to(event.y / event.height)
     }
     on.pointermove={if @is_dragging { drag_to(event.y / event.height) }}
-    on.pointerup={@is_dragging = false}
-    on.pointercancel={@is_dragging = false}
+    on.pointerup={let_go()}
+    on.pointercancel={let_go()}
   >
     <Pillar column={column}/>
     <div class="water" style.height="{percent_up(@delay)}%">
-      <i class="grip" on.pointerdown={@is_dragging = event.button == 0}></i>
+      <i
+        class="grip"
+        on.pointerdown={@is_dragging = event.button == 0 and (event.touch or event.pen)}
+      ></i>
     </div>
   </div>
 }
