@@ -1,4 +1,4 @@
-import test_tabs { BrowserTab, css, open_tab }
+import test_tabs { BrowserTab, css, open_blank_tab, open_tab }
 
 with test_tabs
 
@@ -72,4 +72,35 @@ test "a click on a group lands, even though the limit that was just typed makes 
   tab.click("Change the price and walk scales")
   tab.click("Cancel")
   expect tab.is_visible("Stay at Seal Point")
+}
+
+pub fn open_touch_screen(width: Int, height: Int) -> BrowserTab {
+  tab = open_blank_tab()
+  tab.add_touch_screen()
+  tab.resize(width, height)
+  tab.visit("/")
+  tab
+}
+
+// Gives how far the page and the hotels were scrolled.
+pub fn swipe(tab: BrowserTab, target: Str, from: (F64, F64), by: (F64, F64)) -> F64 {
+  tab.finger_down(target, from.0, from.1)
+  before = tab.bounding_box(css("main"))
+  tab.finger_move(target, from.0 + by.0, from.1 + by.1)
+  tab.finger_up()
+  after = tab.bounding_box(css("main"))
+  (after.x - before.x).hypot(after.y - before.y)
+}
+
+test "a swipe up from a weight's track only scrolls, and its knob can still be dragged" {
+  tab = open_touch_screen(390, 750)
+  slider = "Luggage handling weight"
+  length = tab.bounding_box(slider).width
+  expect swipe(tab, slider, (length / 10.0, 12.0), (0.0, -200.0)) > 150.0
+  expect tab.value(slider) == "5" and tab.is_visible("Stay at Heron Lodge")
+  expect tab.is_disabled("Undo")
+
+  expect swipe(tab, slider, (length / 2.0, 12.0), (-0.4 * (length - 16.0), 0.0)) == 0.0
+  expect tab.value(slider) == "1" and tab.is_visible("Stay at Seal Point")
+  expect tab.texts(css("td:is(:nth-of-type(3), :nth-of-type(5)) .total")) == ["124.5", "126.0"]
 }

@@ -1,4 +1,5 @@
 import test_tabs { BrowserTab, css, open_blank_tab, open_tab }
+import ./scores { open_touch_screen, swipe }
 
 with test_tabs
 
@@ -132,4 +133,10 @@ test "a finger moves the line by its grip, and elsewhere leaves it alone" {
   tab.finger_move(tide, 150, 60)
   tab.finger_up()
   expect tab.value("Traffic delay") == "90"
+}
+
+test "a swipe left from the delay's slider only scrolls the hotels" {
+  tab = open_touch_screen(820, 1100)
+  expect swipe(tab, "Traffic delay", (8.0, 68.0), (-200.0, 0.0)) > 150.0
+  expect tab.value("Traffic delay") == "15" and tab.is_disabled("Undo")
 }
