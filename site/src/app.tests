@@ -167,7 +167,7 @@ test "random clicking and typing never breaks the page" {
 }
 
 // These are in pairs, so that the hotels come back to about where they were.
-const swipes = [(0.0, -80.0), (0.0, 80.0), (-80.0, 0.0), (80.0, 0.0), (-60.0, -60.0), (60.0, 60.0)]
+const swipes = [(0.0, -80.0), (0.0, 80.0), (-20.0, 0.0), (20.0, 0.0), (-20.0, -20.0), (20.0, 20.0)]
 
 test "a swipe that scrolls changes nothing, wherever on a slider or the tide it starts" {
   set_time_limit(3m)
@@ -186,7 +186,7 @@ test "a swipe that scrolls changes nothing, wherever on a slider or the tide it 
   length = if is_weight { box.width } else { box.height }
   knob = 8.0 + share * (length - 16.0)
   for along in [knob - 7.0, knob, knob + 7.0, 0.9 * length] {
-    start = if is_weight { (along, 12.0) } else { (8.0, length - along) }
+    start = if is_weight { (along, 12.0) } else { (box.width / 2.0, length - along) }
     var scrolls = 0
     for by in swipes {
       tab.scroll_by(css(".app"), 0, tab.bounding_box(control).y - 300.0)

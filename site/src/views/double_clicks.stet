@@ -24,8 +24,11 @@ fn hear_press(press: MouseEvent) {
   @is_dropping = press.detail > 1 and @closing_press is not none
   if @is_dropping { return drop(press) }
   is_closing = press.target?.as<Element>()?.matches(closers) else false
-  @closing_press =
-    if is_closing { Press { x: press.client_x, y: press.client_y, at: Clock.monotonic() } } else { none }
+  @closing_press = if is_closing {
+    Press { x: press.client_x, y: press.client_y, at: Clock.monotonic() }
+  } else {
+    none
+  }
 }
 
 fn hear_click(click: MouseEvent) {

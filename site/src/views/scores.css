@@ -9,7 +9,7 @@
   min-height: 2.1rem;
 }
 
-.weight input { width: 100%; min-width: 0; --primary: var(--measure); --ring: var(--measure); }
+.weight-slider { width: 100%; min-width: 0; --primary: var(--measure); --ring: var(--measure); }
 .weight b { text-align: right; white-space: nowrap; }
 
 .measure::before {

@@ -5,6 +5,7 @@ import ../state
 import ../wording { money_text, points_text }
 import ./dialogs
 import ./row { Row }
+import ./slider { Slider }
 
 live best_total = state.plan.weights.best_total()
 
@@ -48,13 +49,12 @@ view WeightSlider(measure: Measure) {
 
   <div class="weight">
     <span class="measure">{measure.label}</span>
-    <input
-      type="range"
+    <Slider
+      class="weight-slider"
       aria-label="{measure.label} weight"
-      min="0"
       max={max_weight}
-      value={@weight}
-      on.input={state.set_weight(measure, value)}
+      position={@weight}
+      on.slide={state.set_weight(measure, value)}
     />
     <b>"× {@weight}"</b>
   </div>

@@ -5,7 +5,7 @@
 .tide-controls b { color: var(--foreground); }
 
 /* The slider is longer than the tide by its thumb, so that the thumb's middle meets the line. */
-input[type="range"] {
+.delay-slider {
   width: 1.5rem;
   height: calc(var(--depth) + var(--thumb));
   margin: 0 -0.5rem 0 0;

@@ -4,6 +4,7 @@ import widgets/toasts
 import ../rules/comparison { Column }
 import ../rules/traffic { Delay, Period, max_delay }
 import ../state
+import ./slider { Slider }
 
 live delay = state.plan.traffic.delay
 
@@ -31,15 +32,14 @@ pub view TideControls() {
         }
       </div>
     </div>
-    <input
-      type="range"
+    <Slider
+      class="delay-slider"
       aria-label="Traffic delay"
-      aria-orientation="vertical"
       aria-valuetext="{@delay} minutes"
-      min="0"
+      is_upright={true}
       max={max_delay}
-      value={@delay}
-      on.input={state.set_delay(value)}
+      position={@delay}
+      on.slide={state.set_delay(value)}
     />
     <small>
       <b>"Drag the orange line upward. "</b>
