@@ -75,26 +75,37 @@ async function openTab(width, height) {
   return { run, print };
 }
 
-// Gives whether anything moved.
+// Scrolls the page and any dialog, and gives whether anything moved.
 function scroll(left, top) {
-  const app = document.querySelector(".app");
-  app.scrollTo(left, top);
-  return app.scrollLeft + app.scrollTop > 0;
+  const boxes = [...document.querySelectorAll(".app, dialog")];
+  for (const box of boxes) box.scrollTo(left, top);
+  return boxes.some(box => box.scrollLeft + box.scrollTop > 0);
+}
+
+function click(label) {
+  document.querySelector(`[aria-label^="${label}"]`).click();
 }
 
 const end = 99_999;
+const allOver = [[100, 0], [end, 0], [0, 200], [100, 800], [0, end], [end, end]];
 
 const cases = [
   { width: 1024, height: 700, scrolls: [[end, 0]] },
   { width: 1280, height: 720, scrolls: [[0, 450], [0, 500]] },
+  { width: 390, height: 750, scrolls: allOver },
+  { width: 820, height: 1100, scrolls: allOver },
+  { width: 1024, height: 300, scrolls: allOver },
+  { width: 1024, height: 300, scrolls: allOver, opener: "Timetable for Canal House" },
+  { width: 1024, height: 300, scrolls: allOver, opener: "Bill for Harbour Lights" },
 ];
 
 try {
-  for (const { width, height, scrolls } of cases) {
+  for (const { width, height, scrolls, opener } of cases) {
     const tab = await openTab(width, height);
+    if (opener) await tab.run(click, opener);
     const unscrolled = await tab.print();
     for (const [left, top] of scrolls) {
-      const where = `At ${width} x ${height}, scrolled to ${left}, ${top}`;
+      const where = `${opener ?? "The board"} at ${width} x ${height}, scrolled to ${left}, ${top}`;
       if (!(await tab.run(scroll, left, top))) throw new Error(`${where}, nothing moved.`);
       if ((await tab.print()) === unscrolled) continue;
       console.error(`${where}, the printout is different.`);
