@@ -12,7 +12,7 @@
 }
 
 thead, tbody { display: block; }
-thead { position: sticky; top: 0; z-index: 4; }
+thead { position: relative; z-index: 4; }
 
 .board :global(tr) {
   display: grid;
@@ -35,13 +35,18 @@ thead { position: sticky; top: 0; z-index: 4; }
 }
 
 .board :global(tr > :first-child) {
-  position: sticky;
-  left: 0;
+  position: relative;
   z-index: 3;
   padding: 0;
   border-left: 0;
   background: var(--margin);
   box-shadow: 1px 0 var(--border);
+}
+
+/* A printout keeps the page's scroll, so on paper these would cover the hotels. */
+@media screen {
+  thead { position: sticky; top: 0; }
+  .board :global(tr > :first-child) { position: sticky; left: 0; }
 }
 
 .board :global(.wins) { background: var(--winner); }
