@@ -86,6 +86,16 @@ function click(label) {
   document.querySelector(`[aria-label^="${label}"]`).click();
 }
 
+// A break every 15 minutes, with the most delay, gives more rows than a timetable draws at once.
+function lengthenTimetables() {
+  const stint = document.querySelectorAll("fieldset input")[3];
+  for (const [field, text] of [[stint, "0:15"], [document.querySelector(".delay input"), "180"]]) {
+    field.value = text;
+    for (const name of ["input", "change"]) field.dispatchEvent(new Event(name, { bubbles: true }));
+  }
+  [...document.querySelectorAll("button")].find(it => it.textContent === "Both").click();
+}
+
 const end = 99_999;
 const allOver = [[100, 0], [end, 0], [0, 200], [100, 800], [0, end], [end, end]];
 
@@ -97,11 +107,19 @@ const cases = [
   { width: 1024, height: 300, scrolls: allOver },
   { width: 1024, height: 300, scrolls: allOver, opener: "Timetable for Canal House" },
   { width: 1024, height: 300, scrolls: allOver, opener: "Bill for Harbour Lights" },
+  {
+    width: 1024,
+    height: 700,
+    scrolls: [[0, 1000], [0, 1500], [0, 2000], [0, end]],
+    prepare: lengthenTimetables,
+    opener: "Timetable for Canal House",
+  },
 ];
 
 try {
-  for (const { width, height, scrolls, opener } of cases) {
+  for (const { width, height, scrolls, prepare, opener } of cases) {
     const tab = await openTab(width, height);
+    if (prepare) await tab.run(prepare);
     if (opener) await tab.run(click, opener);
     const unscrolled = await tab.print();
     for (const [left, top] of scrolls) {

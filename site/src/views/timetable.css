@@ -5,3 +5,8 @@ h2 { outline: none; }
   height: auto;
   padding-block: 0.3rem;
 }
+
+/* A long table has spacers for the rows that are scrolled away, and one stays when they're printed. */
+@media print {
+  .entries :global(tbody > div) { display: none; }
+}
