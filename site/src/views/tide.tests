@@ -140,3 +140,39 @@ test "a swipe left from the delay's slider only scrolls the hotels" {
   expect swipe(tab, "Traffic delay", (8.0, 68.0), (-200.0, 0.0)) > 150.0
   expect tab.value("Traffic delay") == "15" and tab.is_disabled("Undo")
 }
+
+fn shown_delay(tab: BrowserTab) -> Int {
+  tab.value("Minutes of delay").to_int() else panic("not a figure")
+}
+
+fn enter_delay(tab: BrowserTab, minutes: Int) {
+  tab.type("Minutes of delay", "{minutes}")
+  tab.press("enter")
+}
+
+// A point is in the window's terms here, since a hand doesn't follow a board that has moved.
+fn move_to(tab: BrowserTab, x: F64, y: F64) { tab.point_at(css(".app"), x, y) }
+
+test "at the foot of a tall window, the delay falls steadily as the grip is dragged down" {
+  set_time_limit(3m)
+  tab = open_tab("/")
+  tab.resize(1920, each(1080, 1200))
+  enter_delay(tab, 120)
+  tab.scroll_by(css(".app"), 0, 2000)
+  tide = tab.bounding_box(css("td:nth-of-type(1) .tide"))
+  x = tide.x + tide.width - 20.0
+  move_to(tab, x, tide.y + 40.0)
+  tab.pointer_down()
+  var minutes = shown_delay(tab), headlines = List<Text>()
+  for down in 41..=120 {
+    move_to(tab, x, tide.y + F64(down))
+    before = replace(edit minutes, shown_delay(tab))
+    expect minutes <= before
+    headline = tab.texts(css(".verdict h2"))[0]
+    if headlines.last() != headline { headlines.push(headline) }
+  }
+
+  tab.pointer_up()
+  expect shown_delay(tab) == 0
+  expect headlines == ["Stay at Drovers’ Halt", "Stay at Seal Point", "Stay at Heron Lodge"]
+}
