@@ -176,3 +176,48 @@ test "at the foot of a tall window, the delay falls steadily as the grip is drag
   expect shown_delay(tab) == 0
   expect headlines == ["Stay at Drovers’ Halt", "Stay at Seal Point", "Stay at Heron Lodge"]
 }
+
+type Scroll = to_the_foot | under_the_names
+
+test "the line stays under the pointer, by its grip or its knob, however the page is scrolled" {
+  set_time_limit(3m)
+  (width, height, scroll) = each(
+    (1920, 1200, Scroll.to_the_foot),
+    (800, 1500, Scroll.to_the_foot),
+    (1280, 720, Scroll.under_the_names),
+  )
+
+  handle = each(css("td:nth-of-type(1) .grip"), "Traffic delay")
+  tide = css("td:nth-of-type(1) .tide")
+  tab = open_tab("/")
+  tab.resize(width, height)
+  tab.click("Both")
+  enter_delay(tab, 180)
+  tab.scroll_by(css(".app"), 0, match scroll {
+    :to_the_foot => 5000.0
+    :under_the_names => tab.bounding_box(tide).y
+  })
+
+  // The names cover the top of the tide, so the drag may have to start lower down.
+  (top, box) = (tab.bounding_box(tide).y, tab.bounding_box(handle))
+  x = box.x + box.width / 2.0
+  move_to(tab, x, max(top, 100.0))
+  tab.pointer_down()
+  for minutes in [150, 90, 45, 0, 45, 120, 180, 60, 0] {
+    move_to(tab, x, top + 120.0 - F64(minutes) / 1.5)
+    expect shown_delay(tab) == minutes and tab.bounding_box(tide).y == top
+  }
+}
+
+test "the warning about a damaged tour doesn't go, and move the board, until the line is let go" {
+  tab = open_tab("/")
+  tab.store(:unsent, "plan", "damaged")
+  tab.reload()
+  tide = tab.bounding_box(css("td:nth-of-type(1) .tide"))
+  move_to(tab, tide.x + 20.0, tide.y + 60.0)
+  tab.pointer_down()
+  move_to(tab, tide.x + 20.0, tide.y + 40.0)
+  expect shown_delay(tab) == 120 and tab.count(css(".alert")) == 1
+  tab.pointer_up()
+  expect shown_delay(tab) == 120 and tab.count(css(".alert")) == 0
+}
