@@ -183,7 +183,7 @@ test "the line stays under the pointer, by its grip or its knob, however the pag
   set_time_limit(3m)
   (width, height, scroll) = each(
     (1920, 1200, Scroll.to_the_foot),
-    (800, 1500, Scroll.to_the_foot),
+    (800, 1800, Scroll.to_the_foot),
     (1280, 720, Scroll.under_the_names),
   )
 
