@@ -321,3 +321,55 @@ test "when two tabs book at the same time, the later save has the only booking" 
   for tab in [first, second] { tab.click("Save") }
   expect booked(first) == ["Seal Point"] and booked(second) == ["Seal Point"]
 }
+
+const price = "Price per passenger sharing (£)"
+
+// The first tab has Heron Lodge booked, and a new price typed in its form.
+fn tabs_with_an_open_form() -> (BrowserTab, BrowserTab) {
+  (first, second) = (open_tab("/"), open_tab("/"))
+  book(first, "Heron Lodge")
+  first.click("Edit Heron Lodge")
+  first.type(price, "77")
+  (first, second)
+}
+
+fn book_seal_point_at_69(tab: BrowserTab) {
+  tab.click("Edit Seal Point")
+  tab.type(price, "69")
+  tab.click("Already booked")
+  tab.click("Save")
+}
+
+test "an open form doesn't take the booking back when another tab removes its hotel" {
+  set_time_limit(2m)
+  (first, second) = tabs_with_an_open_form()
+  book_seal_point_at_69(second)
+  remove_hotel(second, "Heron Lodge")
+  expect not first.is_checked("Already booked")
+  first.click("Save")
+  for tab in [first, second] {
+    expect tab.count(css("dialog")) == 0 and booked(tab) == ["Seal Point"]
+    expect tab.texts(css("td:nth-of-type(3) :is(.total, [data-tip='See the bill'])"))
+      == ["165.5", "£77 each · £3,080"]
+    expect tab.is_visible("Keep Seal Point")
+    expect tab.has_text(
+      css(".verdict p"),
+      "The bill comes to £2,760. It’s only 9.5 points behind the best.",
+    )
+  }
+}
+
+test "a removed hotel comes back booked if its form's box is ticked, by hand or from before" {
+  set_time_limit(2m)
+  is_by_hand = each(true, false)
+  (first, second) = tabs_with_an_open_form()
+  if is_by_hand { book_seal_point_at_69(second) }
+  remove_hotel(second, "Heron Lodge")
+  if is_by_hand { first.click("Already booked") }
+  expect first.is_checked("Already booked")
+  first.click("Save")
+  for tab in [first, second] {
+    expect booked(tab) == ["Heron Lodge"] and tab.is_visible("Keep Heron Lodge")
+    expect tab.has_text(css(".verdict p"), "The bill comes to £3,080.")
+  }
+}
