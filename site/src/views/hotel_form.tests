@@ -1,6 +1,7 @@
 import json
 import test_tabs { BrowserTab, css, open_tab }
 import ../rules/plan { Plan }
+import ../rules/sample
 
 with test_tabs
 
@@ -372,4 +373,55 @@ test "a removed hotel comes back booked if its form's box is ticked, by hand or 
     expect booked(tab) == ["Heron Lodge"] and tab.is_visible("Keep Heron Lodge")
     expect tab.has_text(css(".verdict p"), "The bill comes to £3,080.")
   }
+}
+
+// Every field of the form, apart from the quote's and the tick box.
+const main_fields = [
+  "Name", "Town or village", "Drive from Edinburgh Castle", "Drive to Oban ferry",
+  "Bags and parking, each way", "Dinner time, if it’s booked", price, "Walk from coach to door (m)",
+  "Coach parking", "Luggage handling",
+]
+
+fn entries_shown(tab: BrowserTab) -> (List<Text>, Bool) {
+  fields = main_fields[..] + quote_entries.map(it => it.0)
+  expect tab.count(css("form :is(input, select)")) == fields.size + 1
+  (fields.map(field => tab.value(field)), tab.is_checked("Already booked"))
+}
+
+type Typed = nothing | new_price | mistake
+
+test "a form keeps all that it shows when its hotel is removed, and one Save saves just that" {
+  set_time_limit(2m)
+  (typed, is_booked) = (each(Typed.all), each(true, false))
+  var plan = sample.plan()
+  plan.save_hotel("loch awe", sample.heron_lodge, not is_booked)
+  tab = open_tab("/")
+  tab.store(:unsent, "plan", json.encode(plan))
+  tab.click("Edit Heron Lodge")
+  tab.click(css("summary"))
+  if typed != :nothing {
+    tab.type(price, if typed == :mistake { "7x" } else { "77" })
+  }
+
+  // Another tab changes every entry, and then removes the hotel.
+  var hotel = sample.harbour_lights
+  plan.save_hotel("loch awe", hotel, is_booked)
+  tab.store(:unsent, "plan", json.encode(plan))
+  shown = entries_shown(tab)
+  expect tab.value("Town or village") == "Oban" and shown.1 == is_booked
+  plan.remove_hotel("loch awe")
+  tab.store(:unsent, "plan", json.encode(plan))
+  expect tab.is_visible("Add a hotel") and entries_shown(tab) == shown
+
+  if typed == :mistake {
+    tab.click("Save")
+    expect entries_shown(tab) == shown and tab.stored(:unsent, "plan") == json.encode(plan)
+    expect tab.attribute(price, "aria-invalid") == "true"
+    tab.type(price, "77")
+  }
+
+  tab.click("Save")
+  if typed != :nothing { hotel.price = 77.00 }
+  plan.save_hotel("loch awe", hotel, is_booked)
+  expect tab.stored(:unsent, "plan") == json.encode(plan)
 }
