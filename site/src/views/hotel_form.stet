@@ -15,14 +15,23 @@ pub view HotelForm(id: Str, on.close) {
     state.plan.hotels.get(id).map(hotel => Entry { hotel, is_booked: state.plan.is_booked(id) })
 
   // If another tab removes the hotel, the form keeps what it had, and saving brings it back.
-  var as_opened: Entry? = @saved
-  live edited = if @saved is none { @as_opened } else { @saved }
+  var last_saved: Entry? = @saved
+  live edited = if @saved is none { @last_saved } else { @saved }
+
+  task remember {
+    restart on @saved
+
+    if @saved is not none { @last_saved = @saved }
+  }
+
+  var opened_with_quote = @saved is some(entry) and entry.hotel.quote != Quote {}
 
   // A new hotel's draft is switched on, so that saving it untouched shows what's missing.
   var draft = Draft.of(@edited).preset((edit new) => new.switch(true))
 
-  fn save(change: calls.Edit<Entry?>) {
-    entry = form_state.typed(change) else return
+  fn save_checked(change: calls.Edit<Entry?>) { save(form_state.typed(change) else return) }
+
+  fn save(entry: Entry) {
     state.save_hotel(id, entry.hotel, entry.is_booked)
     on.close()
   }
@@ -30,7 +39,16 @@ pub view HotelForm(id: Str, on.close) {
   title = if @saved is some(entry) { "Edit {entry.hotel.name}" } else { "Add a hotel" }
 
   <FormDialog form_id="hotel-form" label={title} on.close={on.close()}>
-    <form id="hotel-form" edits={edit @draft} key={id} on.submit={save(form)}>
+    <form
+      id="hotel-form"
+      edits={edit @draft}
+      key={id}
+      on.submit={
+        // Reading `form` stops once over another tab's edits, but a removed hotel has none to lose.
+        is_removed = @saved is none and @last_saved is not none
+        if is_removed and @draft.value() is some(entry) { save(entry) } else { save_checked(form) }
+      }
+    >
       <h2>{title}</h2>
       <div class="fields">
         <Field label="Name"><input value={edit @draft.hotel.name} maxlength="60"/></Field>
@@ -74,7 +92,7 @@ pub view HotelForm(id: Str, on.close) {
         </Field>
       </div>
       // It's folded away unless it has entries, so that a hotel with just a price is quick to add.
-      <details open={@as_opened is some(entry) and entry.hotel.quote != Quote {}}>
+      <details open={@opened_with_quote}>
         <summary>"Supplements, fees and rooms held (optional)"</summary>
         <QuoteFields quote={edit @draft.hotel.quote}/>
       </details>
