@@ -4,7 +4,7 @@ A web page for choosing where a coach party sleeps between two fixed sightseeing
 
     stet run --watch    # serves it at http://127.0.0.1:8080, and needs Node 22.15 or later
     stet prove
-    stet test
+    stet test --scripts # the script in test/ prints PDFs, and needs Chromium
     stet release        # writes the site to site/dist
 
 ## Using it
@@ -16,9 +16,24 @@ A web page for choosing where a coach party sleeps between two fixed sightseeing
 5. **Click a hotel's Room cost** for its bill and the rooms to book.
 6. **Tick Already booked** in a hotel's form, to keep it unless another is clearly better.
 
-The sample runs from Edinburgh to the Oban ferry, and its hotels and times are invented. For your own tour, use Edit tour and Add hotel. File saves, opens, prints and clears. Undo takes back the last 200 changes, until the page is reloaded or another tab changes the tour. Escape or a reload asks before it discards an edited form.
+The sample runs from Edinburgh to the Oban ferry, and its hotels and times are invented. For your own tour, use Edit tour and Add hotel. File saves, opens, prints and clears. Undo takes back the last 200 changes, until the page is reloaded or another tab changes the tour. Changes in a row to one weight, or to the delay, are one step, even if they're typed. Escape or a reload asks before it discards an edited form.
 
 Open a file, Restore the sample and Remove all hotels ask first, naming the tour and how many hotels would go. Cancel or Escape changes nothing. They don't ask if the plan is the untouched sample, or if nothing would change. If another tab changes the plan while the question is open, a yes brings up the question again, about the new plan.
+
+## Clicking, scrolling and printing
+
+**Scrolling, or closing a dialog without saving, never changes the plan. What's printed doesn't depend on where the page is scrolled.**
+
+- **A double click** or tap on a button in a dialog, the File menu or a notice does just what one click does, whatever lies beneath. So does one outside a bill or a timetable, which closes it.
+- **A finger** can drag the line's grip, or a slider's knob along its track, and can tap a track away from the knob. Any other swipe only scrolls.
+- **The delay follows a drag steadily,** since the board stays still until it's let go. At the foot of the page, the board may then settle lower.
+- **If another tab removes a hotel,** its open form keeps what it was showing, in every field, and its title becomes "Add a hotel". Save brings the hotel back, into whichever tour is open by then, and books it only if the box is ticked.
+
+## Known limits
+
+- The warning that changes couldn't be saved doesn't return once it's dismissed, so later changes can be lost at a reload with no warning. Save to a file still includes them.
+- A dinner is on day 1's date. One at 00:15 means the start of day 1, so it's missed.
+- High contrast mode shows the figures and words, without the stretches and pillars.
 
 ## The driver's breaks
 
@@ -131,7 +146,8 @@ A hotel **works** if it breaks no limit, is in time for dinner and the morning b
 
 No proof says what the page draws, or covers a calculation that stops with an error. These are only tested:
 
-- **The controls and forms.** The proofs about changes compare two plans that differ in just that entry. That a click, a slider or Save changes only what the planner meant is only tested. REVIEWS.md has two cases where it doesn't.
+- **The controls and forms.** The proofs about changes compare two plans that differ in just that entry. That a click, a slider or Save changes only what the planner meant is only tested. In Chromium, the buttons that close dialogs are double-clicked over the pillars and the weights, the sliders and the tide are swiped with an emulated finger, and the line is dragged on scrolled pages. Every field of a form is read back after another tab has changed and removed its hotel.
+- **Printing while scrolled.** test/printing.mjs checks that the board, a bill and a timetable each give the same A4 PDF at several scrolls as with none. It doesn't use the browser's print dialog.
 - **The board.** Ranks, the night's times, pillars, reasons, bills, points and totals are read back for 40 varied plans and 20 more with a hotel booked, and compared with a slow model (rules/model.tests). So is which columns are gold. Other page tests use answers that were worked out by hand.
 - **The timetable's rows.** It's proved that a break comes soon enough, but not that its row has the right time and length, or that the rows add up to each drive.
 - **The bills that are shown.** For 12 varied plans, each bill is opened and added up, and its total is compared with the model, the column, the verdict and the printed page. How an amount is written is only tested. That the largest bill isn't cut off is measured in Chromium, from 320 to 1,280 pixels wide.
@@ -151,7 +167,7 @@ An entry's range is checked at run time, as it's typed or read from a file. Colo
 - **A quote's fields** are folded away in a hotel's form, unless it has some entered. A shortage of rooms shows in the column and the bill, and not in the driver's timetable.
 - **Rest** starts when the coach is unloaded and parked, and is always given in full. So too short a night shows as a missed booking, with the time that the rest ends.
 - **The morning.** The coach leaves just in time for the booking, so a morning delay is one that the planner allows for in advance. It never leaves before the group's earliest time. If the booking is missed, day 2 still ends at its fixed time, or once all of its driving is done if that's later.
-- **Dinner** is an optional fixed booking for each hotel, on day 1's date, so it can't be at or after midnight. Meeting a booking or a limit to the minute is allowed.
+- **Dinner** is an optional fixed booking for each hotel (see Known limits). Meeting a booking or a limit to the minute is allowed.
 - **Traffic** adds up to 180 minutes to a drive. It counts as driving, so it can force a break. A typed delay that's turned down stays in its field, to be corrected, until the field is left.
 - **Not modelled** are split breaks, weekly hours and clock changes. Day 2 has to end before midnight. The page checks the planner's own limits, and not the law.
 - **A saved tour that can't be read** gets a warning until the first change. The browser keeps its text, but the page doesn't offer that as a file.
@@ -159,7 +175,7 @@ An entry's range is checked at run time, as it's typed or read from a file. Colo
 
 ## The code
 
-site/src/rules has no vars or views. state.stet holds the plan and its history, wording.stet and verdict.stet put figures into words, and views/ draws them. Tests and styles sit beside the files that they're for.
+site/src/rules has no vars or views. state.stet holds the plan and its history, wording.stet and verdict.stet put figures into words, and views/ draws them. Tests and styles sit beside the files that they're for, apart from the script in test/.
 
 It uses Stet's look, icons, dialog, menus, toasts, tooltips, shortcuts, uploads, extra/undo, and extra/data_table for the timetable and the bill. Two parts that might have fitted were left:
 

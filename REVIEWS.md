@@ -1,5 +1,7 @@
 # Reviews
 
+The five bugs in these two reviews have been fixed, and the owner has settled their questions with no change. README.md says what holds today.
+
 ## 2027-01-08, of 1b4ec52
 
 Two bugs, both in the page's controls. I found no wrong time, bill, total, rank or winner for the plan that the page holds.
