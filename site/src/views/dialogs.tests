@@ -1,4 +1,5 @@
-import test_tabs { BoundingBox, BrowserTab, css, open_blank_tab, open_tab, wait }
+import test_tabs { BoundingBox, BrowserTab, css, open_tab, wait }
+import ./scores { open_touch_screen, swipe }
 
 with test_tabs
 
@@ -156,9 +157,7 @@ test "a double click outside a bill closes it and does no more, whatever it's on
 }
 
 test "a double tap on Cancel doesn't drag a grip that was beneath it, but a later touch does" {
-  tab = open_blank_tab()
-  tab.add_touch_screen()
-  tab.visit("/")
+  tab = open_touch_screen(600, 1600)
   tab.click("Edit Heron Lodge")
   grip = css("td:nth-of-type(3) .grip")
   bring_level(tab, 600, "Cancel", grip)
@@ -171,4 +170,18 @@ test "a double tap on Cancel doesn't drag a grip that was beneath it, but a late
     expect tab.value("Traffic delay") == delay
     wait(1s)
   }
+}
+
+test "nor does a double tap move a knob that was beneath it, even one that has just been dragged" {
+  set_time_limit(2m)
+  tab = open_touch_screen(600, 1600)
+  slider = "Traffic delay"
+  expect swipe(tab, slider, (8.0, 118.0), (0.0, -50.0)) == 0.0 and tab.value(slider) == "90"
+  tab.click("Edit Heron Lodge")
+  bring_level(tab, 600, "Save", css(".delay-slider"))
+  tab.finger_down("Save", tab.bounding_box("Save").width - 2.0, 20)
+  tab.finger_up()
+  tab.finger_down(slider, 4, 72)
+  tab.finger_up()
+  expect tab.count(css("dialog")) == 0 and tab.value(slider) == "90"
 }

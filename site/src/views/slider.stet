@@ -1,6 +1,5 @@
 // A browser's slider jumps to a finger as soon as it lands, even if it goes on to scroll the page.
-// This one waits until the finger moves along it. slider.css leaves the track to scrolling and
-// taps.
+// This one waits until the finger moves along it.
 import browser
 
 pub view Slider(position: Int, is_upright: Bool = false, on.slide: Int, ...input) {
@@ -15,16 +14,16 @@ pub view Slider(position: Int, is_upright: Bool = false, on.slide: Int, ...input
     min="0"
     aria-orientation={if is_upright { "vertical" } else { "horizontal" }}
     value={position}
-    on.pointerdown={
-      @start = (event.client_x, event.client_y)
-      @is_heading_along = false
-    }
+    on.pointerdown={@start = (event.client_x, event.client_y)}
     on.pointermove={
       (wide, high) = ((event.client_x - @start.0).abs(), (event.client_y - @start.1).abs())
       @is_heading_along = if is_upright { high > wide } else { wide > high }
     }
     on.pointercancel={@is_heading_along = false}
-    on.touchstart={@is_in_doubt = true}
+    on.touchstart={
+      @is_in_doubt = true
+      @is_heading_along = false
+    }
     on.touchend={@is_in_doubt = false}
     on.touchcancel={@is_in_doubt = false}
     on.input={

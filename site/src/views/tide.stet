@@ -83,11 +83,11 @@ view DelayField() {
 }
 
 pub view Tide(column: Column) {
-  var is_pressed = false
+  var pressed_at: F64? = none
   var is_dragging = false
 
   fn let_go() {
-    @is_pressed = false
+    @pressed_at = none
     @is_dragging = false
   }
 
@@ -95,11 +95,12 @@ pub view Tide(column: Column) {
   // at mousedown, since a pointerdown doesn't say whether it's the end of a double click.
   <div
     class="tide"
-    on.pointerdown={@is_pressed = event.button == 0 and not event.touch}
+    on.pointerdown={
+      if event.button == 0 and not event.touch { @pressed_at = event.y / event.height }
+    }
     on.mousedown={
-      if not @is_pressed { return }
+      drag_to(@pressed_at else return)
       @is_dragging = true
-      drag_to(event.y / event.height)
     }
     on.pointermove={if @is_dragging { drag_to(event.y / event.height) }}
     on.pointerup={let_go()}

@@ -221,3 +221,14 @@ test "the warning about a damaged tour doesn't go, and move the board, until the
   tab.pointer_up()
   expect shown_delay(tab) == 120 and tab.count(css(".alert")) == 0
 }
+
+test "a click sets the delay to the minute, even if it's between two pixels" {
+  tab = open_tab("/")
+  tide = css("td:nth-of-type(1) .tide")
+  for minutes in 90..94 {
+    tab.point_at(tide, 20, 120.0 - F64(minutes) / 1.5)
+    tab.pointer_down()
+    tab.pointer_up()
+    expect shown_delay(tab) == minutes
+  }
+}
