@@ -59,7 +59,9 @@ view Page() {
     <main
       style.min-height="{@held?.height else 0.0}px"
       on.pointerdown={
-        if event.button == 0 { @held = Frame { height: event.height, has_warning: state.is_unreadable } }
+        if event.button == 0 {
+          @held = Frame { height: event.height, has_warning: state.is_unreadable }
+        }
       }
     >
       if state.columns.is_empty() { <EmptyBoard/> } else { <Board/> }
