@@ -1,8 +1,8 @@
 import json
 import test_tabs { css, open_tab }
+import ./helpers { enter, open_touch_screen, swipe }
 import ./rules/sample
 import ./rules/tour { FirstDay, Hotel, Limits, SecondDay }
-import ./views/scores { open_touch_screen, swipe }
 
 with test_tabs
 
@@ -82,8 +82,7 @@ test "every field on the board shows the whole of its widest entry" {
   // This has the longest words beside the delay.
   tab.click("Both")
   for (field, widest, _, _) in typed_fields {
-    tab.type(field, widest)
-    tab.press("enter")
+    enter(tab, field, widest)
     expect tab.value(field) == widest and not tab.overflows_horizontally(field)
   }
 }
@@ -94,8 +93,7 @@ test "every field on the board gives its range when it turns an entry down" {
   for (field, _, too_large, range) in typed_fields {
     before = tab.value(field)
     for text in [too_large, "-1", "1.5", "soon", ""] {
-      tab.type(field, text)
-      tab.press("enter")
+      enter(tab, field, text)
       expect tab.has_text(css("[role=alert], [aria-live]"), range)
       tab.click("Dismiss")
       expect tab.value(field) == before and tab.is_disabled("Undo")

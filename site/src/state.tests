@@ -1,5 +1,6 @@
 import json
 import test_tabs { BrowserTab, TabStorageArea, css, open_blank_tab, open_tab }
+import ./helpers { choose, enter, save_form }
 
 test "any plan reads back as it was saved" (saved: Plan) {
   expect json.try_decode<Plan>(json.encode(saved)) == saved
@@ -32,8 +33,7 @@ test "a tour that an earlier version saved is opened, and carries on" with test_
   tab.reload()
   expect tab.is_visible("West coast") and tab.value("Traffic delay") == "40"
 
-  tab.click("File")
-  tab.click("Restore the sample")
+  choose(tab, "Restore the sample")
   tab.click("Restore")
   tab.reload()
   expect tab.is_visible("Edinburgh to the Isle of Mull")
@@ -81,24 +81,12 @@ fn use_control(tab: BrowserTab, control: Control) {
     :period => tab.click("Both")
     :weight => tab.type("Room cost weight", "9")
     :group => tab.click("Seniors")
-    :limit => {
-      tab.type("Most duty a day h", "12")
-      tab.press("enter")
-    }
-    :hotel => save_field(tab, "Edit Heron Lodge", "Name", "Egret Lodge")
-    :removal => {
-      tab.click("Edit Heron Lodge")
-      tab.click("Remove")
-    }
-    :tour => save_field(tab, "Edit tour", "Passengers", "31")
-    :scales => save_field(tab, "Change the price and walk scales", "Price that gets 10", "60")
+    :limit => enter(tab, "Most duty a day h", "12")
+    :hotel => save_form(tab, "Edit Heron Lodge", [("Name", "Egret Lodge")])
+    :removal => helpers.remove_hotel(tab, "Heron Lodge")
+    :tour => save_form(tab, "Edit tour", [("Passengers", "31")])
+    :scales => save_form(tab, "Change the price and walk scales", [("Price that gets 10", "60")])
   }
-}
-
-fn save_field(tab: BrowserTab, form: Str, field: Str, text: Str) {
-  tab.click(form)
-  tab.type(field, text)
-  tab.click("Save")
 }
 
 // Every part of this differs from the sample, in an entry that no Control changes.

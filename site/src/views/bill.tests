@@ -1,24 +1,12 @@
 import json
 import test_tabs { BrowserTab, css, open_tab }
+import ../helpers { bill_button, choose, open_file, read_bill, remove_hotel, save_form, shown_bill }
 import ../rules/likely_plans { likely_plan }
 import ../rules/model
 import ../rules/sample
 import ../rules/tour { Hotel, Money, Price, Quote, Tour }
-import ./file_menu { choose, open_text }
-import ./hotel_form { enter_quote }
 
 with test_tabs
-
-fn bill_button(nth: Int) -> Text { css("td:nth-of-type({nth}) .fact button") }
-
-fn shown_bill(tab: BrowserTab) -> List<Text> { tab.texts(css("dialog .bill :is(tbody tr, p)")) }
-
-pub fn read_bill(tab: BrowserTab, nth: Int) -> List<Text> {
-  tab.click(bill_button(nth))
-  bill = shown_bill(tab)
-  tab.click("Close")
-  bill
-}
 
 // The total, the cost and its mark, for the nth hotel.
 fn cost_figures(tab: BrowserTab, nth: Int) -> List<Text> {
@@ -52,7 +40,7 @@ test "a bill gives each line, the total and the rooms to book" {
 test "a blank twin-for-one supplement is the single supplement, but 0 is 0" {
   set_time_limit(2m)
   tab = open_tab("/")
-  enter_quote(tab, "Heron Lodge", [
+  save_form(tab, "Edit Heron Lodge", [
     ("Single supplement (£)", "45"),
     ("Crew room, each (£)", "60"),
     ("Porterage per passenger (£)", "3"),
@@ -60,19 +48,19 @@ test "a blank twin-for-one supplement is the single supplement, but 0 is 0" {
   ])
 
   for singles in ["", "2"] {
-    enter_quote(tab, "Heron Lodge", [("Singles held", singles)])
+    save_form(tab, "Edit Heron Lodge", [("Singles held", singles)])
     expect cost_figures(tab, 3) == ["152.5", "£89.88 each · £3,595", "2.0 × 5"]
     expect tab.is_visible("Stay at Seal Point")
   }
 
-  enter_quote(tab, "Heron Lodge", [("Twin-for-one supplement (£)", "0")])
+  save_form(tab, "Edit Heron Lodge", [("Twin-for-one supplement (£)", "0")])
   expect_cheaper_bill(tab)
   tab.reload()
   expect_cheaper_bill(tab)
 
   choose(tab, "Save to a file")
   colleague = open_tab("/", browser: "colleague")
-  open_text(colleague, tab.downloads()[0].body)
+  open_file(colleague, tab.downloads()[0].body)
   expect_cheaper_bill(colleague)
 }
 
@@ -156,9 +144,7 @@ test "an open bill follows another tab, and says if its hotel is short or gone" 
   set_time_limit(2m)
   (first, second) = (open_tab("/"), open_tab("/"))
   first.click(bill_button(4))
-  second.click("Edit tour")
-  second.type("Passengers", "41")
-  second.click("Save")
+  save_form(second, "Edit tour", [("Passengers", "41")])
   expect shown_bill(first)[7..] == [
     "Total £3,680.50",
     "That’s £89.77 for each passenger.",
@@ -166,8 +152,7 @@ test "an open bill follows another tab, and says if its hotel is short or gone" 
     "Short of 1 room. Needs 21 twins, and holds 20. It’s billed as though it had enough.",
   ]
 
-  second.click("Edit Harbour Lights")
-  second.click("Remove")
+  remove_hotel(second, "Harbour Lights")
   expect first.is_visible("This hotel has been removed in another tab.")
 }
 

@@ -1,6 +1,7 @@
 // No claim says what a view draws, so these read the whole board back against the slow model.
 import json
 import test_tabs { BrowserTab, css, open_tab }
+import ../helpers { headline }
 import ../rules/checks { Check }
 import ../rules/likely_plans { booked_plan, likely_plan }
 import ../rules/model
@@ -76,7 +77,7 @@ fn expect_as_modelled(tab: BrowserTab, plan: Plan) {
 
   winners = model.winners(plan.traffic.delay, plan)
   expect tab.texts(css(".wins h3")) == winners.map(hotel => "{hotel.name}")
-  expect tab.texts(css(".verdict h2"))[0] == match winners {
+  expect headline(tab) == match winners {
     [] => "No hotel works"
     [winner] if model.kept(plan.traffic.delay, plan) is not none => "Keep {winner.name}"
     [winner] => "Stay at {winner.name}"

@@ -1,5 +1,5 @@
 import test_tabs { BoundingBox, BrowserTab, css, open_tab, wait }
-import ./scores { open_touch_screen, swipe }
+import ../helpers { open_touch_screen, price_field, swipe }
 
 with test_tabs
 
@@ -76,7 +76,7 @@ test "a double click on Save changes only what was typed" {
   tab = open_tab("/")
   tab.resize(1366, 650)
   tab.click("Edit Heron Lodge")
-  tab.type("Price per passenger sharing (£)", "77")
+  tab.type(price_field, "77")
   tab.double_click("Save")
   expect tab.value("Traffic delay") == "15" and tab.is_visible("Stay at Heron Lodge")
   expect tab.texts(css(".wins .total")) == ["165.5"] and tab.has_text(css(".verdict"), "£3,080.")

@@ -1,19 +1,9 @@
 import test_tabs { BrowserTab, css, open_tab, wait }
-import ./bill { read_bill }
-import ./hotel_form { book, booked }
+import ../helpers {
+  book, booked, choose, open_file, price_field, read_bill, remove_hotel, save_form,
+}
 
 with test_tabs
-
-pub fn choose(tab: BrowserTab, choice: Str) {
-  tab.click("File")
-  tab.click(choice)
-}
-
-pub fn open_text(tab: BrowserTab, text: [u8]) {
-  tab.add_file("tour.json", "application/json", text)
-  tab.click("File")
-  tab.type("Open a file", "tour.json")
-}
 
 test "a tour that's saved to a file opens as it was" {
   tab = open_tab("/")
@@ -24,7 +14,7 @@ test "a tour that's saved to a file opens as it was" {
   choose(tab, "Restore the sample")
   tab.click("Restore")
   expect tab.value("Traffic delay") == "15"
-  open_text(tab, tab.downloads()[0].body)
+  open_file(tab, tab.downloads()[0].body)
   expect tab.texts(css(".board")) == board
 }
 
@@ -34,7 +24,7 @@ const first_sample = `{"tour":{"title":"Edinburgh to the Isle of Mull","passenge
 test "a file from before the entries about breaks opens with both blank, and the same answers" {
   tab = open_tab("/")
   cells = tab.texts(css(".board td"))
-  open_text(tab, first_sample)
+  open_file(tab, first_sample)
   expect tab.count(css("dialog")) == 0
   expect tab.texts(css(".assumed p")) == [
     "Day 1’s breaks are assumed to fall at the best times. Say when in Edit tour.",
@@ -55,7 +45,7 @@ test "a file from before quotes opens with nobody alone, no crew and the same fi
     .replace(`"driving":"3:00"`, `"driving":"3:00","before_break":"0:00"`)
 
   tab = open_tab("/")
-  open_text(tab, file)
+  open_file(tab, file)
   expect tab.texts(css(".rank"))[2..4] == ["Best", "No. 5"]
   expect tab.texts(css("[data-measure=cost] .fact"))[2..4]
     == ["£78 each · £3,198", "£89 each · £3,649"]
@@ -72,7 +62,7 @@ test "a file from before bookings opens with none booked, and the same verdict a
   shown = tab.texts(css(".verdict, .board"))
   book(tab, "Heron Lodge")
   expect booked(tab) == ["Heron Lodge"]
-  open_text(tab, unbooked_sample)
+  open_file(tab, unbooked_sample)
   tab.click("Open")
   expect booked(tab).is_empty() and tab.texts(css(".verdict, .board")) == shown
 }
@@ -95,7 +85,7 @@ test "a file that isn't a tour, or has an entry out of range, changes nothing" {
 
   for text in texts {
     tab = open_tab("/")
-    open_text(tab, text)
+    open_file(tab, text)
     expect tab.is_visible("That file couldn’t be read as a tour, so nothing has changed.")
     expect tab.is_disabled("Undo")
   }
@@ -117,11 +107,10 @@ test "a removed hotel can't be put back into a different tour" {
   other.hotels.clear()
 
   tab = open_tab("/")
-  tab.click("Edit Heron Lodge")
-  tab.click("Remove")
+  remove_hotel(tab, "Heron Lodge")
   expect tab.is_visible("Put it back")
   if each(true, false) {
-    open_text(tab, json.encode(other))
+    open_file(tab, json.encode(other))
     tab.click("Open")
   } else {
     tab.store(:unsent, "plan", json.encode(other))
@@ -143,7 +132,7 @@ const agreements = ["Open", "Restore", "Remove"]
 
 fn start(tab: BrowserTab, agreement: Str) {
   match agreement {
-    "Open" => open_text(tab, one_hotel_tour("Ring of Kerry"))
+    "Open" => open_file(tab, one_hotel_tour("Ring of Kerry"))
     "Restore" => choose(tab, "Restore the sample")
     else => choose(tab, "Remove all hotels")
   }
@@ -159,9 +148,7 @@ test "nothing is lost until the planner agrees, and then one Undo brings it back
   set_time_limit(2m)
   agreement = each(agreements)
   tab = open_tab("/")
-  tab.click("Edit Heron Lodge")
-  tab.type("Price per passenger sharing (£)", "70")
-  tab.click("Save")
+  save_form(tab, "Edit Heron Lodge", [(price_field, "70")])
   saved = tab.stored(:unsent, "plan")
 
   for is_escaped in [true, false] {
@@ -195,7 +182,7 @@ test "nothing is asked when nothing would change" {
   choose(tab, "Remove all hotels")
   expect tab.count(css("dialog")) == 0
   for text in [saved, "hello"] {
-    open_text(tab, text)
+    open_file(tab, text)
     expect tab.count(css("dialog")) == 0 and tab.stored(:unsent, "plan") == saved
   }
 

@@ -1,22 +1,23 @@
 import json
 import test_tabs { BrowserTab, css, open_tab }
+import ../helpers { book, booked, fill_in, price_field, remove_hotel, save_form, unbook }
 import ../rules/plan { Plan }
 import ../rules/sample
 
 with test_tabs
 
-fn fill_in(tab: BrowserTab, name: Str) {
-  tab.click("Add hotel")
-  tab.type("Name", name)
-  tab.type("Drive from Edinburgh Castle", "100")
-  tab.type("Drive to Oban ferry", "90")
-  tab.type("Price per passenger sharing (£)", "60.50")
-  tab.type("Walk from coach to door (m)", "100")
-}
+// The entries that a new hotel can't do without.
+const falls_inn = [
+  ("Name", "Falls Inn"),
+  ("Drive from Edinburgh Castle", "100"),
+  ("Drive to Oban ferry", "90"),
+  (price_field, "60.50"),
+  ("Walk from coach to door (m)", "100"),
+]
 
 test "a new hotel takes its place along the road, with its own figures" {
   tab = open_tab("/")
-  fill_in(tab, "Falls Inn")
+  fill_in(tab, "Add hotel", falls_inn)
   tab.type("Town or village", "Killin")
   tab.type("Bags and parking, each way", "25")
   tab.type("Dinner time, if it’s booked", "18:20")
@@ -32,11 +33,7 @@ test "a new hotel takes its place along the road, with its own figures" {
 
 test "adding twice gives two hotels, even with one name" {
   tab = open_tab("/")
-  for _ in 0..2 {
-    fill_in(tab, "Falls Inn")
-    tab.click("Save")
-  }
-
+  for _ in 0..2 { save_form(tab, "Add hotel", falls_inn) }
   expect tab.count(css(".hotel")) == 8
 }
 
@@ -47,8 +44,9 @@ test "a form with mistakes says what they are, and saves nothing" {
   expect tab.count(css(".field-error")) == 5
   tab.click("Cancel")
 
-  fill_in(tab, " ")
-  tab.type("Price per passenger sharing (£)", "-5")
+  fill_in(tab, "Add hotel", falls_inn)
+  tab.type("Name", " ")
+  tab.type(price_field, "-5")
   tab.click("Save")
   expect tab.texts(css(".field-error")) == ["Enter a name.", "Enter a price from 0 to 99,999."]
   tab.press("escape")
@@ -70,8 +68,7 @@ test "an edit that's abandoned is forgotten, and one that's saved is used" {
 
 test "a removed hotel can be put back without losing later changes" {
   tab = open_tab("/")
-  tab.click("Edit Heron Lodge")
-  tab.click("Remove")
+  remove_hotel(tab, "Heron Lodge")
   expect tab.is_visible("Stay at Seal Point")
   expect tab.texts(css(".total")) == ["105.5", "122.0", "81.0", "154.0", "193.5"]
   tab.type("Traffic delay", "30")
@@ -83,15 +80,14 @@ test "an edit isn't lost if another tab removes the hotel meanwhile" {
   (first, second) = (open_tab("/"), open_tab("/"))
   first.click("Edit Heron Lodge")
   first.type("Name", "Egret Lodge")
-  second.click("Edit Heron Lodge")
-  second.click("Remove")
+  remove_hotel(second, "Heron Lodge")
   first.click("Save")
   expect second.is_visible("Stay at Egret Lodge")
 }
 
 test "a stray Escape doesn't throw away a hotel that has just been typed in" {
   tab = open_tab("/")
-  fill_in(tab, "Falls Inn")
+  fill_in(tab, "Add hotel", falls_inn)
   tab.press("escape")
   expect tab.count(css("form .fields")) == 4
 }
@@ -170,13 +166,6 @@ test "a quote that's out of range is refused with the reason, even if it has bee
   }
 }
 
-pub fn enter_quote(tab: BrowserTab, hotel: Str, entries: [(Str, Str)]) {
-  tab.click("Edit {hotel}")
-  if not tab.is_visible("Twins held") { tab.click(css("summary")) }
-  for (field, text) in entries { tab.type(field, text) }
-  tab.click("Save")
-}
-
 test "a hotel that's one twin short is out, though it arrives at the same time" {
   set_time_limit(2m)
   out = "19:25, Out even on clear roads, Short of 1 room"
@@ -189,7 +178,7 @@ test "a hotel that's one twin short is out, though it arrives at the same time" 
   tab = open_tab("/")
   figures = css("td:nth-of-type(3) :is(.night :first-child > dd, .pillar, .breach)")
   for (twins, singles, shown, winner) in cases {
-    enter_quote(tab, "Heron Lodge", [("Twins held", twins), ("Singles held", singles)])
+    save_form(tab, "Edit Heron Lodge", [("Twins held", twins), ("Singles held", singles)])
     expect tab.texts(figures).join(", ") == shown and tab.is_visible("Stay at {winner}")
   }
 }
@@ -197,8 +186,8 @@ test "a hotel that's one twin short is out, though it arrives at the same time" 
 test "a shortage comes after other reasons, and a hotel that's short never takes over" {
   set_time_limit(2m)
   tab = open_tab("/")
-  enter_quote(tab, "Seal Point", [("Twins held", "15"), ("Singles held", "0")])
-  enter_quote(tab, "Canal House", [("Twins held", "16")])
+  save_form(tab, "Edit Seal Point", [("Twins held", "15"), ("Singles held", "0")])
+  save_form(tab, "Edit Canal House", [("Twins held", "16")])
   expect tab.texts(css("td:nth-of-type(5) .outcome strong")) == ["Short of 9 rooms"]
   expect tab.texts(css("td:nth-of-type(6) .outcome strong"))
     == ["Misses Oban ferry by 25 min", "Short of 1 room"]
@@ -207,25 +196,6 @@ test "a shortage comes after other reasons, and a hotel that's short never takes
     css(".verdict"),
     "up to 50 min of delay, and after that Drovers’ Halt takes over.",
   )
-}
-
-fn save_tick(tab: BrowserTab, hotel: Str, is_ticked: Bool) {
-  tab.click("Edit {hotel}")
-  expect tab.is_checked("Already booked") != is_ticked
-  tab.click("Already booked")
-  tab.click("Save")
-}
-
-pub fn book(tab: BrowserTab, hotel: Str) { save_tick(tab, hotel, true) }
-
-pub fn unbook(tab: BrowserTab, hotel: Str) { save_tick(tab, hotel, false) }
-
-// The hotels whose headings say that they're booked.
-pub fn booked(tab: BrowserTab) -> List<Text> { tab.texts(css(".hotel:has(.booked) h3")) }
-
-pub fn remove_hotel(tab: BrowserTab, hotel: Str) {
-  tab.click("Edit {hotel}")
-  tab.click("Remove")
 }
 
 test "booking a hotel unbooks any other in one step of Undo, and changes no figure" {
@@ -255,17 +225,16 @@ test "a new hotel can be booked, and edits that leave the tick box alone don't m
   set_time_limit(2m)
   tab = open_tab("/")
   book(tab, "Heron Lodge")
-  fill_in(tab, "Falls Inn")
+  fill_in(tab, "Add hotel", falls_inn)
   tab.click("Already booked")
   tab.click("Save")
   expect booked(tab) == ["Falls Inn"]
   for hotel in ["Falls Inn", "Heron Lodge"] {
-    tab.click("Edit {hotel}")
-    tab.type("Name", "Old {hotel}")
-    tab.click("Save")
+    save_form(tab, "Edit {hotel}", [("Name", "Old {hotel}")])
   }
 
-  fill_in(tab, "Old Falls Inn")
+  fill_in(tab, "Add hotel", falls_inn)
+  tab.type("Name", "Old Falls Inn")
   tab.click("Save")
   remove_hotel(tab, "Seal Point")
   expect booked(tab) == ["Old Falls Inn"]
@@ -323,28 +292,19 @@ test "when two tabs book at the same time, the later save has the only booking" 
   expect booked(first) == ["Seal Point"] and booked(second) == ["Seal Point"]
 }
 
-const price = "Price per passenger sharing (£)"
-
 // The first tab has Heron Lodge booked, and a new price typed in its form.
 fn tabs_with_an_open_form() -> (BrowserTab, BrowserTab) {
   (first, second) = (open_tab("/"), open_tab("/"))
   book(first, "Heron Lodge")
   first.click("Edit Heron Lodge")
-  first.type(price, "77")
+  first.type(price_field, "77")
   (first, second)
-}
-
-fn book_seal_point_at_69(tab: BrowserTab) {
-  tab.click("Edit Seal Point")
-  tab.type(price, "69")
-  tab.click("Already booked")
-  tab.click("Save")
 }
 
 test "an open form doesn't take the booking back when another tab removes its hotel" {
   set_time_limit(2m)
   (first, second) = tabs_with_an_open_form()
-  book_seal_point_at_69(second)
+  book(second, "Seal Point", entries: [(price_field, "69")])
   remove_hotel(second, "Heron Lodge")
   expect not first.is_checked("Already booked")
   first.click("Save")
@@ -364,7 +324,7 @@ test "a removed hotel comes back booked if its form's box is ticked, by hand or 
   set_time_limit(2m)
   is_by_hand = each(true, false)
   (first, second) = tabs_with_an_open_form()
-  if is_by_hand { book_seal_point_at_69(second) }
+  if is_by_hand { book(second, "Seal Point", entries: [(price_field, "69")]) }
   remove_hotel(second, "Heron Lodge")
   if is_by_hand { first.click("Already booked") }
   expect first.is_checked("Already booked")
@@ -377,9 +337,16 @@ test "a removed hotel comes back booked if its form's box is ticked, by hand or 
 
 // Every field of the form, apart from the quote's and the tick box.
 const main_fields = [
-  "Name", "Town or village", "Drive from Edinburgh Castle", "Drive to Oban ferry",
-  "Bags and parking, each way", "Dinner time, if it’s booked", price, "Walk from coach to door (m)",
-  "Coach parking", "Luggage handling",
+  "Name",
+  "Town or village",
+  "Drive from Edinburgh Castle",
+  "Drive to Oban ferry",
+  "Bags and parking, each way",
+  "Dinner time, if it’s booked",
+  price_field,
+  "Walk from coach to door (m)",
+  "Coach parking",
+  "Luggage handling",
 ]
 
 fn entries_shown(tab: BrowserTab) -> (List<Text>, Bool) {
@@ -400,7 +367,7 @@ test "a form keeps all that it shows when its hotel is removed, and one Save sav
   tab.click("Edit Heron Lodge")
   tab.click(css("summary"))
   if typed != :nothing {
-    tab.type(price, if typed == :mistake { "7x" } else { "77" })
+    tab.type(price_field, if typed == :mistake { "7x" } else { "77" })
   }
 
   // Another tab changes every entry, and then removes the hotel.
@@ -416,8 +383,8 @@ test "a form keeps all that it shows when its hotel is removed, and one Save sav
   if typed == :mistake {
     tab.click("Save")
     expect entries_shown(tab) == shown and tab.stored(:unsent, "plan") == json.encode(plan)
-    expect tab.attribute(price, "aria-invalid") == "true"
-    tab.type(price, "77")
+    expect tab.attribute(price_field, "aria-invalid") == "true"
+    tab.type(price_field, "77")
   }
 
   tab.click("Save")

@@ -1,13 +1,9 @@
 import json
-import test_tabs { BrowserTab, css, open_tab }
+import test_tabs { css, open_tab }
+import ../helpers { enter }
 import ../rules/sample { at, hours }
 
 with test_tabs
-
-fn enter(tab: BrowserTab, field: Str, text: Str) {
-  tab.type(field, text)
-  tab.press("enter")
-}
 
 test "a shorter rest lets the far hotel catch the ferry and win" {
   tab = open_tab("/")

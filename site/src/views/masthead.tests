@@ -1,22 +1,15 @@
 import json
 import test_tabs { BrowserTab, css, open_tab }
+import ../helpers {
+  book, booked, choose, headline, open_file, price_field, remove_hotel, save_form, unbook,
+}
 import ../rules/plan { Plan }
 import ../rules/sample
 import ../rules/scoring { Group, Measure }
-import ./file_menu { choose, open_text }
-import ./hotel_form { book, booked, remove_hotel, unbook }
 
 with test_tabs
 
-fn headline(tab: BrowserTab) -> Text { tab.texts(css(".verdict h2"))[0] }
-
 fn sentences(tab: BrowserTab) -> Text { tab.texts(css(".verdict p"))[0] }
-
-fn set_price(tab: BrowserTab, hotel: Str, price: Str) {
-  tab.click("Edit {hotel}")
-  tab.type("Price per passenger sharing (£)", price)
-  tab.click("Save")
-}
 
 fn set_every_weight(tab: BrowserTab, weight: Int) {
   for measure in Measure.all { tab.type("{measure.label} weight", "{weight}") }
@@ -47,14 +40,14 @@ test "one that's 10.0 behind is kept, with the gold column and the printed bill"
   set_time_limit(2m)
   tab = open_tab("/")
   book(tab, "Seal Point")
-  set_price(tab, "Seal Point", "70.50")
+  save_form(tab, "Edit Seal Point", [(price_field, "70.50")])
   expect_seal_point_to_win(tab)
   tab.reload()
   expect_seal_point_to_win(tab)
 
   choose(tab, "Save to a file")
   colleague = open_tab("/", browser: "colleague")
-  open_text(colleague, tab.downloads()[0].body)
+  open_file(colleague, tab.downloads()[0].body)
   expect_seal_point_to_win(colleague)
 }
 
@@ -73,12 +66,12 @@ test "the margin is a share of the possible total" {
   set_time_limit(2m)
   tab = open_tab("/")
   book(tab, "Seal Point")
-  set_price(tab, "Seal Point", "70.50")
+  save_form(tab, "Edit Seal Point", [(price_field, "70.50")])
   set_every_weight(tab, 10)
   expect_kept(tab, "Seal Point", "20.0")
   set_every_weight(tab, 1)
   expect_kept(tab, "Seal Point", "2.0")
-  set_price(tab, "Seal Point", "71")
+  save_form(tab, "Edit Seal Point", [(price_field, "71")])
   expect tab.texts(css(".total"))[2..5] == ["32.9", "16.2", "30.8"]
   expect headline(tab) == "Stay at Heron Lodge"
 }
@@ -103,7 +96,7 @@ test "the booked hotel takes over if it's close enough once the winner is out" {
   set_time_limit(2m)
   tab = open_tab("/")
   tab.click("Families")
-  set_price(tab, "Heron Lodge", "70")
+  save_form(tab, "Edit Heron Lodge", [(price_field, "70")])
   expect tab.texts(css(".wins :is(h3, .total)")) == ["Heron Lodge", "156.5"]
   expect sentences(tab).ends_with("after that Seal Point takes over.")
   book(tab, "Drovers’ Halt")

@@ -1,14 +1,15 @@
 import test_tabs { css, open_tab }
+import ../helpers { save_form }
 
 with test_tabs
 
 test "new scales change the marks and their explanation together" {
   tab = open_tab("/")
-  tab.click("Change the price and walk scales")
-  tab.type("Price that gets 10", "60")
-  tab.type("Price that gets 0", "80")
-  tab.type("Walk that gets 0 (m)", "100")
-  tab.click("Save")
+  save_form(tab, "Change the price and walk scales", [
+    ("Price that gets 10", "60"),
+    ("Price that gets 0", "80"),
+    ("Walk that gets 0 (m)", "100"),
+  ])
   expect tab.texts(css("[data-measure=cost] .points")).join(" ") == "45.0 50.0 5.0 0.0 22.5 50.0"
   expect tab.texts(css("[data-measure=walk] .points")).join(" ") == "0.0 30.0 20.0 0.0 10.0 40.0"
   expect tab.texts(css(".scales li")) == [
@@ -21,9 +22,7 @@ test "new scales change the marks and their explanation together" {
 
 test "a price scale that doesn't rise is refused" {
   tab = open_tab("/")
-  tab.click("Change the price and walk scales")
-  tab.type("Price that gets 0", "50")
-  tab.click("Save")
+  save_form(tab, "Change the price and walk scales", [("Price that gets 0", "50")])
   expect tab.is_visible("The price that gets 0 has to be higher than the price that gets 10.")
 }
 

@@ -1,4 +1,5 @@
-import test_tabs { BrowserTab, css, open_blank_tab, open_tab }
+import test_tabs { BrowserTab, css, open_tab }
+import ../helpers { open_touch_screen, swipe }
 
 with test_tabs
 
@@ -72,24 +73,6 @@ test "a click on a group lands, even though the limit that was just typed makes 
   tab.click("Change the price and walk scales")
   tab.click("Cancel")
   expect tab.is_visible("Stay at Seal Point")
-}
-
-pub fn open_touch_screen(width: Int, height: Int) -> BrowserTab {
-  tab = open_blank_tab()
-  tab.add_touch_screen()
-  tab.resize(width, height)
-  tab.visit("/")
-  tab
-}
-
-// Gives how far the page and the hotels were scrolled.
-pub fn swipe(tab: BrowserTab, target: Str, from: (F64, F64), by: (F64, F64)) -> F64 {
-  tab.finger_down(target, from.0, from.1)
-  before = tab.bounding_box(css("main"))
-  tab.finger_move(target, from.0 + by.0, from.1 + by.1)
-  tab.finger_up()
-  after = tab.bounding_box(css("main"))
-  (after.x - before.x).hypot(after.y - before.y)
 }
 
 test "a swipe up from a weight's track only scrolls, and its knob can still be dragged" {

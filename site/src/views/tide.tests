@@ -1,5 +1,5 @@
-import test_tabs { BrowserTab, css, open_blank_tab, open_tab }
-import ./scores { open_touch_screen, swipe }
+import test_tabs { BrowserTab, css, open_tab }
+import ../helpers { enter, headline, open_touch_screen, swipe }
 
 with test_tabs
 
@@ -67,24 +67,21 @@ test "the rest isn't blamed when it's the passengers who can't leave sooner" {
 test "a delay can be typed, unless it's out of range" {
   tab = open_tab("/")
   for text in ["40", "181", "-1", "soon"] {
-    tab.type("Minutes of delay", text)
-    tab.press("enter")
+    enter(tab, "Minutes of delay", text)
     expect tab.value("Traffic delay") == "40"
   }
 }
 
 test "a delay of 200 shows all three digits" {
   tab = open_tab("/")
-  tab.type("Minutes of delay", "200")
-  tab.press("enter")
+  enter(tab, "Minutes of delay", "200")
   expect tab.value("Minutes of delay") == "200"
   expect not tab.overflows_horizontally("Minutes of delay")
 }
 
 test "a delay of 200 is turned down with the range" {
   tab = open_tab("/")
-  tab.type("Minutes of delay", "200")
-  tab.press("enter")
+  enter(tab, "Minutes of delay", "200")
   expect tab.has_text(css("[role=alert], [aria-live]"), "from 0 to 180 minutes")
 }
 
@@ -95,8 +92,7 @@ test "a delay that's turned down gives way to the real one, however it's left" {
   expect tab.value("Minutes of delay") == "15"
 
   for text in ["200", "15", "200"] {
-    tab.type("Minutes of delay", text)
-    tab.press("enter")
+    enter(tab, "Minutes of delay", text)
     expect tab.value("Minutes of delay") == text
   }
 
@@ -119,10 +115,7 @@ test "the line follows a drag past the top, and stays where it's let go" {
 }
 
 test "a finger moves the line by its grip, and elsewhere leaves it alone" {
-  tab = open_blank_tab()
-  tab.add_touch_screen()
-  tab.resize(1440, 1400)
-  tab.visit("/")
+  tab = open_touch_screen(1440, 1400)
   tide = css("td:nth-of-type(1) .tide")
   tab.finger_down(tide, 20, 20)
   tab.finger_move(tide, 20, 24)
@@ -145,11 +138,6 @@ fn shown_delay(tab: BrowserTab) -> Int {
   tab.value("Minutes of delay").to_int() else panic("not a figure")
 }
 
-fn enter_delay(tab: BrowserTab, minutes: Int) {
-  tab.type("Minutes of delay", "{minutes}")
-  tab.press("enter")
-}
-
 // A point is in the window's terms here, since a hand doesn't follow a board that has moved.
 fn move_to(tab: BrowserTab, x: F64, y: F64) { tab.point_at(css(".app"), x, y) }
 
@@ -157,7 +145,7 @@ test "at the foot of a tall window, the delay falls steadily as the grip is drag
   set_time_limit(3m)
   tab = open_tab("/")
   tab.resize(1920, each(1080, 1200))
-  enter_delay(tab, 120)
+  enter(tab, "Minutes of delay", "120")
   tab.scroll_by(css(".app"), 0, 2000)
   tide = tab.bounding_box(css("td:nth-of-type(1) .tide"))
   x = tide.x + tide.width - 20.0
@@ -168,8 +156,7 @@ test "at the foot of a tall window, the delay falls steadily as the grip is drag
     move_to(tab, x, tide.y + F64(down))
     before = replace(edit minutes, shown_delay(tab))
     expect minutes <= before
-    headline = tab.texts(css(".verdict h2"))[0]
-    if headlines.last() != headline { headlines.push(headline) }
+    if headlines.last() != headline(tab) { headlines.push(headline(tab)) }
   }
 
   tab.pointer_up()
@@ -192,7 +179,7 @@ test "the line stays under the pointer, by its grip or its knob, however the pag
   tab = open_tab("/")
   tab.resize(width, height)
   tab.click("Both")
-  enter_delay(tab, 180)
+  enter(tab, "Minutes of delay", "180")
   tab.scroll_by(css(".app"), 0, match scroll {
     :to_the_foot => 5000.0
     :under_the_names => tab.bounding_box(tide).y

@@ -1,4 +1,5 @@
 import test_tabs { css, open_tab }
+import ../helpers { remove_hotel }
 
 with test_tabs
 
@@ -38,8 +39,7 @@ test "a timetable says when the ferry is missed, and when another tab removes it
   (first, second) = (open_tab("/"), open_tab("/"))
   first.click("Timetable for Canal House")
   expect first.is_visible("Too late for Oban ferry")
-  second.click("Edit Canal House")
-  second.click("Remove")
+  remove_hotel(second, "Canal House")
   expect first.is_visible("This hotel has been removed in another tab.")
 }
 

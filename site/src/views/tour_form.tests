@@ -1,11 +1,11 @@
 import test_tabs { BrowserTab, css, open_tab }
+import ../helpers { enter, save_form }
 
 with test_tabs
 
 test "every field of the tour reaches the board" {
   tab = open_tab("/")
-  tab.click("Edit tour")
-  entries = [
+  save_form(tab, "Edit tour", [
     ("Tour", "West coast"),
     ("Passengers", "31"),
     ("Prices are in", "Euros"),
@@ -19,10 +19,8 @@ test "every field of the tour reaches the board" {
     ("Sights after it", "Aran"),
     ("Driving after it (h:mm)", "1:15"),
     ("Driver’s duty ends", "17:00"),
-  ]
+  ])
 
-  for (field, text) in entries { tab.type(field, text) }
-  tab.click("Save")
   expect tab.texts(css("h1, .route")) == ["West coast", "31 passengers · Cashel → Aran"]
   expect tab.is_visible("€62 each · €1,922")
   expect tab.texts(css("td:nth-of-type(1) :is(.figures, .breach)")) == [
@@ -35,9 +33,7 @@ test "every field of the tour reaches the board" {
 
 test "a day that can't happen is refused, with the reason" {
   tab = open_tab("/")
-  tab.click("Edit tour")
-  tab.type("Coach leaves for the hotel", "04:30")
-  tab.click("Save")
+  save_form(tab, "Edit tour", [("Coach leaves for the hotel", "04:30")])
   expect tab.has_text(css("dialog"), "Day 1’s driving has to fit")
 
   tab.type("Coach leaves for the hotel", "16:30")
@@ -74,12 +70,6 @@ test "the driving on each side of the night can be blank, or up to that day's dr
   }
 }
 
-fn edit_tour(tab: BrowserTab, entries: [(Str, Str)]) {
-  tab.click("Edit tour")
-  for (field, text) in entries { tab.type(field, text) }
-  tab.click("Save")
-}
-
 // The time of arriving, the time of leaving, the pillar and the outcome, for the nth hotel.
 fn summary(tab: BrowserTab, nth: Int) -> Text {
   parts = ":is(.night :is(:first-child, :last-child) > dd, .pillar, .outcome strong)"
@@ -88,7 +78,7 @@ fn summary(tab: BrowserTab, nth: Int) -> Text {
 
 test "driving since the last break brings a break into the evening drive" {
   tab = open_tab("/")
-  edit_tour(tab, [("Driving since the last break", "3:30")])
+  save_form(tab, "Edit tour", [("Driving since the last break", "3:30")])
   expect summary(tab, 3) == "20:10, 08:45, 5 min, Misses dinner by 10 min"
   expect summary(tab, 5) == "20:55, 08:55, 45 min, Works"
   expect summary(tab, 6) == "21:40, 09:10, Out even on clear roads, Misses Oban ferry by 70 min"
@@ -102,9 +92,9 @@ test "driving since the last break brings a break into the evening drive" {
 
 test "one minute more since the last break can cost a whole break" {
   tab = open_tab("/")
-  edit_tour(tab, [("Driving since the last break", "1:35")])
+  save_form(tab, "Edit tour", [("Driving since the last break", "1:35")])
   expect summary(tab, 3) == "19:25, 08:45, 15 min, Works" and tab.is_visible("Stay at Heron Lodge")
-  edit_tour(tab, [("Driving since the last break", "1:36")])
+  save_form(tab, "Edit tour", [("Driving since the last break", "1:36")])
   expect summary(tab, 3) == "20:10, 08:45, 14 min, Misses dinner by 10 min"
 }
 
@@ -112,9 +102,9 @@ test "driving before the next break can end the morning drive with a break" {
   tab = open_tab("/")
   others = css("td:not(:nth-of-type(1)) .strip")
   before = tab.texts(others)
-  edit_tour(tab, [("Driving before the next break", "2:30")])
+  save_form(tab, "Edit tour", [("Driving before the next break", "2:30")])
   expect summary(tab, 1) == "18:05, 07:20, 110 min, Works" and tab.texts(others) == before
-  edit_tour(tab, [("Driving before the next break", "3:00")])
+  save_form(tab, "Edit tour", [("Driving before the next break", "3:00")])
   expect summary(tab, 1) == "18:05, 07:00, Out even on clear roads, Misses Oban ferry by 25 min"
   expect tab.texts(others) == before and before.size == 5
 }
@@ -122,7 +112,10 @@ test "driving before the next break can end the morning drive with a break" {
 test "an entry can't make a break that the day has no time for, and the page says so" {
   tab = open_tab("/")
   expect tab.count(css(".assumed p")) == 0
-  edit_tour(tab, [("Driver’s duty starts", "12:00"), ("Driving done by then (h:mm)", "4:15")])
+  save_form(tab, "Edit tour", [
+    ("Driver’s duty starts", "12:00"),
+    ("Driving done by then (h:mm)", "4:15"),
+  ])
   expect tab.texts(css(".assumed p"))
     == ["Day 1 counts 4h15 of unbroken driving, since it has no time for a break."]
   expect summary(tab, 3) == "20:10, 08:45, 5 min, Misses dinner by 10 min"
@@ -131,9 +124,8 @@ test "an entry can't make a break that the day has no time for, and the page say
 
 test "an entry above the limit on a stint rules out every hotel, and counts as one whole stint" {
   tab = open_tab("/")
-  edit_tour(tab, [("Driving since the last break", "3:30")])
-  tab.type("Break after driving h", "3:00")
-  tab.press("enter")
+  save_form(tab, "Edit tour", [("Driving since the last break", "3:30")])
+  enter(tab, "Break after driving h", "3:00")
   reason = "Day 1 unbroken driving over by 30 min"
   expect tab.is_visible("No hotel works")
   expect tab.count(css(".breach", text: "{reason} 3h30 against a limit of 3h.")) == 6
@@ -174,7 +166,7 @@ test "a party that's out of range is refused, with the reason" {
 
   tab = open_tab("/")
   for (field, text, reason) in mistakes {
-    edit_tour(tab, [(field, text)])
+    save_form(tab, "Edit tour", [(field, text)])
     expect tab.is_visible(reason) and tab.stored(:unsent, "plan") is none
     tab.click("Cancel")
   }
@@ -184,7 +176,7 @@ test "two tabs can't between them leave more sleeping alone than there are passe
   (first, second) = (open_tab("/"), open_tab("/"))
   first.click("Edit tour")
   first.type("Passengers sleeping alone", "30")
-  edit_tour(second, [("Passengers", "20")])
+  save_form(second, "Edit tour", [("Passengers", "20")])
   saved = second.stored(:unsent, "plan")
 
   // The first press only points out the other tab's change.
