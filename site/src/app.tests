@@ -1,6 +1,5 @@
-import json
 import test_tabs { css, open_tab }
-import ./helpers { enter, open_touch_screen, swipe }
+import ./helpers { enter, open_touch_screen, store_plan, swipe }
 import ./rules/sample
 import ./rules/tour { FirstDay, Hotel, Limits, SecondDay }
 
@@ -125,7 +124,7 @@ test "the largest and smallest entries still draw, and rank as they should" {
   }
 
   tab = open_tab("/")
-  tab.store(:unsent, "plan", json.encode(plan))
+  store_plan(tab, plan)
   expect tab.texts(css(".rank")) == ["Best", "Out"]
   expect tab.texts(css("[data-measure=cost] .fact"))
     == ["£0 each · £0", "£99,999 each · £99,899,001"]
@@ -154,7 +153,7 @@ test "a whole day of unbroken driving on each side of the night still draws" {
   plan.limits.stint = sample.hours(0, minutes: 15)
 
   tab = open_tab("/")
-  tab.store(:unsent, "plan", json.encode(plan))
+  store_plan(tab, plan)
   expect tab.count(css(".breach", showing: "unbroken driving over by 1424 min")) == 12
   expect tab.count(css(".night")) == 6
 }
@@ -194,7 +193,7 @@ test "a swipe that scrolls changes nothing, wherever on a slider or the tide it 
       } else if tab.is_enabled("Undo") {
         // Only a knob can be dragged.
         expect along <= knob + 7.0
-        tab.store(:unsent, "plan", json.encode(sample.plan()))
+        store_plan(tab, sample.plan())
       }
     }
 

@@ -1,7 +1,23 @@
 // The steps and readings that the page's tests share. One that a single file needs stays there.
+import json
 import test_tabs { BrowserTab, css, open_blank_tab }
+import ./rules/plan { Plan }
 
 pub const price_field = "Price per passenger sharing (£)"
+
+// Saves a plan as another tab would. A tab that's asleep doesn't hear of that.
+pub fn store_plan(tab: BrowserTab, plan: Plan, is_heard: Bool = true) {
+  store_text(tab, json.encode(plan), is_heard: is_heard)
+}
+
+pub fn store_text(tab: BrowserTab, text: Str, is_heard: Bool = true) {
+  tab.store(:unsent, "plan", text, is_heard: is_heard)
+}
+
+// This is none until something has been saved.
+pub fn stored_text(tab: BrowserTab) -> Text? { tab.stored(:unsent, "plan") }
+
+pub fn stored_plan(tab: BrowserTab) -> Plan? { json.try_decode<Plan>(try stored_text(tab)) }
 
 // For a field on the board, which applies at Enter.
 pub fn enter(tab: BrowserTab, field: Str, text: Str) {

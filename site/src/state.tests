@@ -1,6 +1,6 @@
 import json
 import test_tabs { BrowserTab, TabStorageArea, css, open_blank_tab, open_tab }
-import ./helpers { choose, enter, save_form }
+import ./helpers { choose, enter, save_form, store_plan, store_text, stored_plan, stored_text }
 
 test "any plan reads back as it was saved" (saved: Plan) {
   expect json.try_decode<Plan>(json.encode(saved)) == saved
@@ -16,12 +16,11 @@ test "the plan is still there after a reload" with test_tabs {
   expect tab.value("Traffic delay") == "40" and tab.texts(css(".board")) == board
 }
 
-// A test can't kill the browser, but :unsent is the one area that outlasts that.
+// A test can't kill the browser, but stored_plan reads :unsent, the one area that outlasts that.
 test "a change is saved where a crash can't take it" with test_tabs {
   tab = open_tab("/")
   tab.type("Traffic delay", "40")
-  saved = tab.stored(:unsent, "plan") else ""
-  expect json.try_decode<Plan>(saved)?.traffic.delay == 40
+  expect stored_plan(tab)?.traffic.delay == 40
 }
 
 test "a tour that an earlier version saved is opened, and carries on" with test_tabs {
@@ -67,7 +66,7 @@ test "a tab that was asleep doesn't erase a hotel that was added meanwhile" with
   tab = open_tab("/")
   var newer = sample.plan()
   newer.hotels["new"] = Hotel { ..sample.seal_point, name: "Falls Inn" }
-  tab.store(:unsent, "plan", json.encode(newer), is_heard: false)
+  store_plan(tab, newer, is_heard: false)
   tab.type("Traffic delay", "20")
   tab.reload()
   expect tab.count(css(".hotel")) == 7 and tab.value("Traffic delay") == "20"
@@ -109,12 +108,12 @@ test "whichever control is used, a tab that missed a save ends up as one that he
   for is_heard in [true, false] {
     tab = open_tab("/", browser: if is_heard { "awake" } else { "asleep" })
     tab.click("Morning")
-    tab.store(:unsent, "plan", saved_by_another_tab(), is_heard: is_heard)
+    store_text(tab, saved_by_another_tab(), is_heard: is_heard)
     use_control(tab, control)
     boards.push(tab.texts(css(".masthead, main")).join(" "))
 
     tab.click("Undo")
-    expect tab.stored(:unsent, "plan") == saved_by_another_tab() and tab.is_disabled("Undo")
+    expect stored_text(tab) == saved_by_another_tab() and tab.is_disabled("Undo")
   }
 
   expect boards[0] == boards[1]
@@ -123,9 +122,9 @@ test "whichever control is used, a tab that missed a save ends up as one that he
 test "Undo and Redo leave a save alone, even if this tab missed it" with test_tabs {
   tab = open_tab("/")
   for button in ["Morning", "Both", "Undo"] { tab.click(button) }
-  tab.store(:unsent, "plan", saved_by_another_tab(), is_heard: false)
+  store_text(tab, saved_by_another_tab(), is_heard: false)
   tab.click(each("Undo", "Redo"))
-  expect tab.stored(:unsent, "plan") == saved_by_another_tab()
+  expect stored_text(tab) == saved_by_another_tab()
   expect tab.is_visible("West coast") and tab.is_disabled("Undo") and tab.is_disabled("Redo")
 }
 

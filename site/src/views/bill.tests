@@ -1,10 +1,12 @@
-import json
 import test_tabs { BrowserTab, css, open_tab }
-import ../helpers { bill_button, choose, open_file, read_bill, remove_hotel, save_form, shown_bill }
+import ../helpers {
+  bill_button, choose, open_file, read_bill, remove_hotel, save_form, shown_bill, store_plan,
+}
 import ../rules/likely_plans { likely_plan }
 import ../rules/model
 import ../rules/sample
 import ../rules/tour { Hotel, Money, Price, Quote, Tour }
+import ../rules/plan { Plan }
 
 with test_tabs
 
@@ -89,7 +91,7 @@ test "the printed page has each winner's bill, and no other" {
   var plan = sample.plan()
   plan.hotels["annexe"] = Hotel { ..sample.heron_lodge, name: "Annexe", price: 78.01 }
   tab = open_tab("/")
-  tab.store(:unsent, "plan", json.encode(plan))
+  store_plan(tab, plan)
   expect not tab.is_visible("The bill at Annexe")
   tab.set_printing(true)
   expect tab.is_visible("The bill at Annexe")
@@ -97,7 +99,7 @@ test "the printed page has each winner's bill, and no other" {
     == ["The bill at Heron Lodge", "Total £3,120", "The bill at Annexe", "Total £3,120.40"]
 
   plan.traffic.delay = 180
-  tab.store(:unsent, "plan", json.encode(plan))
+  store_plan(tab, plan)
   expect tab.is_visible("No hotel works") and tab.count(css(".printed")) == 0
 }
 
@@ -112,7 +114,7 @@ test "each bill that's shown adds up, and is the same in the column, the verdict
   var most_lines = 0
   for seed in 0..12 {
     plan = likely_plan(seed)
-    tab.store(:unsent, "plan", json.encode(plan))
+    store_plan(tab, plan)
     winners = model.winners(plan.traffic.delay, plan)
     var to_print = List<Text>()
     for i, hotel in model.along_the_road(plan) {
@@ -180,7 +182,7 @@ test "a click on a bill lands, even though the limit that was just typed makes t
 }
 
 // The largest party, with all six of Heron Lodge's amounts at this price.
-fn dearest_plan(price: Price) -> Text {
+fn dearest_plan(price: Price) -> Plan {
   var plan = sample.plan()
   plan.tour = Tour { ..plan.tour, passengers: 999, alone: 999, crew: 9 }
   quote = Quote {
@@ -192,7 +194,7 @@ fn dearest_plan(price: Price) -> Text {
   }
 
   plan.hotels["loch awe"] = Hotel { ..sample.heron_lodge, price, quote }
-  json.encode(plan)
+  plan
 }
 
 fn expect_to_fit(tab: BrowserTab, inner: Str, outer: Str) {
@@ -228,12 +230,12 @@ test "the largest bill isn't cut off, and its points stay in line with the other
   set_time_limit(2m)
   tab = open_tab("/")
   tab.resize(each(320, 390, 561, 1280), 800)
-  tab.store(:unsent, "plan", dearest_plan(99_999.00))
+  store_plan(tab, dearest_plan(99_999.00))
   expect cost_figures(tab, 3) == ["142.5", "£300,997.99 each · £300,696,993", "0.0 × 5"]
   expect read_bill(tab, 3)[5] == "Total £300,696,993"
   expect_nothing_cut_off(tab)
 
   // A penny less makes the figures longer.
-  tab.store(:unsent, "plan", dearest_plan(99_998.99))
+  store_plan(tab, dearest_plan(99_998.99))
   expect_nothing_cut_off(tab)
 }

@@ -1,7 +1,7 @@
 // No claim says what a view draws, so these read the whole board back against the slow model.
 import json
 import test_tabs { BrowserTab, css, open_tab }
-import ../helpers { headline }
+import ../helpers { headline, store_plan, stored_text }
 import ../rules/checks { Check }
 import ../rules/likely_plans { booked_plan, likely_plan }
 import ../rules/model
@@ -91,7 +91,7 @@ test "as one plan follows another, the board shows what the slow model does" {
   var reasons = ""
   for seed in 0..40 {
     plan = likely_plan(seed)
-    tab.store(:unsent, "plan", json.encode(plan))
+    store_plan(tab, plan)
     expect_as_modelled(tab, plan)
     reasons += tab.texts(css(".breach strong")).join(" ")
   }
@@ -106,7 +106,7 @@ test "it does with a hotel booked too" {
   var kept = 0
   for seed in 0..20 {
     plan = booked_plan(seed)
-    tab.store(:unsent, "plan", json.encode(plan))
+    store_plan(tab, plan)
     expect_as_modelled(tab, plan)
     if tab.has_text(css(".verdict h2"), "Keep") { kept += 1 }
   }
@@ -119,7 +119,7 @@ test "the weights' and the delay's controls each change their own entry, and no 
   tab = open_tab("/")
   for seed, group in Group.all {
     var plan = likely_plan(seed)
-    tab.store(:unsent, "plan", json.encode(plan))
+    store_plan(tab, plan)
 
     tab.click(group.label)
     tab.type("Walking distance weight", "1")
@@ -130,6 +130,6 @@ test "the weights' and the delay's controls each change their own entry, and no 
     plan.traffic.delay = 7
     plan.traffic.period = :both
     expect_as_modelled(tab, plan)
-    expect tab.stored(:unsent, "plan") == json.encode(plan)
+    expect stored_text(tab) == json.encode(plan)
   }
 }

@@ -1,5 +1,5 @@
 import test_tabs { BoundingBox, BrowserTab, css, open_tab, wait }
-import ../helpers { open_touch_screen, price_field, swipe }
+import ../helpers { open_touch_screen, price_field, stored_text, swipe }
 
 with test_tabs
 
@@ -118,7 +118,7 @@ fn bring_level(tab: BrowserTab, width: Int, button: Str, target: Str) {
 
 // All that a click may have changed.
 fn outcome(tab: BrowserTab) -> (Text, Text?, List<BoundingBox>) {
-  (tab.screen(), tab.stored(:unsent, "plan"), tab.bounding_boxes(css(":focus")))
+  (tab.screen(), stored_text(tab), tab.bounding_boxes(css(":focus")))
 }
 
 test "a double click on any button that closes a dialog does what one click does, over any control" {
@@ -152,7 +152,7 @@ test "a double click outside a bill closes it and does no more, whatever it's on
     bill = tab.bounding_box(css("dialog"))
     tab.point_at(css("dialog"), target.x + 5.0 - bill.x, middle(target) - bill.y)
     tab.double_click(css("dialog"))
-    expect tab.screen() == before and tab.stored(:unsent, "plan") is none
+    expect tab.screen() == before and stored_text(tab) is none
   }
 }
 

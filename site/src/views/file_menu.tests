@@ -1,6 +1,7 @@
 import test_tabs { BrowserTab, css, open_tab, wait }
 import ../helpers {
-  book, booked, choose, open_file, price_field, read_bill, remove_hotel, save_form,
+  book, booked, choose, open_file, price_field, read_bill, remove_hotel, save_form, store_plan,
+  store_text, stored_text,
 }
 
 with test_tabs
@@ -113,7 +114,7 @@ test "a removed hotel can't be put back into a different tour" {
     open_file(tab, json.encode(other))
     tab.click("Open")
   } else {
-    tab.store(:unsent, "plan", json.encode(other))
+    store_plan(tab, other)
   }
 
   wait(1s)
@@ -149,7 +150,7 @@ test "nothing is lost until the planner agrees, and then one Undo brings it back
   agreement = each(agreements)
   tab = open_tab("/")
   save_form(tab, "Edit Heron Lodge", [(price_field, "70")])
-  saved = tab.stored(:unsent, "plan")
+  saved = stored_text(tab)
 
   for is_escaped in [true, false] {
     start(tab, agreement)
@@ -157,7 +158,7 @@ test "nothing is lost until the planner agrees, and then one Undo brings it back
     expect tab.has_text(css("dialog"), " 6 hotels") and tab.is_focused("Cancel")
     if is_escaped { tab.press("escape") } else { tab.click("Cancel") }
     expect tab.count(css("dialog")) == 0 and tab.count(css(".hotel")) == 6
-    expect tab.stored(:unsent, "plan") == saved and tab.count("Dismiss") == 0
+    expect stored_text(tab) == saved and tab.count("Dismiss") == 0
   }
 
   start(tab, agreement)
@@ -165,7 +166,7 @@ test "nothing is lost until the planner agrees, and then one Undo brings it back
   expect tab.count(css(".hotel")) == hotels_after(agreement)
   expect not tab.is_visible("£70 each · £2,800")
   tab.click("Undo")
-  expect tab.is_visible("£70 each · £2,800") and tab.stored(:unsent, "plan") == saved
+  expect tab.is_visible("£70 each · £2,800") and stored_text(tab) == saved
 }
 
 test "nothing is asked about the untouched sample" {
@@ -178,12 +179,12 @@ test "nothing is asked about the untouched sample" {
 test "nothing is asked when nothing would change" {
   tab = open_tab("/")
   choose(tab, "Remove all hotels")
-  saved = tab.stored(:unsent, "plan") else panic("the change wasn't saved")
+  saved = stored_text(tab) else panic("the change wasn't saved")
   choose(tab, "Remove all hotels")
   expect tab.count(css("dialog")) == 0
   for text in [saved, "hello"] {
     open_file(tab, text)
-    expect tab.count(css("dialog")) == 0 and tab.stored(:unsent, "plan") == saved
+    expect tab.count(css("dialog")) == 0 and stored_text(tab) == saved
   }
 
   expect tab.is_visible("That file couldn’t be read as a tour, so nothing has changed.")
@@ -193,16 +194,15 @@ test "the question is about the latest tour, whenever another tab saved it" {
   set_time_limit(2m)
   (agreement, is_heard) = (each(agreements), each(true, false))
   tab = open_tab("/")
-  tab.store(:unsent, "plan", one_hotel_tour("West coast"), is_heard: is_heard)
+  store_text(tab, one_hotel_tour("West coast"), is_heard: is_heard)
   start(tab, agreement)
   expect tab.has_text(css("dialog"), "“West coast”") and tab.has_text(css("dialog"), " 1 hotel")
 
-  tab.store(:unsent, "plan", one_hotel_tour("East coast"), is_heard: is_heard)
+  store_text(tab, one_hotel_tour("East coast"), is_heard: is_heard)
   tab.click(agreement)
   expect tab.has_text(css("dialog"), "“East coast”")
-  expect tab.stored(:unsent, "plan") == one_hotel_tour("East coast")
+  expect stored_text(tab) == one_hotel_tour("East coast")
 
   tab.click(agreement)
-  expect tab.count(css("dialog")) == 0
-    and tab.stored(:unsent, "plan") != one_hotel_tour("East coast")
+  expect tab.count(css("dialog")) == 0 and stored_text(tab) != one_hotel_tour("East coast")
 }

@@ -1,7 +1,9 @@
 import json
 import test_tabs { BrowserTab, css, open_tab }
-import ../helpers { book, booked, fill_in, price_field, remove_hotel, save_form, unbook }
-import ../rules/plan { Plan }
+import ../helpers {
+  book, booked, fill_in, price_field, remove_hotel, save_form, store_plan, stored_plan, stored_text,
+  unbook,
+}
 import ../rules/sample
 
 with test_tabs
@@ -134,10 +136,7 @@ test "a quote is folded away until it has entries, and each is kept or cleared" 
   expect saved_quote(tab) == Quote {}
 }
 
-fn saved_quote(tab: BrowserTab) -> Quote? {
-  plan = try json.try_decode<Plan>(try tab.stored(:unsent, "plan"))
-  plan.hotels.get("loch awe")?.quote
-}
+fn saved_quote(tab: BrowserTab) -> Quote? { (try stored_plan(tab)).hotels.get("loch awe")?.quote }
 
 test "a quote that's out of range is refused with the reason, even if it has been folded away" {
   set_time_limit(2m)
@@ -161,7 +160,7 @@ test "a quote that's out of range is refused with the reason, even if it has bee
     expect tab.texts(css(".field-error")) == [reason] and tab.is_focused(field)
     tab.click(css("summary"))
     tab.click("Save")
-    expect tab.is_visible("{field}: {reason}") and tab.stored(:unsent, "plan") is none
+    expect tab.is_visible("{field}: {reason}") and stored_text(tab) is none
     tab.click("Cancel")
   }
 }
@@ -363,7 +362,7 @@ test "a form keeps all that it shows when its hotel is removed, and one Save sav
   var plan = sample.plan()
   plan.save_hotel("loch awe", sample.heron_lodge, not is_booked)
   tab = open_tab("/")
-  tab.store(:unsent, "plan", json.encode(plan))
+  store_plan(tab, plan)
   tab.click("Edit Heron Lodge")
   tab.click(css("summary"))
   if typed != :nothing {
@@ -373,16 +372,16 @@ test "a form keeps all that it shows when its hotel is removed, and one Save sav
   // Another tab changes every entry, and then removes the hotel.
   var hotel = sample.harbour_lights
   plan.save_hotel("loch awe", hotel, is_booked)
-  tab.store(:unsent, "plan", json.encode(plan))
+  store_plan(tab, plan)
   shown = entries_shown(tab)
   expect tab.value("Town or village") == "Oban" and shown.1 == is_booked
   plan.remove_hotel("loch awe")
-  tab.store(:unsent, "plan", json.encode(plan))
+  store_plan(tab, plan)
   expect tab.is_visible("Add a hotel") and entries_shown(tab) == shown
 
   if typed == :mistake {
     tab.click("Save")
-    expect entries_shown(tab) == shown and tab.stored(:unsent, "plan") == json.encode(plan)
+    expect entries_shown(tab) == shown and stored_text(tab) == json.encode(plan)
     expect tab.attribute(price_field, "aria-invalid") == "true"
     tab.type(price_field, "77")
   }
@@ -390,5 +389,5 @@ test "a form keeps all that it shows when its hotel is removed, and one Save sav
   tab.click("Save")
   if typed != :nothing { hotel.price = 77.00 }
   plan.save_hotel("loch awe", hotel, is_booked)
-  expect tab.stored(:unsent, "plan") == json.encode(plan)
+  expect stored_text(tab) == json.encode(plan)
 }

@@ -1,6 +1,5 @@
-import json
 import test_tabs { css, open_tab }
-import ../helpers { enter }
+import ../helpers { enter, store_plan }
 import ../rules/sample { at, hours }
 
 with test_tabs
@@ -97,7 +96,7 @@ test "the longest notices about breaks come and go without moving the controls b
   plan.limits.stint = hours(2, minutes: 40)
   tab = open_tab("/")
   tab.resize(each(390, 1280), 2000)
-  tab.store(:unsent, "plan", json.encode(plan))
+  store_plan(tab, plan)
   expect tab.count(css(".assumed p", showing: "0 min of unbroken driving")) == 2
   before = tab.bounding_box("Morning")
   enter(tab, "Length of a break min", "0")

@@ -1,7 +1,7 @@
-import json
 import test_tabs { BrowserTab, css, open_tab }
 import ../helpers {
-  book, booked, choose, headline, open_file, price_field, remove_hotel, save_form, unbook,
+  book, booked, choose, headline, open_file, price_field, remove_hotel, save_form, store_plan,
+  unbook,
 }
 import ../rules/plan { Plan }
 import ../rules/sample
@@ -147,7 +147,7 @@ test "the verdict has room for the sentence about the gap" {
   plan.hotels["benderloch"].price = 76.01
   plan.hotels["benderloch"].name = "Seal Point Hotel"
   tab = open_tab("/")
-  tab.store(:unsent, "plan", json.encode(plan))
+  store_plan(tab, plan)
   expect_kept(tab, "Seal Point Hotel", "7.9")
   expect sentences(tab).ends_with("Drovers’ Halt takes over.")
   for width in [320, 360, 390, 721, 1181, 1280] {
@@ -162,7 +162,7 @@ test "a booked hotel's badges and pencil fit its heading, even at No. 106" {
   var plan = Plan { ..sample.plan(), booked_id: "oban" }
   for i in 0..101 { plan.hotels["{i}"] = sample.seal_point }
   tab = open_tab("/")
-  tab.store(:unsent, "plan", json.encode(plan))
+  store_plan(tab, plan)
   expect tab.texts(css(".hotel:has(.booked) span")) == ["No. 106", "Booked"]
   (heading, badge) =
     (tab.bounding_box(css(".hotel:has(.booked)")), tab.bounding_box(css(".booked")))

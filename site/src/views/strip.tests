@@ -1,5 +1,5 @@
-import json
 import test_tabs { BoundingBox, BrowserTab, css, open_tab }
+import ../helpers { store_plan }
 import ../rules/plan { Plan }
 import ../rules/sample { at, hours }
 import ../rules/tour { FirstDay, Hotel, Limits, SecondDay }
@@ -141,7 +141,7 @@ test "every label can be read, however early, late, long or short the days and t
       plan.tour.second_day = SecondDay { ..plan.tour.second_day, booked_for, duty_ends, driving }
       for rest in [0, 9, 24] {
         plan.limits.night_rest = hours(rest)
-        tab.store(:unsent, "plan", json.encode(plan))
+        store_plan(tab, plan)
         expect tab.value("Least rest at night h") == "{rest}:00"
         expect unreadable_labels(tab) == []
       }
@@ -156,7 +156,7 @@ test "the longest labels can be read on a phone, in a wide window and on paper" 
   plan.hotels["far"] = Hotel { ..sample.heron_lodge, evening_drive: 1440, morning_drive: 1440 }
 
   tab = open_tab("/")
-  tab.store(:unsent, "plan", json.encode(plan))
+  store_plan(tab, plan)
   expect tab.count(css(".strip")) == 11
   expect tab.texts(css(".deadline.displaced"))
     == ["00:00 Dinner", "10:00 Dinner", "00:00 Dinner", "10:00 Dinner"]
@@ -175,7 +175,7 @@ test "day 2's figures keep their pale ground when a late night runs beneath them
   plan.limits.night_rest = hours(21)
   tab = open_tab("/")
   figures = css("td:last-child .second-day")
-  tab.store(:unsent, "plan", json.encode(plan))
+  store_plan(tab, plan)
   rest = tab.bounding_box(css("td:last-child [data-activity=rest]"))
   expect is_inside(tab.bounding_box(figures), rest)
   expect tab.attribute(figures, "data-activity") == "sightseeing"

@@ -1,5 +1,5 @@
 import test_tabs { BrowserTab, css, open_tab }
-import ../helpers { enter, headline, open_touch_screen, swipe }
+import ../helpers { enter, headline, open_touch_screen, store_text, swipe }
 
 with test_tabs
 
@@ -198,7 +198,7 @@ test "the line stays under the pointer, by its grip or its knob, however the pag
 
 test "the warning about a damaged tour doesn't go, and move the board, until the line is let go" {
   tab = open_tab("/")
-  tab.store(:unsent, "plan", "damaged")
+  store_text(tab, "damaged")
   tab.reload()
   tide = tab.bounding_box(css("td:nth-of-type(1) .tide"))
   move_to(tab, tide.x + 20.0, tide.y + 60.0)

@@ -1,5 +1,5 @@
 import test_tabs { BrowserTab, css, open_tab }
-import ../helpers { enter, save_form }
+import ../helpers { enter, save_form, stored_text }
 
 with test_tabs
 
@@ -59,7 +59,7 @@ test "the driving on each side of the night can be blank, or up to that day's dr
   expect tab.value(field) == "0:00"
   tab.type(field, too_much)
   tab.click("Save")
-  expect tab.has_text(css("dialog"), reason) and tab.stored(:unsent, "plan") is none
+  expect tab.has_text(css("dialog"), reason) and stored_text(tab) is none
 
   for text in [most, "", "0:00"] {
     tab.type(field, text)
@@ -167,7 +167,7 @@ test "a party that's out of range is refused, with the reason" {
   tab = open_tab("/")
   for (field, text, reason) in mistakes {
     save_form(tab, "Edit tour", [(field, text)])
-    expect tab.is_visible(reason) and tab.stored(:unsent, "plan") is none
+    expect tab.is_visible(reason) and stored_text(tab) is none
     tab.click("Cancel")
   }
 }
@@ -177,9 +177,9 @@ test "two tabs can't between them leave more sleeping alone than there are passe
   first.click("Edit tour")
   first.type("Passengers sleeping alone", "30")
   save_form(second, "Edit tour", [("Passengers", "20")])
-  saved = second.stored(:unsent, "plan")
+  saved = stored_text(second)
 
   // The first press only points out the other tab's change.
   for _ in 0..2 { first.click("Save") }
-  expect first.is_visible(too_many_alone) and first.stored(:unsent, "plan") == saved
+  expect first.is_visible(too_many_alone) and stored_text(first) == saved
 }
