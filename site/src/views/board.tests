@@ -1,4 +1,5 @@
-// No claim says what a view draws, so these read the whole board back against the slow model.
+// No claim says what a view draws, so most of these read the whole board back against the slow
+// model.
 import json
 import test_tabs { BrowserTab, css, open_tab }
 import ../helpers { headline, store_plan, stored_text }
@@ -6,6 +7,7 @@ import ../rules/checks { Check }
 import ../rules/likely_plans { booked_plan, likely_plan }
 import ../rules/model
 import ../rules/plan { Plan }
+import ../rules/sample
 import ../rules/scoring { Group }
 import ../rules/tour { Hotel }
 import ../wording { moment_text, money_text, points_text }
@@ -132,4 +134,17 @@ test "the weights' and the delay's controls each change their own entry, and no 
     expect_as_modelled(tab, plan)
     expect stored_text(tab) == json.encode(plan)
   }
+}
+
+test "a booked hotel's badges and pencil fit its heading, even at No. 106" {
+  set_time_limit(2m)
+  var plan = Plan { ..sample.plan(), booked_id: "oban" }
+  for i in 0..101 { plan.hotels["{i}"] = sample.seal_point }
+  tab = open_tab("/")
+  store_plan(tab, plan)
+  expect tab.texts(css(".hotel:has(.booked) span")) == ["No. 106", "Booked"]
+  (heading, badge) =
+    (tab.bounding_box(css(".hotel:has(.booked)")), tab.bounding_box(css(".booked")))
+  pencil = tab.bounding_box("Edit Harbour Lights")
+  expect badge.x + badge.width <= pencil.x and pencil.x + pencil.width <= heading.x + heading.width
 }

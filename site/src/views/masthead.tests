@@ -156,16 +156,3 @@ test "the verdict has room for the sentence about the gap" {
     expect words.y + words.height <= room.y + room.height
   }
 }
-
-test "a booked hotel's badges and pencil fit its heading, even at No. 106" {
-  set_time_limit(2m)
-  var plan = Plan { ..sample.plan(), booked_id: "oban" }
-  for i in 0..101 { plan.hotels["{i}"] = sample.seal_point }
-  tab = open_tab("/")
-  store_plan(tab, plan)
-  expect tab.texts(css(".hotel:has(.booked) span")) == ["No. 106", "Booked"]
-  (heading, badge) =
-    (tab.bounding_box(css(".hotel:has(.booked)")), tab.bounding_box(css(".booked")))
-  pencil = tab.bounding_box("Edit Harbour Lights")
-  expect badge.x + badge.width <= pencil.x and pencil.x + pencil.width <= heading.x + heading.width
-}

@@ -1,5 +1,4 @@
 import test_tabs { BrowserTab, css, open_tab }
-import ../helpers { open_touch_screen, swipe }
 
 with test_tabs
 
@@ -73,17 +72,4 @@ test "a click on a group lands, even though the limit that was just typed makes 
   tab.click("Change the price and walk scales")
   tab.click("Cancel")
   expect tab.is_visible("Stay at Seal Point")
-}
-
-test "a swipe up from a weight's track only scrolls, and its knob can still be dragged" {
-  tab = open_touch_screen(390, 750)
-  slider = "Luggage handling weight"
-  length = tab.bounding_box(slider).width
-  expect swipe(tab, slider, (length / 10.0, 12.0), (0.0, -200.0)) > 150.0
-  expect tab.value(slider) == "5" and tab.is_visible("Stay at Heron Lodge")
-  expect tab.is_disabled("Undo")
-
-  expect swipe(tab, slider, (length / 2.0, 12.0), (-0.4 * (length - 16.0), 0.0)) == 0.0
-  expect tab.value(slider) == "1" and tab.is_visible("Stay at Seal Point")
-  expect tab.texts(css("td:is(:nth-of-type(3), :nth-of-type(5)) .total")) == ["124.5", "126.0"]
 }

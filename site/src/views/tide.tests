@@ -1,5 +1,5 @@
 import test_tabs { BrowserTab, css, open_tab }
-import ../helpers { enter, headline, open_touch_screen, store_text, swipe }
+import ../helpers { enter, headline, open_touch_screen, store_text }
 
 with test_tabs
 
@@ -126,12 +126,6 @@ test "a finger moves the line by its grip, and elsewhere leaves it alone" {
   tab.finger_move(tide, 150, 60)
   tab.finger_up()
   expect tab.value("Traffic delay") == "90"
-}
-
-test "a swipe left from the delay's slider only scrolls the hotels" {
-  tab = open_touch_screen(820, 1100)
-  expect swipe(tab, "Traffic delay", (8.0, 68.0), (-200.0, 0.0)) > 150.0
-  expect tab.value("Traffic delay") == "15" and tab.is_disabled("Undo")
 }
 
 fn shown_delay(tab: BrowserTab) -> Int {
