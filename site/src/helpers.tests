@@ -76,6 +76,9 @@ pub fn open_file(tab: BrowserTab, text: [u8]) {
 
 pub fn headline(tab: BrowserTab) -> Text { tab.texts(css(".verdict h2"))[0] }
 
+// What the verdict says beneath its headline.
+pub fn sentences(tab: BrowserTab) -> Text { tab.texts(css(".verdict p"))[0] }
+
 // The hotels whose headings say that they're booked.
 pub fn booked(tab: BrowserTab) -> List<Text> { tab.texts(css(".hotel:has(.booked) h3")) }
 

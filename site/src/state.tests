@@ -54,6 +54,37 @@ test "Undo takes back a whole drag at once, and Redo restores it" with test_tabs
   expect tab.value("Traffic delay") == "70"
 }
 
+test "typed delays in a row are one step of Undo, and each weight has its own" with test_tabs {
+  tab = open_tab("/")
+  for delay in ["30", "60", "90"] { enter(tab, "Minutes of delay", delay) }
+  tab.type("Room cost weight", "9")
+  tab.type("Coach parking weight", "1")
+  for shown in [["90", "9", "5"], ["90", "5", "5"], ["15", "5", "5"]] {
+    tab.click("Undo")
+    expect ["Minutes of delay", "Room cost weight", "Coach parking weight"]
+        .map(it => tab.value(it))
+        .join(" ")
+      == shown.join(" ")
+  }
+
+  expect tab.is_disabled("Undo")
+}
+
+test "Undo takes back the last 200 changes" with test_tabs {
+  set_time_limit(5m)
+  tab = open_tab("/")
+  for _ in 0..67 {
+    for period in ["Morning", "Both", "Evening"] { tab.click(period) }
+  }
+
+  for _ in 0..200 {
+    expect tab.is_enabled("Undo")
+    tab.click("Undo")
+  }
+
+  expect tab.is_disabled("Undo") and tab.attribute("Morning", "aria-pressed") == "true"
+}
+
 test "two tabs share the plan, and neither undoes the other's work" with test_tabs {
   (first, second) = (open_tab("/"), open_tab("/"))
   first.type("Traffic delay", "40")

@@ -2,7 +2,7 @@
 // model.
 import json
 import test_tabs { BrowserTab, css, open_tab }
-import ../helpers { headline, store_plan, stored_text }
+import ../helpers { headline, save_form, store_plan, stored_text }
 import ../rules/checks { Check }
 import ../rules/likely_plans { booked_plan, likely_plan }
 import ../rules/model
@@ -147,4 +147,15 @@ test "a booked hotel's badges and pencil fit its heading, even at No. 106" {
     (tab.bounding_box(css(".hotel:has(.booked)")), tab.bounding_box(css(".booked")))
   pencil = tab.bounding_box("Edit Harbour Lights")
   expect badge.x + badge.width <= pencil.x and pencil.x + pencil.width <= heading.x + heading.width
+}
+
+test "a dinner at 00:15 is at the start of day 1, and a hotel with no town shows just its drive" {
+  tab = open_tab("/")
+  save_form(tab, "Edit Heron Lodge", [
+    ("Dinner time, if it’s booked", "00:15"),
+    ("Town or village", ""),
+  ])
+  expect tab.texts(css(".hotel small"))[2] == "2h40" and headline(tab) == "Stay at Seal Point"
+  expect tab.texts(css("td:nth-of-type(3) :is(.pillar, .breach > *)"))
+    == ["Out even on clear roads", "Misses dinner by 1150 min", "Arrives 19:25 for 00:15."]
 }

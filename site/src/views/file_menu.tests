@@ -1,7 +1,7 @@
 import test_tabs { BrowserTab, css, open_tab, wait }
 import ../helpers {
-  book, booked, choose, open_file, price_field, read_bill, remove_hotel, save_form, store_plan,
-  store_text, stored_text,
+  book, booked, choose, headline, open_file, price_field, read_bill, remove_hotel, save_form,
+  sentences, store_plan, store_text, stored_text,
 }
 
 with test_tabs
@@ -17,6 +17,21 @@ test "a tour that's saved to a file opens as it was" {
   expect tab.value("Traffic delay") == "15"
   open_file(tab, tab.downloads()[0].body)
   expect tab.texts(css(".board")) == board
+}
+
+test "a file is named after its tour, and has the names that saved tours have always had" {
+  tab = open_tab("/")
+  book(tab, "Heron Lodge")
+  save_form(tab, "Edit tour", [("Prices are in", "Dollars")])
+  expect headline(tab) == "Keep Heron Lodge"
+    and sentences(tab).starts_with("The bill comes to $3,120. ")
+  expect tab.has_text(css(".scales"), "10 at $50 a passenger, falling evenly to 0 at $100.")
+
+  choose(tab, "Save to a file")
+  file = tab.downloads()[0]
+  expect file.name == "Edinburgh to the Isle of Mull.json" and stored_text(tab) == file.body.utf8()
+  expect file.body.contains(`"booking":"Oban ferry","booked_for":"09:20"`)
+  expect file.body.contains(`"booked_id":"loch awe"`)
 }
 
 // The sample, as the first version saved it.

@@ -1,8 +1,8 @@
 import json
 import test_tabs { BrowserTab, css, open_tab }
 import ../helpers {
-  book, booked, fill_in, price_field, remove_hotel, save_form, store_plan, stored_plan, stored_text,
-  unbook,
+  book, booked, choose, fill_in, headline, price_field, remove_hotel, save_form, sentences,
+  store_plan, stored_plan, stored_text, unbook,
 }
 import ../rules/sample
 
@@ -291,6 +291,11 @@ test "when two tabs book at the same time, the later save has the only booking" 
   expect booked(first) == ["Seal Point"] and booked(second) == ["Seal Point"]
 }
 
+// Its total, and what it costs.
+fn heron_lodge_figures(tab: BrowserTab) -> List<Text> {
+  tab.texts(css("td:nth-of-type(3) :is(.total, [data-tip='See the bill'])"))
+}
+
 // The first tab has Heron Lodge booked, and a new price typed in its form.
 fn tabs_with_an_open_form() -> (BrowserTab, BrowserTab) {
   (first, second) = (open_tab("/"), open_tab("/"))
@@ -309,8 +314,7 @@ test "an open form doesn't take the booking back when another tab removes its ho
   first.click("Save")
   for tab in [first, second] {
     expect tab.count(css("dialog")) == 0 and booked(tab) == ["Seal Point"]
-    expect tab.texts(css("td:nth-of-type(3) :is(.total, [data-tip='See the bill'])"))
-      == ["165.5", "£77 each · £3,080"]
+    expect heron_lodge_figures(tab) == ["165.5", "£77 each · £3,080"]
     expect tab.is_visible("Keep Seal Point")
     expect tab.has_text(
       css(".verdict p"),
@@ -390,4 +394,60 @@ test "a form keeps all that it shows when its hotel is removed, and one Save sav
   if typed != :nothing { hotel.price = 77.00 }
   plan.save_hotel("loch awe", hotel, is_booked)
   expect stored_text(tab) == json.encode(plan)
+}
+
+test "Remove asks nothing about what was typed, and Put it back doesn't bring that back" {
+  set_time_limit(2m)
+  tab = open_tab("/")
+  book(tab, "Heron Lodge")
+  fill_in(tab, "Edit Heron Lodge", [(price_field, "60")])
+  tab.click("Remove")
+  expect tab.count(css("dialog")) == 0 and headline(tab) == "Stay at Seal Point"
+  tab.click("Put it back")
+  expect headline(tab) == "Keep Heron Lodge"
+    and heron_lodge_figures(tab) == ["164.5", "£78 each · £3,120"]
+}
+
+test "Put it back leaves alone a hotel that Undo has brought back, and isn't a step to undo" {
+  set_time_limit(2m)
+  tab = open_tab("/")
+  remove_hotel(tab, "Heron Lodge")
+  tab.click("Undo")
+  save_form(tab, "Edit Heron Lodge", [(price_field, "70")])
+  tab.click("Put it back")
+  expect tab.count(css(".hotel")) == 6
+    and heron_lodge_figures(tab) == ["172.5", "£70 each · £2,800"]
+  tab.click("Undo")
+  expect heron_lodge_figures(tab) == ["164.5", "£78 each · £3,120"] and tab.is_disabled("Undo")
+}
+
+test "a form adds its hotel again if another tab removes them all" {
+  set_time_limit(2m)
+  (first, second) = (open_tab("/"), open_tab("/"))
+  fill_in(first, "Edit Heron Lodge", [(price_field, "77")])
+  expect first.texts(css("dialog h2")) == ["Edit Heron Lodge"] and first.is_visible("Remove")
+  choose(second, "Remove all hotels")
+  expect first.texts(css("dialog h2")) == ["Add a hotel"] and not first.is_visible("Remove")
+  first.click("Save")
+  expect first.texts(css(".total")) == ["165.5"] and headline(second) == "Stay at Heron Lodge"
+  expect sentences(second)
+    == "The bill comes to £3,080. It works with up to 50 min of delay, and after that no hotel does."
+}
+
+test "the first Save stops at another tab's edit, even if the hotel was gone for a while" {
+  set_time_limit(2m)
+  (first, second) = (open_tab("/"), open_tab("/"))
+  fill_in(first, "Edit Heron Lodge", [(price_field, "77")])
+  if each(true, false) {
+    remove_hotel(second, "Heron Lodge")
+    second.click("Put it back")
+  }
+
+  save_form(second, "Edit Heron Lodge", [("Name", "Egret Lodge")])
+  first.click("Save")
+  expect first.texts(css("dialog h2")) == ["Edit Egret Lodge"] and first.is_visible("Remove")
+  expect heron_lodge_figures(second) == ["164.5", "£78 each · £3,120"]
+  first.click("Save")
+  expect headline(second) == "Stay at Egret Lodge"
+    and heron_lodge_figures(second) == ["165.5", "£77 each · £3,080"]
 }

@@ -1,15 +1,13 @@
 import test_tabs { BrowserTab, css, open_tab }
 import ../helpers {
-  book, booked, choose, headline, open_file, price_field, remove_hotel, save_form, store_plan,
-  unbook,
+  book, booked, choose, headline, open_file, price_field, remove_hotel, save_form, sentences,
+  store_plan, unbook,
 }
 import ../rules/plan { Plan }
 import ../rules/sample
 import ../rules/scoring { Group, Measure }
 
 with test_tabs
-
-fn sentences(tab: BrowserTab) -> Text { tab.texts(css(".verdict p"))[0] }
 
 fn set_every_weight(tab: BrowserTab, weight: Int) {
   for measure in Measure.all { tab.type("{measure.label} weight", "{weight}") }

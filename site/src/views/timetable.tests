@@ -1,5 +1,5 @@
 import test_tabs { css, open_tab }
-import ../helpers { remove_hotel }
+import ../helpers { enter, remove_hotel }
 
 with test_tabs
 
@@ -49,4 +49,23 @@ test "a printed timetable isn't followed by the rest of the page" {
   expect tab.is_visible(css(".method"))
   tab.set_printing(true)
   expect not tab.is_visible(css(".method"))
+}
+
+test "a timetable gives the delay that it allows for, and whether the ferry is caught" {
+  tab = open_tab("/")
+  tab.click("Morning")
+  cases = [
+    ("30", "With 30 min of delay on the morning drive.", "09:30 09:20 10 min late"),
+    ("0", "On clear roads.", "09:20 09:20 On time"),
+  ]
+
+  for (delay, traffic, figures) in cases {
+    enter(tab, "Minutes of delay", delay)
+    tab.click("Timetable for Trossachs Gate")
+    expect tab.is_visible(traffic)
+    expect tab.texts(css(".margins tr", showing: "Morning booking"))
+      == ["Morning booking {figures}"]
+    tab.press("escape")
+    expect tab.count(css("dialog")) == 0
+  }
 }

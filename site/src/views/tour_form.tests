@@ -1,5 +1,5 @@
 import test_tabs { BrowserTab, css, open_tab }
-import ../helpers { enter, save_form, stored_text }
+import ../helpers { enter, headline, save_form, stored_text }
 
 with test_tabs
 
@@ -182,4 +182,21 @@ test "two tabs can't between them leave more sleeping alone than there are passe
   // The first press only points out the other tab's change.
   for _ in 0..2 { first.click("Save") }
   expect first.is_visible(too_many_alone) and stored_text(first) == saved
+}
+
+test "a day 2 with no time for its own break rules out every hotel" {
+  tab = open_tab("/")
+  save_form(tab, "Edit tour", [
+    ("Driver’s duty ends", "14:40"),
+    ("Driving after it (h:mm)", "5:00"),
+  ])
+  expect headline(tab) == "No hotel works"
+  reason =
+    "Day 2 breaks short by 25 min The sightseeing needs 45 min of breaks, and has 20 min free."
+  expect tab.count(css(".breach", text: reason)) == 6
+  expect tab.texts(css(".assumed p"))
+    == ["Day 2 counts 4h30 of unbroken driving, since it has no time for a break."]
+  tab.click("Timetable for Heron Lodge")
+  expect tab.texts(css(".margins tbody tr")).last()
+    == "Day 2 sightseeing’s breaks 45 min 20 min 25 min over"
 }
