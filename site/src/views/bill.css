@@ -1,4 +1,3 @@
-h2 { outline: none; }
 .bill { flex: none; margin-block: 0.75rem; }
 .bill p { margin: 0.5rem 0 0; }
 .bill :global(:is(th, td)) { height: auto; padding-block: 0.3rem; }

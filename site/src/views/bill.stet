@@ -1,13 +1,13 @@
 // One hotel's bill, line by line, and the rooms to book.
 import fields
 import extra/data_table
-import widgets/dialog
 import ../rules/billing { Bill }
 import ../rules/comparison { Column }
 import ../rules/rooms { Rooms }
 import ../rules/tour { Currency }
 import ../state
 import ../wording { money_text, rooms_text, shortage_cause_text, shortage_text }
+import ./print_dialog { PrintDialog }
 
 data Entry is fields.Fields { item: Text, quantity: Text = "", rate: Text = "", amount: Text }
 
@@ -21,14 +21,9 @@ const entry_columns = [
 live currency = state.plan.tour.currency
 
 pub view BillDialog(column: Column, on.close) {
-  <dialog.Dialog class="roomy" aria-label="Bill" on.close={on.close()}>
-    <h2 tabindex="-1" autofocus>"The bill at {column.hotel.name}"</h2>
+  <PrintDialog heading="The bill at {column.hotel.name}" label="Bill" on.close={on.close()}>
     <Itemised bill={column.bill} rooms={column.trial.rooms}/>
-    <footer class="row screen-only">
-      <button class="end" on.click={Window.print()}>"Print"</button>
-      <button class="primary" on.click={on.close()}>"Close"</button>
-    </footer>
-  </dialog.Dialog>
+  </PrintDialog>
 }
 
 // These show only on paper, where a bill can't be opened.

@@ -38,81 +38,77 @@ pub view HotelForm(id: Str, on.close) {
 
   title = if @saved is some(entry) { "Edit {entry.hotel.name}" } else { "Add a hotel" }
 
-  <FormDialog form_id="hotel-form" label={title} on.close={on.close()}>
-    <form
-      id="hotel-form"
-      edits={edit @draft}
-      key={id}
-      on.submit={
-        // Reading `form` stops once over another tab's edits, but a removed hotel has none to lose.
-        is_removed = @saved is none and @last_saved is not none
-        if is_removed and @draft.value() is some(entry) { save(entry) } else { save_checked(form) }
+  <FormDialog
+    key={id}
+    heading={title}
+    edits={edit @draft}
+    on.submit={
+      // Reading `form` stops once over another tab's edits, but a removed hotel has none to lose.
+      is_removed = @saved is none and @last_saved is not none
+      if is_removed and @draft.value() is some(entry) { save(entry) } else { save_checked(form) }
+    }
+    on.close={on.close()}
+  >
+    <div class="fields">
+      <Field label="Name"><input value={edit @draft.hotel.name} maxlength="60"/></Field>
+      <Field label="Town or village">
+        <input value={edit @draft.hotel.place} maxlength="60"/>
+      </Field>
+    </div>
+    <label><input type="checkbox" checked={edit @draft.is_booked}/>"Already booked"</label>
+    <h3>"Times, in minutes on clear roads"</h3>
+    <div class="fields">
+      <Field label="Drive from {state.plan.tour.first_day.place}">
+        <input inputmode="numeric" value={edit @draft.hotel.evening_drive}/>
+      </Field>
+      <Field label="Drive to {state.plan.tour.second_day.booking}">
+        <input inputmode="numeric" value={edit @draft.hotel.morning_drive}/>
+      </Field>
+      <Field label="Bags and parking, each way">
+        <input inputmode="numeric" value={edit @draft.hotel.handling}/>
+      </Field>
+      <Field label="Dinner time, if it’s booked">
+        <input type="time" value={edit @draft.hotel.dinner}/>
+      </Field>
+    </div>
+    <h3>"What it’s scored on"</h3>
+    <div class="fields">
+      <Field label="Price per passenger sharing ({state.plan.tour.currency.symbol})">
+        <input inputmode="decimal" value={edit @draft.hotel.price}/>
+      </Field>
+      <Field label="Walk from coach to door (m)">
+        <input inputmode="numeric" value={edit @draft.hotel.walk}/>
+      </Field>
+      <Field label="Coach parking">
+        <select value={edit @draft.hotel.parking}>
+          for choice in Parking.all { <option value={choice.name}>{choice.label}</option> }
+        </select>
+      </Field>
+      <Field label="Luggage handling">
+        <select value={edit @draft.hotel.luggage}>
+          for choice in Luggage.all { <option value={choice.name}>{choice.label}</option> }
+        </select>
+      </Field>
+    </div>
+    // It's folded away unless it has entries, so that a hotel with just a price is quick to add.
+    <details open={@opened_with_quote}>
+      <summary>"Supplements, fees and rooms held (optional)"</summary>
+      <QuoteFields quote={edit @draft.hotel.quote}/>
+    </details>
+    view other_buttons() {
+      if @saved is some(entry) {
+        <button
+          type="button"
+          class="ghost danger"
+          on.click={
+            remove(id, entry.hotel)
+            on.close()
+          }
+        >
+          "Remove"
+        </button>
       }
-    >
-      <h2>{title}</h2>
-      <div class="fields">
-        <Field label="Name"><input value={edit @draft.hotel.name} maxlength="60"/></Field>
-        <Field label="Town or village">
-          <input value={edit @draft.hotel.place} maxlength="60"/>
-        </Field>
-      </div>
-      <label><input type="checkbox" checked={edit @draft.is_booked}/>"Already booked"</label>
-      <h3>"Times, in minutes on clear roads"</h3>
-      <div class="fields">
-        <Field label="Drive from {state.plan.tour.first_day.place}">
-          <input inputmode="numeric" value={edit @draft.hotel.evening_drive}/>
-        </Field>
-        <Field label="Drive to {state.plan.tour.second_day.booking}">
-          <input inputmode="numeric" value={edit @draft.hotel.morning_drive}/>
-        </Field>
-        <Field label="Bags and parking, each way">
-          <input inputmode="numeric" value={edit @draft.hotel.handling}/>
-        </Field>
-        <Field label="Dinner time, if it’s booked">
-          <input type="time" value={edit @draft.hotel.dinner}/>
-        </Field>
-      </div>
-      <h3>"What it’s scored on"</h3>
-      <div class="fields">
-        <Field label="Price per passenger sharing ({state.plan.tour.currency.symbol})">
-          <input inputmode="decimal" value={edit @draft.hotel.price}/>
-        </Field>
-        <Field label="Walk from coach to door (m)">
-          <input inputmode="numeric" value={edit @draft.hotel.walk}/>
-        </Field>
-        <Field label="Coach parking">
-          <select value={edit @draft.hotel.parking}>
-            for choice in Parking.all { <option value={choice.name}>{choice.label}</option> }
-          </select>
-        </Field>
-        <Field label="Luggage handling">
-          <select value={edit @draft.hotel.luggage}>
-            for choice in Luggage.all { <option value={choice.name}>{choice.label}</option> }
-          </select>
-        </Field>
-      </div>
-      // It's folded away unless it has entries, so that a hotel with just a price is quick to add.
-      <details open={@opened_with_quote}>
-        <summary>"Supplements, fees and rooms held (optional)"</summary>
-        <QuoteFields quote={edit @draft.hotel.quote}/>
-      </details>
-      <footer>
-        if @saved is some(entry) {
-          <button
-            type="button"
-            class="ghost danger"
-            on.click={
-              remove(id, entry.hotel)
-              on.close()
-            }
-          >
-            "Remove"
-          </button>
-        }
-        <button type="button" class="end" on.click={on.close()}>"Cancel"</button>
-        <button class="primary">"Save"</button>
-      </footer>
-    </form>
+    }
   </FormDialog>
 }
 

@@ -14,24 +14,24 @@ pub view ScalesForm(on.close) {
     on.close()
   }
 
-  <FormDialog form_id="scales-form" label="Scales" on.close={on.close()}>
-    <form id="scales-form" edits={edit @draft} key="scales" on.submit={save(form)}>
-      <h2>"What’s cheap, dear and too far?"</h2>
-      <div class="fields thirds">
-        <Field label="Price that gets 10">
-          <input inputmode="decimal" value={edit @draft.good_price}/>
-        </Field>
-        <Field label="Price that gets 0">
-          <input inputmode="decimal" value={edit @draft.worst_price}/>
-        </Field>
-        <Field label="Walk that gets 0 (m)">
-          <input inputmode="numeric" value={edit @draft.worst_walk}/>
-        </Field>
-      </div>
-      <footer>
-        <button type="button" class="end" on.click={on.close()}>"Cancel"</button>
-        <button class="primary">"Save"</button>
-      </footer>
-    </form>
+  <FormDialog
+    key="scales"
+    heading="What’s cheap, dear and too far?"
+    label="Scales"
+    edits={edit @draft}
+    on.submit={save(form)}
+    on.close={on.close()}
+  >
+    <div class="fields thirds">
+      <Field label="Price that gets 10">
+        <input inputmode="decimal" value={edit @draft.good_price}/>
+      </Field>
+      <Field label="Price that gets 0">
+        <input inputmode="decimal" value={edit @draft.worst_price}/>
+      </Field>
+      <Field label="Walk that gets 0 (m)">
+        <input inputmode="numeric" value={edit @draft.worst_walk}/>
+      </Field>
+    </div>
   </FormDialog>
 }

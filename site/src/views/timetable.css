@@ -1,4 +1,3 @@
-h2 { outline: none; }
 .margins, .entries { flex: none; margin-block: 0.75rem; }
 
 .margins :global(:is(th, td)), .entries :global(:is(th, td)) {

@@ -1,7 +1,6 @@
 // One hotel's two days in full, to read through or hand to the driver.
 import fields
 import extra/data_table
-import widgets/dialog
 import ../rules/checks { Check, Reading }
 import ../rules/clock { length_text, minutes_a_day, time_text }
 import ../rules/comparison { Column }
@@ -9,6 +8,7 @@ import ../rules/timeline { Stretch, stretches }
 import ../rules/traffic { Traffic }
 import ../state
 import ../wording { moment_text }
+import ./print_dialog { PrintDialog }
 
 data Entry is fields.Fields { time: Text, activity: Text, length: Text }
 
@@ -41,8 +41,7 @@ pub view Timetable(column: Column, on.close) {
     .map(it => margin(it))
   live margin_table = data_table.table(@margins, row => row.check, margin_columns)
 
-  <dialog.Dialog class="roomy" aria-label="Timetable" on.close={on.close()}>
-    <h2 tabindex="-1" autofocus>"A night at {column.hotel.name}"</h2>
+  <PrintDialog heading="A night at {column.hotel.name}" label="Timetable" on.close={on.close()}>
     <p class="muted">{traffic_text(state.plan.traffic)}</p>
     <data_table.Table class="margins" table={@margin_table} label="Margins">
       view cell(row, field) {
@@ -50,11 +49,7 @@ pub view Timetable(column: Column, on.close) {
       }
     </data_table.Table>
     <data_table.Table class="entries" table={@entry_table} label="The two days" cards={false}/>
-    <footer class="row screen-only">
-      <button class="end" on.click={Window.print()}>"Print"</button>
-      <button class="primary" on.click={on.close()}>"Close"</button>
-    </footer>
-  </dialog.Dialog>
+  </PrintDialog>
 }
 
 fn traffic_text(traffic: Traffic) -> Text {
