@@ -9,107 +9,109 @@ import ./form_dialog { FormDialog }
 
 data Entry { hotel: Hotel, is_booked: Bool = false }
 
-// Edits the hotel that has this id, or adds one if there's none.
-pub view HotelForm(id: Str, on.close) {
-  live saved: Entry? =
+// One hotel of the plan, which another tab may change or remove while its form is open.
+helper follow_hotel(id: Str) {
+  // This is none for a new hotel, and for one that has been removed.
+  pub live in_plan: Entry? =
     state.plan.hotels.get(id).map(hotel => Entry { hotel, is_booked: state.plan.is_booked(id) })
 
-  // If another tab removes the hotel, the form keeps what it had, and saving brings it back.
-  var last_saved: Entry? = @saved
-  live edited = if @saved is none { @last_saved } else { @saved }
+  // This outlasts a removal, so that the form's fields do too.
+  pub var last_known: Entry? = @in_plan
+  pub live is_removed = @in_plan is none and @last_known is not none
 
-  task remember {
-    restart on @saved
+  task follow {
+    run while @in_plan is not none
+    restart on @in_plan
 
-    if @saved is not none { @last_saved = @saved }
+    @last_known = @in_plan
   }
+}
 
-  var opened_with_quote = @saved is some(entry) and entry.hotel.quote != Quote {}
+// Edits the hotel that has this id, or adds it if it isn't in the plan.
+pub view HotelForm(id: Str, on.close) {
+  live saved = follow_hotel(id)
 
   // A new hotel's draft is switched on, so that saving it untouched shows what's missing.
-  var draft = Draft.of(@edited).preset((edit new) => new.switch(true))
+  var draft = Draft.of(@saved.last_known).preset((edit new) => new.switch(true))
+  var opened_with_quote = @saved.in_plan is some(entry) and entry.hotel.quote != Quote {}
 
-  fn save_checked(change: calls.Edit<Entry?>) { save(form_state.typed(change) else return) }
+  // Passing `form` to this has Stet check it, and end the handler if there's something to show: a
+  // mistake, or an edit from another tab that this Save would overwrite.
+  fn checked(change: calls.Edit<Entry?>) -> Entry? { form_state.typed(change) }
+
+  // A removed hotel has no edits left to overwrite, so it skips that check unless it has a mistake.
+  fn brought_back() -> Entry? {
+    if @saved.is_removed { @draft.value() } else { none }
+  }
 
   fn save(entry: Entry) {
     state.save_hotel(id, entry.hotel, entry.is_booked)
     on.close()
   }
 
-  title = if @saved is some(entry) { "Edit {entry.hotel.name}" } else { "Add a hotel" }
-
   <FormDialog
     key={id}
-    heading={title}
+    heading={if @saved.in_plan is some(entry) { "Edit {entry.hotel.name}" } else { "Add a hotel" }}
     edits={edit @draft}
-    on.submit={
-      // Reading `form` stops once over another tab's edits, but a removed hotel has none to lose.
-      is_removed = @saved is none and @last_saved is not none
-      if is_removed and @draft.value() is some(entry) { save(entry) } else { save_checked(form) }
-    }
+    on.submit={save(brought_back() else checked(form) else return)}
     on.close={on.close()}
   >
-    <div class="fields">
-      <Field label="Name"><input value={edit @draft.hotel.name} maxlength="60"/></Field>
-      <Field label="Town or village">
-        <input value={edit @draft.hotel.place} maxlength="60"/>
-      </Field>
-    </div>
-    <label><input type="checkbox" checked={edit @draft.is_booked}/>"Already booked"</label>
-    <h3>"Times, in minutes on clear roads"</h3>
-    <div class="fields">
-      <Field label="Drive from {state.plan.tour.first_day.place}">
-        <input inputmode="numeric" value={edit @draft.hotel.evening_drive}/>
-      </Field>
-      <Field label="Drive to {state.plan.tour.second_day.booking}">
-        <input inputmode="numeric" value={edit @draft.hotel.morning_drive}/>
-      </Field>
-      <Field label="Bags and parking, each way">
-        <input inputmode="numeric" value={edit @draft.hotel.handling}/>
-      </Field>
-      <Field label="Dinner time, if it’s booked">
-        <input type="time" value={edit @draft.hotel.dinner}/>
-      </Field>
-    </div>
-    <h3>"What it’s scored on"</h3>
-    <div class="fields">
-      <Field label="Price per passenger sharing ({state.plan.tour.currency.symbol})">
-        <input inputmode="decimal" value={edit @draft.hotel.price}/>
-      </Field>
-      <Field label="Walk from coach to door (m)">
-        <input inputmode="numeric" value={edit @draft.hotel.walk}/>
-      </Field>
-      <Field label="Coach parking">
-        <select value={edit @draft.hotel.parking}>
-          for choice in Parking.all { <option value={choice.name}>{choice.label}</option> }
-        </select>
-      </Field>
-      <Field label="Luggage handling">
-        <select value={edit @draft.hotel.luggage}>
-          for choice in Luggage.all { <option value={choice.name}>{choice.label}</option> }
-        </select>
-      </Field>
-    </div>
+    <MainFields entry={edit @draft}/>
     // It's folded away unless it has entries, so that a hotel with just a price is quick to add.
     <details open={@opened_with_quote}>
       <summary>"Supplements, fees and rooms held (optional)"</summary>
       <QuoteFields quote={edit @draft.hotel.quote}/>
     </details>
     view other_buttons() {
-      if @saved is some(entry) {
-        <button
-          type="button"
-          class="ghost danger"
-          on.click={
-            remove(id, entry.hotel)
-            on.close()
-          }
-        >
-          "Remove"
-        </button>
+      if @saved.in_plan is some(entry) {
+        <RemoveButton id={id} hotel={entry.hotel} on.click={on.close()}/>
       }
     }
   </FormDialog>
+}
+
+view MainFields(edit entry: Draft<Entry?>) {
+  <div class="fields">
+    <Field label="Name"><input value={edit @entry.hotel.name} maxlength="60"/></Field>
+    <Field label="Town or village">
+      <input value={edit @entry.hotel.place} maxlength="60"/>
+    </Field>
+  </div>
+  <label><input type="checkbox" checked={edit @entry.is_booked}/>"Already booked"</label>
+  <h3>"Times, in minutes on clear roads"</h3>
+  <div class="fields">
+    <Field label="Drive from {state.plan.tour.first_day.place}">
+      <input inputmode="numeric" value={edit @entry.hotel.evening_drive}/>
+    </Field>
+    <Field label="Drive to {state.plan.tour.second_day.booking}">
+      <input inputmode="numeric" value={edit @entry.hotel.morning_drive}/>
+    </Field>
+    <Field label="Bags and parking, each way">
+      <input inputmode="numeric" value={edit @entry.hotel.handling}/>
+    </Field>
+    <Field label="Dinner time, if it’s booked">
+      <input type="time" value={edit @entry.hotel.dinner}/>
+    </Field>
+  </div>
+  <h3>"What it’s scored on"</h3>
+  <div class="fields">
+    <Field label="Price per passenger sharing ({state.plan.tour.currency.symbol})">
+      <input inputmode="decimal" value={edit @entry.hotel.price}/>
+    </Field>
+    <Field label="Walk from coach to door (m)">
+      <input inputmode="numeric" value={edit @entry.hotel.walk}/>
+    </Field>
+    <Field label="Coach parking">
+      <select value={edit @entry.hotel.parking}>
+        for choice in Parking.all { <option value={choice.name}>{choice.label}</option> }
+      </select>
+    </Field>
+    <Field label="Luggage handling">
+      <select value={edit @entry.hotel.luggage}>
+        for choice in Luggage.all { <option value={choice.name}>{choice.label}</option> }
+      </select>
+    </Field>
+  </div>
 }
 
 view QuoteFields(edit quote: Draft<Quote>) {
@@ -153,6 +155,10 @@ view QuoteFields(edit quote: Draft<Quote>) {
       />
     </Field>
   </div>
+}
+
+view RemoveButton(id: Str, hotel: Hotel, ...button) {
+  <button type="button" class="ghost danger" on.click={remove(id, hotel)} ...>"Remove"</button>
 }
 
 action remove(id: Text, hotel: Hotel) {

@@ -451,3 +451,16 @@ test "the first Save stops at another tab's edit, even if the hotel was gone for
   expect headline(second) == "Stay at Egret Lodge"
     and heron_lodge_figures(second) == ["165.5", "£77 each · £3,080"]
 }
+
+test "a question about another tab's edit doesn't hold up Save once the hotel is removed" {
+  set_time_limit(2m)
+  (first, second) = (open_tab("/"), open_tab("/"))
+  fill_in(first, "Edit Heron Lodge", [(price_field, "77")])
+  save_form(second, "Edit Heron Lodge", [(price_field, "70")])
+  first.click("Save")
+  expect first.is_visible("Keep mine")
+  remove_hotel(second, "Heron Lodge")
+  first.click("Save")
+  expect first.count(css("dialog")) == 0
+  expect heron_lodge_figures(second) == ["165.5", "£77 each · £3,080"]
+}
