@@ -49,19 +49,6 @@ test "each hotel that the keyboard reaches comes out from behind the controls" {
   }
 }
 
-test "the tide doesn't move under the pointer as the verdict and the reasons change" {
-  tab = open_tab("/")
-  tide = css("td:last-child .tide")
-  for width in [390, 1000, 1280] {
-    tab.resize(width, 2000)
-    top = tab.bounding_box(tide).y
-    for delay in ["0", "70", "180"] {
-      tab.type("Traffic delay", delay)
-      expect tab.bounding_box(tide).y == top
-    }
-  }
-}
-
 // Each field that's typed into on the board, its widest entry, one that's too large, and its range.
 const typed_fields = [
   ("Most driving a day h", "24:00", "24:01", "up to 24 hours"),

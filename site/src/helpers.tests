@@ -79,6 +79,10 @@ pub fn headline(tab: BrowserTab) -> Text { tab.texts(css(".verdict h2"))[0] }
 // What the verdict says beneath its headline.
 pub fn sentences(tab: BrowserTab) -> Text { tab.texts(css(".verdict p"))[0] }
 
+pub fn shown_delay(tab: BrowserTab) -> Int {
+  tab.value("Minutes of delay").to_int() else panic("not a figure")
+}
+
 // The hotels whose headings say that they're booked.
 pub fn booked(tab: BrowserTab) -> List<Text> { tab.texts(css(".hotel:has(.booked) h3")) }
 

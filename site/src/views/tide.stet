@@ -4,6 +4,7 @@ import widgets/toasts
 import ../rules/comparison { Column }
 import ../rules/traffic { Delay, Period, max_delay }
 import ../state
+import ./drag_area { DragArea }
 import ./slider { Slider }
 
 live delay = state.plan.traffic.delay
@@ -83,41 +84,14 @@ view DelayField() {
 }
 
 pub view Tide(column: Column) {
-  var pressed_at: F64? = none
-  var is_dragging = false
-
-  fn let_go() {
-    @pressed_at = none
-    @is_dragging = false
-  }
-
-  // A finger has to use the grip, since anywhere else it may be scrolling the page. A mouse starts
-  // at mousedown, since a pointerdown doesn't say whether it's the end of a double click.
-  <div
-    class="tide"
-    on.pointerdown={
-      if event.button == 0 and not event.touch { @pressed_at = event.y / event.height }
-    }
-    on.mousedown={
-      drag_to(@pressed_at else return)
-      @is_dragging = true
-    }
-    on.pointermove={if @is_dragging { drag_to(event.y / event.height) }}
-    on.pointerup={let_go()}
-    on.pointercancel={let_go()}
-  >
+  <DragArea class="tide" on.drag={drag_to(value)}>
     <Pillar column={column}/>
-    <div class="water" style.height="{percent_up(@delay)}%">
-      <i
-        class="grip"
-        on.pointerdown={@is_dragging = event.button == 0 and (event.touch or event.pen)}
-      ></i>
-    </div>
-  </div>
+    <div class="water" style.height="{percent_up(@delay)}%"><i class="grip" data-grip=""></i></div>
+  </DragArea>
 }
 
-fn drag_to(fraction_down: F64) {
-  state.set_delay(((1.0 - fraction_down) * F64(max_delay)).round().to_int_clamped(0, max_delay))
+fn drag_to(share_down: F64) {
+  state.set_delay(((1.0 - share_down) * F64(max_delay)).round().to_int_clamped(0, max_delay))
 }
 
 view Pillar(column: Column) {
