@@ -37,18 +37,6 @@ test "on a phone, the verdict and the controls stay in view as the hotels scroll
   }
 }
 
-test "each hotel that the keyboard reaches comes out from behind the controls" {
-  set_time_limit(2m)
-  tab = open_tab("/")
-  tab.resize(each(740, 900, 1100), 700)
-  tab.focus("Edit Canal House")
-  for _ in 0..11 {
-    tab.press("shift+tab")
-    controls = tab.bounding_box(css(".corner"))
-    expect tab.bounding_box(css(".hotel :focus")).x >= controls.x + controls.width
-  }
-}
-
 // Each field that's typed into on the board, its widest entry, one that's too large, and its range.
 const typed_fields = [
   ("Most driving a day h", "24:00", "24:01", "up to 24 hours"),

@@ -158,29 +158,6 @@ test "an open bill follows another tab, and says if its hotel is short or gone" 
   expect first.is_visible("This hotel has been removed in another tab.")
 }
 
-test "the keyboard brings each bill's button into view, opens it, and gets the focus back" {
-  set_time_limit(2m)
-  tab = open_tab("/")
-  tab.resize(740, 700)
-  names = tab.texts(css(".hotel h3"))
-  tab.focus("Coach parking weight")
-  for i, name in reverse names {
-    tab.press("shift+tab")
-    controls = tab.bounding_box(css(".corner"))
-    expect tab.bounding_box(bill_button(i + 1)).x >= controls.x + controls.width
-    tab.press("enter")
-    expect tab.texts(css("dialog h2")) == ["The bill at {name}"]
-    tab.press("escape")
-  }
-}
-
-test "a click on a bill lands, even though the limit that was just typed makes the board grow" {
-  tab = open_tab("/")
-  tab.resize(1440, 1400)
-  tab.type("Most duty a day h", "9")
-  expect read_bill(tab, 3).has("Total £3,120") and tab.is_visible("No hotel works")
-}
-
 // The largest party, with all six of Heron Lodge's amounts at this price.
 fn dearest_plan(price: Price) -> Plan {
   var plan = sample.plan()

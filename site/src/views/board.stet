@@ -9,6 +9,7 @@ import ./limits { LimitFields }
 import ./row { Row }
 import ./scores { ScoreRows }
 import ./strip { Axis, Legend, Strip }
+import ./tabbing { reveal_on_tab }
 import ./tide { Tide, TideControls }
 
 pub view Board() {
@@ -60,14 +61,13 @@ view Heading(column: Column, position: Int) {
   hotel = column.hotel
   drive = length_text(hotel.evening_drive)
 
-  // The browser takes a button that's behind the controls to be in view, and won't scroll to it.
   <th
     id="hotel-{position}"
     scope="col"
     class="hotel"
     class.wins={state.winner_ids.has(column.id)}
     class.out={not column.trial.works()}
-    on.keyup={if event.key == "Tab" { Window.scroll_into_view("hotel-{position}") }}
+    on.keyup={reveal_on_tab(event, "hotel-{position}")}
   >
     <h3>
       <button

@@ -5,6 +5,7 @@ import ../rules/tour { Luggage, Parking }
 import ../state
 import ../wording { money_text }
 import ./dialogs
+import ./steady_button { SteadyButton }
 
 pub view Method() {
   <div class="method pinned">
@@ -20,10 +21,9 @@ pub view Method() {
           <li data-measure={measure}><b>"{measure.label}. "</b>{scale_text(measure)}</li>
         }
       </ul>
-      // As with the buttons for groups, a field mustn't lose the focus in the middle of the click.
-      <button class="small screen-only" on.mousedown.prevent={} on.click={dialogs.open(:scales)}>
+      <SteadyButton id="change-scales" class="small screen-only" on.click={dialogs.open(:scales)}>
         "Change the price and walk scales"
-      </button>
+      </SteadyButton>
       <p class="booking">
         <b>"A hotel that’s already booked "</b>
         "wins unless it’s out, or the hotel ranked Best beats its total by more than "

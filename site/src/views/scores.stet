@@ -6,6 +6,8 @@ import ../wording { money_text, points_text }
 import ./dialogs
 import ./row { Row }
 import ./slider { Slider }
+import ./steady_button { SteadyButton }
+import ./tabbing { reveal_on_tab }
 
 live best_total = state.plan.weights.best_total()
 
@@ -23,23 +25,17 @@ pub view ScoreRows() {
   }
 }
 
-// Leaving a limit's field can add reasons above these buttons, which pushes them down. So they take
-// the focus only once the click is over, or they would move out from under it.
 view GroupButtons() {
   <div class="segmented" role="group" aria-label="Kind of group">
     for group in Group.all {
-      <button
+      <SteadyButton
         id="group-{group.name}"
         class="small"
         aria-pressed={state.plan.weights == group.weights}
-        on.mousedown.prevent={}
-        on.click={
-          state.set_weights(group.weights)
-          Window.focus("group-{group.name}")
-        }
+        on.click={state.set_weights(group.weights)}
       >
         {group.label}
-      </button>
+      </SteadyButton>
     }
   </div>
 }
@@ -86,25 +82,19 @@ view Part(column: Column, measure: Measure) {
   </div>
 }
 
-// Like a group's button, this mustn't move in the middle of a click. Like a hotel's heading, it has
-// to be brought out from behind the controls when Tab reaches it.
 view BillButton(column: Column) {
   figures = fact_text(column, :cost)
 
-  <button
+  <SteadyButton
     id="bill-{column.id}"
     class="link"
     aria-label="Bill for {column.hotel.name}: {figures}"
     data-tip="See the bill"
-    on.mousedown.prevent={}
-    on.click={
-      Window.focus("bill-{column.id}")
-      dialogs.open(:bill(column.id))
-    }
-    on.keyup={if event.key == "Tab" { Window.scroll_into_view("bill-{column.id}") }}
+    on.click={dialogs.open(:bill(column.id))}
+    on.keyup={reveal_on_tab(event, "bill-{column.id}")}
   >
     {figures}
-  </button>
+  </SteadyButton>
 }
 
 fn fact_text(column: Column, measure: Measure) -> Text {

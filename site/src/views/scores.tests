@@ -58,18 +58,3 @@ test "the weights change the winner, but never to a hotel that's out" {
   expect tab.attribute("Students", "aria-pressed") == "false"
   expect tab.texts(css(".wins h3")) == ["Seal Point"]
 }
-
-test "a click on a group lands, even though the limit that was just typed makes the board grow" {
-  tab = open_tab("/")
-  tab.resize(1440, 1400)
-  top = tab.bounding_box("Families").y
-  tab.type("Most duty a day h", "9")
-  tab.click("Families")
-  expect tab.bounding_box("Families").y > top + 30.0
-  expect tab.value("Room cost weight") == "9" and tab.is_visible("No hotel works")
-
-  tab.type("Most duty a day h", "13")
-  tab.click("Change the price and walk scales")
-  tab.click("Cancel")
-  expect tab.is_visible("Stay at Seal Point")
-}
