@@ -9,7 +9,7 @@
 
   --paper: light-dark(#f5f1e8, #14181b);
   --sheet: light-dark(#fffefb, #1c2226);
-  --margin: light-dark(#faf7f0, #181d21);
+  --controls-ground: light-dark(#faf7f0, #181d21);
   --navy: #12303f;
   --gold: #f2b93b;
   --winner: light-dark(#fff5d6, #322d1b);

@@ -10,7 +10,8 @@ import ./rules/scoring { Measure, Scales, Weight, Weights }
 import ./rules/tour { Hotel, Limits, Tour }
 import ./rules/traffic { Delay, Period }
 
-type Slider = delay | weight(Measure)
+// What the planner adjusts a little at a time, whether by dragging or by typing.
+type Setting = delay | weight(Measure)
 
 // Earlier versions saved the plan in an area that a crash can set back. It's only read now.
 live earlier_store = storage.slot("plan", sample.plan())
@@ -20,7 +21,7 @@ live store =
   storage.slot("plan", @earlier_store.value, area: :unsent, on.outside_change: forget_history())
 
 var history = History<Plan>.new(max_steps: 200)
-var last_slider: Slider? = none
+var last_setting: Setting? = none
 
 pub live plan = @store.value
 pub live compared = Comparison(@plan)
@@ -36,43 +37,43 @@ pub live can_redo = @history.can_redo()
 // A tab that's asleep misses other tabs' saves, so this comes before anything builds on the plan.
 pub fn catch_up() { @store.read_again() }
 
-// A run of moves of one slider is a single step for Undo.
-fn change(make_change: pure fn(edit Plan), slider: Slider? = none) {
+// Changes in a row to one setting are a single step for Undo.
+fn change(make_change: pure fn(edit Plan), setting: Setting? = none) {
   catch_up()
   var changed = copy @plan
   make_change(edit changed)
   if changed == @plan { return }
-  if slider is none or slider != @last_slider { @history.record(@plan) }
-  @last_slider = slider
+  if setting is none or setting != @last_setting { @history.record(@plan) }
+  @last_setting = setting
   @store.change(make_change)
 }
 
 fn forget_history() {
   @history.clear()
-  @last_slider = none
+  @last_setting = none
 }
 
 pub fn undo() {
   catch_up()
   var earlier = copy @plan
   if @history.undo(edit earlier) { @store.set(earlier) }
-  @last_slider = none
+  @last_setting = none
 }
 
 pub fn redo() {
   catch_up()
   var later = copy @plan
   if @history.redo(edit later) { @store.set(later) }
-  @last_slider = none
+  @last_setting = none
 }
 
 pub fn set_weight(measure: Measure, weight: Weight) {
-  change(it => it.weights.set(measure, weight), slider: :weight(measure))
+  change(it => it.weights.set(measure, weight), setting: :weight(measure))
 }
 
 pub fn set_weights(weights: Weights) { change(it => it.weights = weights) }
 
-pub fn set_delay(delay: Delay) { change(it => it.traffic.delay = delay, slider: :delay) }
+pub fn set_delay(delay: Delay) { change(it => it.traffic.delay = delay, setting: :delay) }
 
 pub fn set_period(period: Period) { change(it => it.traffic.period = period) }
 

@@ -1,5 +1,5 @@
 // Sums up the comparison in a headline and a sentence or two.
-import ./rules/advice { Handover, advise, is_best, is_close_enough, keeps_the_booking }
+import ./rules/advice { Handover, advise, is_best, is_close_enough, keeps_the_booked_hotel }
 import ./rules/comparison { Column, Comparison, works_with }
 import ./rules/traffic { max_delay }
 import ./wording { money_text, points_text }
@@ -17,7 +17,7 @@ pub fn verdict(compared: Comparison) -> Verdict {
 
   // It says "Keep" just when the booked hotel works and is close enough, and then names that one.
   claim result.headline.starts_with("Keep")
-    == keeps_the_booking(compared.plan.traffic.delay, compared.plan)
+    == keeps_the_booked_hotel(compared.plan.traffic.delay, compared.plan)
   claim if result.headline.starts_with("Keep") {
     any id, hotel in compared.plan.hotels {
       result.headline == "Keep {hotel.name}"

@@ -4,7 +4,7 @@ import ./rules/clock { length_text, minutes_a_day, time_text }
 import ./rules/comparison { Column }
 import ./rules/plan { Plan }
 import ./rules/rooms { Rooms }
-import ./rules/schedule { Schedule, Sightseeing, on_second_day }
+import ./rules/schedule { Schedule, Sightseeing, second_day_moment }
 import ./rules/tour { Currency, Limits, Money, Tour }
 import ./rules/traffic { Traffic, max_delay }
 
@@ -44,7 +44,7 @@ pub fn cause_text(breach: Reading, days: Schedule, tour: Tour) -> Text {
   match breach.check {
     :dinner => "Arrives {moment_text(breach.actual, 1)} for {time_text(breach.allowed)}."
     :booking => {
-      hold_up = if days.leaves_hotel > on_second_day(tour.earliest_departure) {
+      hold_up = if days.leaves_hotel > second_day_moment(tour.earliest_departure) {
         "Rest ends {moment_text(days.rest_ends, 2)}"
       } else {
         "Can’t leave before {tour.earliest_departure}"
@@ -82,7 +82,7 @@ pub fn break_notices(tour: Tour, limits: Limits) -> List<Text> {
 }
 
 // Says how much more delay a working hotel can take, and what goes wrong after that.
-pub fn margin_text(column: Column, plan: Plan) -> Text {
+pub fn spare_delay_text(column: Column, plan: Plan) -> Text {
   breaks_at = column.breaking_point else return "Can take any delay up to {max_delay} min."
   trial =
     try_hotel(plan.tour, plan.limits, column.hotel, Traffic { ..plan.traffic, delay: breaks_at })

@@ -7,7 +7,7 @@ import ./tour { Hotel, Tour }
 import ./traffic { Delay, Traffic }
 
 // The booked hotel may trail the best by this much of the possible total, and still win.
-pub const margin_percent = 5
+pub const leeway_percent = 5
 
 pub type Advice =
   | no_hotels
@@ -63,13 +63,13 @@ pub spec fn is_close_enough(delay: Delay, hotel: Hotel, plan: Plan) -> Bool {
   }
 }
 
-pub spec fn keeps_the_booking(delay: Delay, plan: Plan) -> Bool {
+pub spec fn keeps_the_booked_hotel(delay: Delay, plan: Plan) -> Bool {
   any id, hotel in plan.hotels { plan.booked_id == id and is_close_enough(delay, hotel, plan) }
 }
 
 // The booked hotel wins alone if it's close enough. Otherwise all the best do.
 spec fn are_the_winners(delay: Delay, named: [Column], plan: Plan) -> Bool {
-  if not keeps_the_booking(delay, plan) { return are_the_best(delay, named, plan) }
+  if not keeps_the_booked_hotel(delay, plan) { return are_the_best(delay, named, plan) }
   named is [column] and plan.booked_id == column.id and plan.hotels.get(column.id) == column.hotel
 }
 
@@ -91,7 +91,7 @@ pub fn advise(compared: Comparison) -> Advice {
   claim (result is :no_hotels) == plan.hotels.is_empty()
 
   // The booked hotel is kept just when it's close enough, and the gap that's given is exact.
-  claim (result is :keep(_, _, _)) == keeps_the_booking(plan.traffic.delay, plan)
+  claim (result is :keep(_, _, _)) == keeps_the_booked_hotel(plan.traffic.delay, plan)
   claim if result is :keep(winner, behind, _) {
     are_the_winners(plan.traffic.delay, [winner], plan)
       and compared.columns.has(winner)
@@ -160,8 +160,7 @@ pub fn winners(compared: Comparison) -> List<Column> {
   spec plan = compared.plan
   claim are_the_winners(plan.traffic.delay, result, plan)
 
-  // Booked or not, a hotel that's out never wins, and a booking never leaves the party with
-  // nowhere.
+  // Whichever hotel is booked, one that's out never wins, and there's a winner if any works.
   claim every column in result { works_with(plan.traffic.delay, column.hotel, plan) }
   claim result.is_empty() == not compared.columns.any(column => column.trial.works())
 
@@ -171,7 +170,7 @@ pub fn winners(compared: Comparison) -> List<Column> {
 // The booked hotel, unless it's out or the best is clearly better.
 fn kept(compared: Comparison) -> Column? {
   spec plan = compared.plan
-  claim (result is not none) == keeps_the_booking(plan.traffic.delay, plan)
+  claim (result is not none) == keeps_the_booked_hotel(plan.traffic.delay, plan)
   claim if result is some(booked) {
     plan.is_booked(booked.id)
       and booked.trial.works()
@@ -182,7 +181,7 @@ fn kept(compared: Comparison) -> Column? {
   if not booked.trial.works() { return none }
   proof has_its_hotels_total(compared, booked)
   behind = behind_the_best(compared, booked)
-  if 100 * behind <= margin_percent * compared.plan.weights.best_total() { booked } else { none }
+  if 100 * behind <= leeway_percent * compared.plan.weights.best_total() { booked } else { none }
 }
 
 fn behind_the_best(compared: Comparison, working: Column) -> Int {

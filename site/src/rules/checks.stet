@@ -5,7 +5,7 @@ import ./definitions {
   morning_length, needed, no_break_is_left_out, overrun,
 }
 import ./rooms { Rooms, allot_rooms }
-import ./schedule { Schedule, Sightseeing, on_second_day, plan_days }
+import ./schedule { Schedule, Sightseeing, booking_moment, plan_days }
 import ./tour { Hotel, Limits, Price, Quote, Tour }
 import ./traffic { Delay, Period, Traffic, max_delay }
 
@@ -88,7 +88,7 @@ pub fn try_hotel(tour: Tour, limits: Limits, hotel: Hotel, traffic: Traffic) -> 
     Reading(:first_duty, days.rest_starts - days.duty_starts, limits.daily_duty.minutes),
     Reading(:first_breaks, first.time_for_breaks(limits), first.standing),
     Reading(:first_unbroken, first.unbroken_driving(limits), limits.stint.minutes),
-    Reading(:booking, days.reaches_booking, on_second_day(tour.second_day.booked_for)),
+    Reading(:booking, days.reaches_booking, booking_moment(tour)),
     Reading(:second_driving, second_driving, limits.daily_driving.minutes),
     Reading(:second_duty, days.duty_ends - days.back_on_duty, limits.daily_duty.minutes),
     Reading(:second_breaks, second.time_for_breaks(limits), second.standing),

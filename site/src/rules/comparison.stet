@@ -205,7 +205,10 @@ pub proof fn weights_and_delays_change_no_bill_or_room(
   }
 }
 
-pub proof fn booking_changes_no_time_bill_total_or_rank(plan: Plan, booked_id: Text?) {
+pub proof fn which_hotel_is_booked_changes_no_time_bill_total_or_rank(
+  plan: Plan,
+  booked_id: Text?,
+) {
   spec before = compare(plan)
   spec after = compare(Plan { ..plan, booked_id })
   claim after == before

@@ -13,7 +13,7 @@ pub data Plan is Json {
   weights: Weights,
   traffic: Traffic,
   // The id of the hotel that's already booked. If that hotel is removed, none is booked, but the id
-  // stays. So putting the hotel back restores its booking, unless another has been booked since.
+  // stays. So the hotel is booked again if it's put back, unless another has been booked since.
   booked_id: Text? = none,
 }
 
@@ -49,7 +49,7 @@ pub fn Plan.remove_hotel(edit self, id: Str) {
 
 // Undo may have brought the hotel back already, and it may have been edited since.
 pub fn Plan.put_back(edit self, id: Str, hotel: Hotel) {
-  // It never takes the booking from another hotel.
+  // It never changes whether another hotel is booked.
   claim every other: Text {
     if other != id { @is_booked(other) == (old self).is_booked(other) }
   }

@@ -4,20 +4,20 @@ import ./sample { mull_tour }
 import ./tour { Hotel }
 
 // The twins and singles to book, and the twins that are missing.
-fn booked(quote: Quote, passengers: Int = 40) -> (Int, Int, Int) {
+fn to_book(quote: Quote, passengers: Int = 40) -> (Int, Int, Int) {
   rooms = allot_rooms(Tour { ..mull_tour, passengers }, quote)
   (rooms.twins, rooms.singles, rooms.missing_twins)
 }
 
 test "an odd one out sleeps alone, and so do the crew" {
-  expect booked(Quote {}) == (17, 7, 0)
-  expect booked(Quote {}, passengers: 41) == (17, 8, 0)
+  expect to_book(Quote {}) == (17, 7, 0)
+  expect to_book(Quote {}, passengers: 41) == (17, 8, 0)
 }
 
 test "whoever gets no single takes a twin, but a pair never takes two singles" {
-  expect booked(Quote { singles_held: 2 }) == (22, 2, 0)
-  expect booked(Quote { twins_held: 16, singles_held: 30 }) == (17, 7, 1)
-  expect booked(Quote { twins_held: 0, singles_held: 0 }) == (24, 0, 24)
+  expect to_book(Quote { singles_held: 2 }) == (22, 2, 0)
+  expect to_book(Quote { twins_held: 16, singles_held: 30 }) == (17, 7, 1)
+  expect to_book(Quote { twins_held: 0, singles_held: 0 }) == (24, 0, 24)
 }
 
 test "the last single goes to a passenger before the crew" {

@@ -108,7 +108,10 @@ pub data Schedule {
   duty_ends: Int,
 }
 
-pub fn on_second_day(time: clock.ClockTime) -> Int { minutes_a_day + time.minutes }
+pub fn second_day_moment(time: clock.ClockTime) -> Int { minutes_a_day + time.minutes }
+
+// When the coach has to be at the morning booking.
+pub fn booking_moment(tour: Tour) -> Int { second_day_moment(tour.second_day.booked_for) }
 
 // The coach leaves in the morning as late as it can, which keeps day 2's duty short. It never
 // leaves before the driver and the passengers are ready, even if it then misses the booking.
@@ -159,8 +162,8 @@ pub fn plan_days(tour: Tour, limits: Limits, hotel: Hotel, traffic: Traffic) -> 
   reaches_hotel = tour.first_day.leaves.minutes + evening.length
   rest_starts = reaches_hotel + hotel.handling
   rest_ends = rest_starts + limits.night_rest.minutes
-  all_ready = max(rest_ends + hotel.handling, on_second_day(tour.earliest_departure))
-  leaves_hotel = max(all_ready, on_second_day(tour.second_day.booked_for) - morning.length)
+  all_ready = max(rest_ends + hotel.handling, second_day_moment(tour.earliest_departure))
+  leaves_hotel = max(all_ready, booking_moment(tour) - morning.length)
   reaches_booking = leaves_hotel + morning.length
   driving_ends = reaches_booking + tour.second_day.driving.minutes
 
@@ -175,7 +178,7 @@ pub fn plan_days(tour: Tour, limits: Limits, hotel: Hotel, traffic: Traffic) -> 
     leaves_hotel,
     morning,
     reaches_booking,
-    duty_ends: max(on_second_day(tour.second_day.duty_ends), driving_ends),
+    duty_ends: max(second_day_moment(tour.second_day.duty_ends), driving_ends),
   }
 }
 

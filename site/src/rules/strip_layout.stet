@@ -1,5 +1,6 @@
 // Decides where a strip's moments and labels go, so that no label hides another.
 import ./clock { minutes_a_day }
+import ./schedule { booking_moment, second_day_moment }
 import ./tour { Tour }
 
 // Places and heights are in ten-thousandths of the strip, from its top.
@@ -24,12 +25,13 @@ pub fn Scale.new(tour: Tour) -> Scale {
   // Both days fit, with room for the labels on each side of the booking.
   claim result.start <= tour.first_day.duty_starts.minutes
   claim result.end >= minutes_a_day + tour.second_day.duty_ends.minutes
-  claim result.place(booked_for(tour)) >= highest_booking
-  claim result.place(booked_for(tour)) + deadline_height + day_height <= whole_strip
+  spec booking_line = result.place(minutes_a_day + tour.second_day.booked_for.minutes)
+  claim booking_line >= highest_booking
+  claim booking_line + deadline_height + day_height <= whole_strip
 
-  (first_day, booking) = (tour.first_day, booked_for(tour))
+  (first_day, booking) = (tour.first_day, booking_moment(tour))
   before = booking - min(first_day.duty_starts.minutes, first_day.leaves.minutes - room_for_figures)
-  after = max(minutes_a_day + tour.second_day.duty_ends.minutes - booking, room_for_figures)
+  after = max(second_day_moment(tour.second_day.duty_ends) - booking, room_for_figures)
 
   // If one side of the booking is very long, the other grows to keep its share of the strip.
   Scale {
@@ -37,8 +39,6 @@ pub fn Scale.new(tour: Tour) -> Scale {
     end: booking + max(after, (before * (whole_strip - lowest_booking)).ceil_div(lowest_booking)),
   }
 }
-
-fn booked_for(tour: Tour) -> Int { minutes_a_day + tour.second_day.booked_for.minutes }
 
 pub fn Scale.height(self, minutes: Int) -> Int {
   span = @end - @start
@@ -66,7 +66,7 @@ pub fn place_labels(tour: Tour, dinner_time: Int?, rest_ends: Int) -> Labels {
   }
 
   scale = Scale(tour)
-  booking = scale.place(booked_for(tour))
+  booking = scale.place(booking_moment(tour))
   night = max(min(scale.place(rest_ends), booking) - night_height, day_height)
   dinner_line = scale.place(dinner_time else return Labels { dinner: none, night })
   dinner = (dinner_line - deadline_height / 2).clamp(day_height, booking - deadline_height)

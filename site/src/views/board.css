@@ -39,7 +39,7 @@ thead { position: relative; z-index: 4; }
   z-index: 3;
   padding: 0;
   border-left: 0;
-  background: var(--margin);
+  background: var(--controls-ground);
   box-shadow: 1px 0 var(--border);
 }
 

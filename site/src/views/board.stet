@@ -3,7 +3,7 @@ import icons { Icon }
 import ../rules/clock { length_text }
 import ../rules/comparison { Column }
 import ../state
-import ../wording { breach_text, cause_text, margin_text, shortage_cause_text, shortage_text }
+import ../wording { breach_text, cause_text, spare_delay_text, shortage_cause_text, shortage_text }
 import ./dialogs
 import ./limits { LimitFields }
 import ./row { Row }
@@ -109,7 +109,7 @@ view Outcome(column: Column) {
   <div class="outcome">
     if column.trial.works() {
       <strong class="works"><Icon name={icons.check}/>"Works"</strong>
-      <small class="margin">{margin_text(column, state.plan)}</small>
+      <small class="spare-delay">{spare_delay_text(column, state.plan)}</small>
     }
     for breach in column.trial.breaches() {
       <p class="breach">

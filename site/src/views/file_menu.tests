@@ -70,10 +70,10 @@ test "a file from before quotes opens with nobody alone, no crew and the same fi
   expect (tab.value("Passengers sleeping alone"), tab.value("Crew")) == ("0", "0")
 }
 
-// The sample, as the last version without bookings saved it.
+// The sample, as it was saved before a hotel could be booked.
 const unbooked_sample = `{"tour":{"title":"Edinburgh to the Isle of Mull","passengers":40,"alone":6,"crew":1,"currency":"pounds","first_day":{"place":"Edinburgh Castle","duty_starts":"09:00","leaves":"16:30","driving":"3:30","since_break":"0:00"},"earliest_departure":"07:00","second_day":{"place":"Mull and Iona","booking":"Oban ferry","booked_for":"09:20","duty_ends":"18:00","driving":"3:00","before_break":"0:00"}},"limits":{"daily_driving":"9:00","daily_duty":"13:00","stint":"4:30","break_length":45,"night_rest":"11:00"},"hotels":{"callander":{"name":"Trossachs Gate","place":"Callander","evening_drive":80,"morning_drive":120,"handling":20,"dinner":"19:45","price":62.00,"quote":{},"parking":"coach_park","luggage":"lift","walk":180},"tyndrum":{"name":"Drovers’ Halt","place":"Tyndrum","evening_drive":135,"morning_drive":60,"handling":10,"price":58.00,"quote":{},"parking":"on_site","luggage":"stairs","walk":40},"loch awe":{"name":"Heron Lodge","place":"Loch Awe","evening_drive":160,"morning_drive":35,"handling":15,"dinner":"20:00","price":78.00,"quote":{},"parking":"reserved_bay","luggage":"to_rooms","walk":60},"oban":{"name":"Harbour Lights","place":"Oban","evening_drive":195,"morning_drive":5,"handling":35,"price":84.00,"quote":{"single_supplement":25.00,"twin_supplement":35.00,"crew_room":45.00,"porterage":1.50,"parking_fee":9.00,"one_free_per":20,"twins_held":20,"singles_held":4},"parking":"street","luggage":"to_lobby","walk":120},"benderloch":{"name":"Seal Point","place":"Benderloch","evening_drive":205,"morning_drive":25,"handling":15,"price":71.00,"quote":{},"parking":"reserved_bay","luggage":"to_lobby","walk":80},"crinan":{"name":"Canal House","place":"Crinan","evening_drive":250,"morning_drive":80,"handling":15,"price":54.00,"quote":{},"parking":"reserved_bay","luggage":"to_rooms","walk":20}},"scales":{"good_price":50.00,"worst_price":100.00,"worst_walk":400},"weights":{"cost":5,"parking":5,"luggage":5,"walk":5},"traffic":{"delay":15,"period":"evening"}}`
 
-test "a file from before bookings opens with none booked, and the same verdict and figures" {
+test "a file from before booked hotels opens with none booked, and the same verdict and figures" {
   tab = open_tab("/")
   shown = tab.texts(css(".verdict, .board"))
   book(tab, "Heron Lodge")

@@ -220,7 +220,7 @@ test "booking a hotel unbooks any other in one step of Undo, and changes no figu
   expect booked(tab).is_empty()
 }
 
-test "a new hotel can be booked, and edits that leave the tick box alone don't move the booking" {
+test "a new hotel can be booked, and stays so through edits that leave the tick box alone" {
   set_time_limit(2m)
   tab = open_tab("/")
   book(tab, "Heron Lodge")
@@ -248,7 +248,7 @@ test "a tick counts as an edit, and is forgotten if the form is discarded" {
   expect booked(tab).is_empty() and tab.is_disabled("Undo")
 }
 
-type Meanwhile = nothing | booking | unticked_booking | undone_booking
+type Meanwhile = nothing | another_booked | another_unticked | another_undone
 
 test "a hotel is put back booked, unless another has been booked since" {
   set_time_limit(2m)
@@ -258,18 +258,18 @@ test "a hotel is put back booked, unless another has been booked since" {
   remove_hotel(tab, "Heron Lodge")
   expect booked(tab).is_empty()
   if meanwhile != :nothing { book(tab, "Seal Point") }
-  if meanwhile == :unticked_booking { unbook(tab, "Seal Point") }
-  if meanwhile == :undone_booking { tab.click("Undo") }
+  if meanwhile == :another_unticked { unbook(tab, "Seal Point") }
+  if meanwhile == :another_undone { tab.click("Undo") }
   tab.click("Put it back")
   expect tab.count(css(".hotel")) == 6
   expect booked(tab).join(", ") == match meanwhile {
-    :nothing | :undone_booking => "Heron Lodge"
-    :booking => "Seal Point"
-    :unticked_booking => ""
+    :nothing | :another_undone => "Heron Lodge"
+    :another_booked => "Seal Point"
+    :another_unticked => ""
   }
 }
 
-test "an open form follows a booking that another tab makes, and doesn't take it back" {
+test "an open form is unticked when another tab books a different hotel, which stays booked" {
   set_time_limit(2m)
   (first, second) = (open_tab("/"), open_tab("/"))
   book(first, "Heron Lodge")
@@ -281,7 +281,7 @@ test "an open form follows a booking that another tab makes, and doesn't take it
   expect second.is_visible("Egret Lodge") and booked(second) == ["Seal Point"]
 }
 
-test "when two tabs book at the same time, the later save has the only booking" {
+test "when two tabs book at the same time, only the later save's hotel is booked" {
   set_time_limit(2m)
   (first, second) = (open_tab("/"), open_tab("/"))
   first.click("Edit Heron Lodge")
@@ -305,7 +305,7 @@ fn tabs_with_an_open_form() -> (BrowserTab, BrowserTab) {
   (first, second)
 }
 
-test "an open form doesn't take the booking back when another tab removes its hotel" {
+test "an open form doesn't book its hotel again when another tab removes it" {
   set_time_limit(2m)
   (first, second) = tabs_with_an_open_form()
   book(second, "Seal Point", entries: [(price_field, "69")])

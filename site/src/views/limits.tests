@@ -69,16 +69,18 @@ test "each field shows its own limit" {
 
 test "a working hotel names the limit or booking that the traffic would break first" {
   tab = open_tab("/")
-  expect tab.texts(css(".margin"))[0] == "Can take 95 min more, and then misses Oban ferry."
-  expect tab.texts(css(".margin"))[3] == "Can take 60 min more, and then breaks day 1’s duty limit."
+  expect tab.texts(css(".spare-delay"))[0] == "Can take 95 min more, and then misses Oban ferry."
+  expect tab.texts(css(".spare-delay"))[3]
+    == "Can take 60 min more, and then breaks day 1’s duty limit."
   enter(tab, "Most driving a day h", "5:17")
-  expect tab.texts(css(".margin"))
+  expect tab.texts(css(".spare-delay"))
     == ["Can take 12 min more, and then breaks day 1’s driving limit."]
   tab.click("Morning")
-  expect tab.texts(css(".margin"))
+  expect tab.texts(css(".spare-delay"))
     == ["Can take 2 min more, and then breaks day 2’s driving limit."]
   enter(tab, "Most duty a day h", "11:16")
-  expect tab.texts(css(".margin")) == ["Can take 1 min more, and then breaks day 2’s duty limit."]
+  expect tab.texts(css(".spare-delay"))
+    == ["Can take 1 min more, and then breaks day 2’s duty limit."]
 }
 
 test "twenty minutes isn't taken for twenty hours" {

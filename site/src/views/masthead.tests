@@ -60,7 +60,7 @@ fn expect_seal_point_to_win(tab: BrowserTab) {
   expect printed_bills(tab) == ["The bill at Seal Point", "Total £2,820"]
 }
 
-test "the margin is a share of the possible total" {
+test "the booked hotel's leeway is a share of the possible total" {
   set_time_limit(2m)
   tab = open_tab("/")
   book(tab, "Seal Point")
@@ -74,7 +74,7 @@ test "the margin is a share of the possible total" {
   expect headline(tab) == "Stay at Heron Lodge"
 }
 
-test "the verdict follows the booking as it's moved, undone and unticked" {
+test "the verdict follows which hotel is booked, through a change, Undo and unticking" {
   set_time_limit(2m)
   tab = open_tab("/")
   tab.click("Families")

@@ -8,7 +8,7 @@
 
 h2 { margin: 0 0 0.4rem; color: var(--foreground); font: 700 1.15rem var(--font-heading); }
 p { margin: 0; }
-.booking { margin-top: 0.75rem; }
+.booked-hotel { margin-top: 0.75rem; }
 b { color: var(--foreground); }
 ul { margin: 0.4rem 0 0.75rem; padding-left: 1.1rem; list-style: square; }
 li { margin: 0.15rem 0; }

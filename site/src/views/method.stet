@@ -1,5 +1,5 @@
 // Explains where the marks and the times come from.
-import ../rules/advice { margin_percent }
+import ../rules/advice { leeway_percent }
 import ../rules/scoring { Measure, luggage_mark, parking_mark }
 import ../rules/tour { Luggage, Parking }
 import ../state
@@ -24,10 +24,10 @@ pub view Method() {
       <SteadyButton id="change-scales" class="small screen-only" on.click={dialogs.open(:scales)}>
         "Change the price and walk scales"
       </SteadyButton>
-      <p class="booking">
+      <p class="booked-hotel">
         <b>"A hotel that’s already booked "</b>
         "wins unless it’s out, or the hotel ranked Best beats its total by more than "
-        "{margin_percent}% of the possible total, which is {2 * margin_percent} points out of 200. So "
+        "{leeway_percent}% of the possible total, which is {2 * leeway_percent} points out of 200. So "
         "it wins a tie, alone. The hotel that takes over as the delay rises is chosen by the same "
         "rule. The badges still go by totals."
       </p>

@@ -11,7 +11,7 @@ test "each pillar is as tall as the delay that its hotel can take" {
     == ["110 min", "135 min", "50 min", "75 min", "65 min", "Out even on clear roads"]
   expect tab.attribute(css("td:nth-of-type(2) .pillar"), "style") == "height: 75%;"
   expect tab.attribute(css("td:nth-of-type(2) .water"), "style") == "height: 8.33%;"
-  expect tab.texts(css(".margin"))[2] == "Can take 35 min more, and then misses dinner."
+  expect tab.texts(css(".spare-delay"))[2] == "Can take 35 min more, and then misses dinner."
 
   tab.click("Morning")
   expect tab.texts(css(".pillar"))[0] == "20 min"
@@ -35,7 +35,7 @@ test "as the delay rises, the hotels drop out in the order of their pillars" {
   tab = open_tab("/")
   tab.type("Traffic delay", "50")
   expect ruled_out(tab) == "Canal House"
-  expect tab.texts(css(".margin"))[2] == "One more minute, and it misses dinner."
+  expect tab.texts(css(".spare-delay"))[2] == "One more minute, and it misses dinner."
 
   tab.type("Traffic delay", "51")
   expect ruled_out(tab) == "Heron Lodge, Canal House"

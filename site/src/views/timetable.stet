@@ -101,10 +101,10 @@ fn is_listed(reading: Reading) -> Bool {
 
 fn margin(reading: Reading) -> Margin {
   over = reading.minutes_over()
-  is_booking = reading.check is :dinner | :booking
+  is_deadline = reading.check is :dinner | :booking
   left = if reading.is_breach() {
-    if is_booking { "{over} min late" } else { "{over} min over" }
-  } else if is_booking and over == 0 {
+    if is_deadline { "{over} min late" } else { "{over} min over" }
+  } else if is_deadline and over == 0 {
     "On time"
   } else {
     "{-over} min spare"
