@@ -1,13 +1,14 @@
-// Sums up the comparison in a headline and a sentence or two.
+// Sums up the comparison in a headline and a few sentences.
 import ./rules/advice { Handover, advise, is_best, is_close_enough, keeps_the_booked_hotel }
 import ./rules/comparison { Column, Comparison, works_with }
+import ./rules/tour { Currency }
 import ./rules/traffic { max_delay }
 import ./wording { money_text, points_text }
 
 pub data Verdict { headline: Text, detail: Text }
 
 pub fn verdict(compared: Comparison) -> Verdict {
-  // The headline never sends the group to a hotel that's out, or to one that's outscored.
+  // "Stay at" names a hotel that works, and that no other working hotel outscores.
   claim if result.headline.starts_with("Stay at") {
     any _, hotel in compared.plan.hotels {
       result.headline == "Stay at {hotel.name}"
@@ -33,7 +34,7 @@ pub fn verdict(compared: Comparison) -> Verdict {
     }
   }
 
-  // A lone winner is named, and so is a lone hotel that takes over.
+  // A lone winner that isn't booked is named too, and so is a lone hotel that takes over.
   spec advised = advise(compared)
   claim if advised is :stay(winner, _) { result.headline == "Stay at {winner.hotel.name}" }
   claim if advised is :stay(_, some(handover)) | :keep(_, _, some(handover))
@@ -73,21 +74,9 @@ pub fn verdict(compared: Comparison) -> Verdict {
       headline: "No hotel works",
       detail: "{names(sturdiest, "and")} would work with up to {breaks_at - 1} min of delay.",
     }
-    :stay(winner, handover) => {
-      bill = money_text(winner.bill.total, plan.tour.currency)
-      Verdict {
-        headline: "Stay at {winner.hotel.name}",
-        detail: "The bill comes to {bill}. {outlook(handover)}",
-      }
-    }
-    :keep(winner, behind, handover) => {
-      bill = money_text(winner.bill.total, plan.tour.currency)
-      gap = if behind > 0 { "It’s only {points_text(behind)} points behind the best. " } else { "" }
-      Verdict {
-        headline: "Keep {winner.hotel.name}",
-        detail: "The bill comes to {bill}. {gap}{outlook(handover)}",
-      }
-    }
+    :stay(winner, handover) => recommend("Stay at", winner, 0, handover, plan.tour.currency)
+    :keep(winner, behind, handover) =>
+      recommend("Keep", winner, behind, handover, plan.tour.currency)
     :tie(winners) => {
       detail = if plan.weights.best_total() == 0 {
         "Every weight is 0. Raise one to tell the hotels apart."
@@ -97,6 +86,22 @@ pub fn verdict(compared: Comparison) -> Verdict {
 
       Verdict { headline: "{winners.size} hotels tie", detail }
     }
+  }
+}
+
+// The verdict for a lone winner, whose total is `behind` the best by that many tenths of a point.
+fn recommend(
+  verb: Str,
+  winner: Column,
+  behind: Int,
+  handover: Handover?,
+  currency: Currency,
+) -> Verdict {
+  bill = money_text(winner.bill.total, currency)
+  gap = if behind > 0 { "It’s only {points_text(behind)} points behind the best. " } else { "" }
+  Verdict {
+    headline: "{verb} {winner.hotel.name}",
+    detail: "The bill comes to {bill}. {gap}{outlook(handover)}",
   }
 }
 

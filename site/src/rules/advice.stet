@@ -14,8 +14,9 @@ pub type Advice =
   | none_ever_works
   // No hotel works now, but these would with less delay, and they're the last to stop.
   | too_much_delay(sturdiest: List<Column>, breaks_at: Delay)
+  // A hotel that isn't booked wins alone, with the best total of those that work.
   | stay(winner: Column, handover: Handover?)
-  // The booked hotel wins, though its total is this many tenths of a point behind the best.
+  // The booked hotel wins. Its total is this many tenths of a point behind the best, or 0.
   | keep(winner: Column, behind: Int, handover: Handover?)
   | tie(winners: List<Column>)
 

@@ -32,7 +32,7 @@ pub fn Reading.minutes_over(self) -> Int { @actual - @allowed }
 
 pub fn Reading.is_breach(self) -> Bool { @actual > @allowed }
 
-// How the two days go if the group sleeps at one hotel.
+// How the two days go, and which rooms are needed, if the group sleeps at one hotel.
 pub data Trial { days: Schedule, readings: List<Reading>, rooms: Rooms }
 
 pub fn Trial.works(self) -> Bool {
@@ -220,8 +220,8 @@ pub proof fn more_delay_never_helps(
   claim if is_workable(tour, limits, hotel, heavy) { is_workable(tour, limits, hotel, light) }
 }
 
-// No good hotel is ruled out by the time that was picked for leaving it. If the tour can be kept by
-// leaving at any moment at all, the hotel works.
+// No good hotel is ruled out by the time that was picked for leaving it. If it has the beds, and
+// the tour can be kept by leaving at any moment at all, the hotel works.
 pub proof fn no_other_departure_would_do(
   tour: Tour,
   limits: Limits,

@@ -72,7 +72,7 @@ pub fn compare(plan: Plan) -> List<Column> {
     }
   }
 
-  // A hotel that breaks a limit or misses a booking has no rank, so it can never win.
+  // A hotel that breaks a limit, misses a booking or is short of rooms has no rank.
   claim every column in result {
     (column.rank is not none) == is_workable(plan.tour, plan.limits, column.hotel, plan.traffic)
   }

@@ -21,7 +21,10 @@ test "with no weight on anything, a hotel that's out still doesn't share the win
   expect ranks(plan) == [1, 1, 1, 1, 1, none]
 }
 
-test "there's a winner whenever some hotel works" (weights: Weights, traffic: traffic.Traffic) {
+test "some hotel ranks best whenever some hotel works" (
+  weights: Weights,
+  traffic: traffic.Traffic,
+) {
   columns = compare(Plan { ..sample.plan(), weights, traffic })
   expect columns.any(column => column.ranks_best()) == columns.any(column => column.trial.works())
 }

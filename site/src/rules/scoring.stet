@@ -127,7 +127,7 @@ pub fn score(hotel: Hotel, cost: Money, scales: Scales, weights: Weights) -> Sco
   Score { contributions, total: contributions.sum(part => part.points()) }
 }
 
-// No choice of weights can favour a hotel that's no better in any way.
+// No choice of weights gives a higher total to a hotel that's no better on any measure.
 pub proof fn worse_never_scores_more(
   better: Hotel,
   lower_cost: Money,

@@ -1,4 +1,4 @@
-// Explains where the marks and the times come from.
+// Explains the marks, the booked hotel's rule, the times, the rooms and the bill.
 import ../rules/advice { leeway_percent }
 import ../rules/scoring { Measure, luggage_mark, parking_mark }
 import ../rules/tour { Luggage, Parking }
