@@ -1,5 +1,5 @@
 import test_tabs { css, open_tab }
-import ./helpers { enter, store_plan }
+import ./helpers { enter, headline, read_bill, store_plan }
 import ./rules/sample
 import ./rules/tour { FirstDay, Hotel, Limits, SecondDay }
 
@@ -25,6 +25,21 @@ test "the verdict names the winner, and the hotel that really does take over" {
 
   tab.type("Traffic delay", "51")
   expect tab.is_visible("Stay at Seal Point")
+}
+
+test "the example in README.md runs as shown" {
+  tab = open_tab("/")
+  expect headline(tab) == "Stay at Heron Lodge" and tab.value("Minutes of delay") == "15"
+  expect tab.texts(css(":is(.wins, .out) .total")) == ["164.5", "193.5"]
+  expect tab.is_visible("Misses Oban ferry by 25 min")
+  enter(tab, "Minutes of delay", "51")
+  expect tab.is_visible("Misses dinner by 1 min") and headline(tab) == "Stay at Seal Point"
+  tab.click("Students")
+  expect headline(tab) == "Stay at Drovers’ Halt"
+  tab.click("Timetable for Drovers’ Halt")
+  expect tab.is_visible("A night at Drovers’ Halt")
+  tab.click("Close")
+  expect read_bill(tab, 2).last() == "Rooms to book: 17 twins and 7 singles."
 }
 
 test "on a phone, the verdict and the controls stay in view as the hotels scroll past" {
